@@ -1,0 +1,97 @@
+// Reads a queue file. README.md describes the format.
+import ./cluster { Cluster, Job, Limit, Machines }
+import ./times
+
+// The jobs are in order of rank, the highest first.
+pub data Queue { cluster: Cluster, jobs: List<Job> }
+
+// `line` is none for a mistake in the file as a whole.
+pub data Mistake { line: Int?, reason: Text }
+
+// A line that has something on it other than a comment.
+type Line { number: Int, words: List<Str> }
+
+fn Line.mistake(self, reason: Str) -> Mistake { Mistake { line: @number, reason } }
+
+pub fn parse(text: Str) -> Queue {
+  lines = significant_lines(text)
+  for line in lines {
+    if line.words[0] is not ("machines" | "job") {
+      fail line.mistake("expected `machines` or `job`, but found `{line.words[0]}`")
+    }
+  }
+
+  cluster = Cluster { machines: parse_machines(only_line(lines, "machines")) }
+  Queue { cluster, jobs: parse_jobs(lines, cluster) }
+}
+
+fn significant_lines(text: Str) -> List<Line> {
+  var lines = List<Line>()
+  for index, line in text.lines() {
+    words = line.words().list()
+    end = words.find_where(word => word.starts_with("#")) else words.size
+    if end > 0 {
+      lines.push(Line { number: index + 1, words: copy words[..end] })
+    }
+  }
+
+  lines
+}
+
+fn only_line(lines: [Line], keyword: Str) -> Line {
+  found = lines.filter(line => line.words[0] == keyword)
+  if found.is_empty() {
+    fail Mistake { line: none, reason: "there's no `{keyword}` line" }
+  }
+
+  if found.size > 1 {
+    fail found[1].mistake("`{keyword}` was given on line {found[0].number}")
+  }
+
+  found[0]
+}
+
+fn parse_machines(line: Line) -> Machines {
+  [_, count] = line.words else fail line.mistake("expected `machines COUNT`")
+  parse_count(line, count)
+}
+
+fn parse_count(line: Line, word: Str) -> Machines {
+  if word.to_int() is some(number) and Machines.of(number) is some(count) { return count }
+  fail line.mistake("expected a machine count of 1 or more, but found `{word}`")
+}
+
+fn parse_limit(line: Line, word: Str) -> Limit {
+  if times.parse_length(word) is some(minutes) and Limit.of(minutes) is some(limit) { return limit }
+  fail line.mistake("expected a time limit such as 45m, 4h or 1d12h, but found `{word}`")
+}
+
+fn parse_jobs(lines: [Line], cluster: Cluster) -> List<Job> {
+  var jobs = List<Job>(), line_of_name = Map<Text, Int>()
+  for line in lines {
+    if line.words[0] != "job" { continue }
+    [_, name, owner, machines, limit] =
+      line.words else fail line.mistake("expected `job NAME OWNER MACHINES LIMIT`")
+    job = Job {
+      name,
+      owner,
+      machines: parse_count(line, machines),
+      limit: parse_limit(line, limit),
+    }
+
+    if job.machines > cluster.machines {
+      fail line.mistake(
+        "{name} needs {job.machines} machines, but the cluster has {cluster.machines}"
+      )
+    }
+
+    if line_of_name.put(name, line.number) is some(earlier) {
+      fail line.mistake("there's already a job called {name}, on line {earlier}")
+    }
+
+    jobs.push(job)
+  }
+
+  if jobs.is_empty() { fail Mistake { line: none, reason: "there's no `job` line" } }
+  jobs
+}

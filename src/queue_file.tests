@@ -1,0 +1,48 @@
+const heading = "machines 8\n"
+
+fn mistake_in(text: Str) -> Text {
+  _ = parse(text) catch e { return "{e.line else 0}: {e.reason}" }
+  "none"
+}
+
+test "jobs are ranked in the order of their lines" {
+  queue = parse(heading + "job b ann 8 1h30m\njob a bob 1 2d\n")
+  expect queue.cluster.machines == 8
+  expect queue.jobs == [
+    Job { name: "b", owner: "ann", machines: 8, limit: 90 },
+    Job { name: "a", owner: "bob", machines: 1, limit: 2880 },
+  ]
+}
+
+test "comments, blank lines, tabs and CR LF are allowed, and the heading may come last" {
+  queue = parse("# Monday\r\n\r\n  job\trun#2 ann  2 1h # urgent\r\n" + heading)
+  expect queue.jobs == [Job { name: "run#2", owner: "ann", machines: 2, limit: 60 }]
+}
+
+test "the machines are given once" {
+  expect mistake_in("job a ann 1 1h") == "0: there's no `machines` line"
+  expect mistake_in("machines 8\nmachines 9") == "2: `machines` was given on line 1"
+  expect mistake_in("machines") == "1: expected `machines COUNT`"
+  expect mistake_in("machines 0") == "1: expected a machine count of 1 or more, but found `0`"
+}
+
+test "a job that could never run is refused" {
+  expect mistake_in("job a ann 9 1h\n" + heading) == "1: a needs 9 machines, but the cluster has 8"
+}
+
+test "a mistake in a job is reported with its line" {
+  expect mistake_in("job a 1 1h\n" + heading) == "1: expected `job NAME OWNER MACHINES LIMIT`"
+  expect mistake_in("\njob a ann -1 1h\n" + heading)
+    == "2: expected a machine count of 1 or more, but found `-1`"
+  expect mistake_in("job a ann 1 0m\n" + heading)
+    == "1: expected a time limit such as 45m, 4h or 1d12h, but found `0m`"
+  expect mistake_in("job a ann 1 1h\njob a bob 1 1h\n" + heading)
+    == "2: there's already a job called a, on line 1"
+}
+
+test "a line of an unknown kind is refused, and so is an empty queue" {
+  expect mistake_in("jbo a ann 1 1h") == "1: expected `machines` or `job`, but found `jbo`"
+  expect mistake_in(heading) == "0: there's no `job` line"
+}
+
+test "any text is either read or refused" (text: Text) { _ = mistake_in(heading + text) }
