@@ -1,10 +1,58 @@
-// The things that are scheduled: a cluster of identical machines, and the jobs that wait for it.
+// The things that are scheduled, and what it means for a job to fit among them.
+//
+// A time is a count of minutes since the rehearsal's beginning. A period includes its start and
+// not its end, so one job can start in the minute when another ends.
 
 pub type Machines = Int where it >= 1
 
 // A time limit, in minutes.
 pub type Limit = Int where it >= 1
 
-pub data Cluster { machines: Machines }
+// Every machine is down. It may have begun before the rehearsal, and may overlap another.
+pub data Shutdown { start: Int, end: Int }
+
+pub data Cluster { machines: Machines, shutdowns: List<Shutdown> = [] }
 
 pub data Job { name: Text, owner: Text, machines: Machines, limit: Limit }
+
+// The machines that are set aside for a job, for the whole of its time limit.
+pub data Booking { start: Int, end: Int, machines: Machines }
+
+pub spec fn is_down(shutdowns: [Shutdown], minute: Int) -> Bool {
+  any shutdown in shutdowns { shutdown.start <= minute < shutdown.end }
+}
+
+pub spec fn machines_in_use(bookings: [Booking], minute: Int) -> Int {
+  bookings.sum(booking => if booking.start <= minute < booking.end { booking.machines } else { 0 })
+}
+
+pub spec fn machines_free(cluster: Cluster, bookings: [Booking], minute: Int) -> Int {
+  if is_down(cluster.shutdowns, minute) { return 0 }
+  cluster.machines - machines_in_use(bookings, minute)
+}
+
+// Whether this many machines are free for the whole period, around the bookings.
+pub spec fn fits(
+  cluster: Cluster,
+  bookings: [Booking],
+  machines: Int,
+  start: Int,
+  end: Int,
+) -> Bool {
+  every minute in start..end { machines_free(cluster, bookings, minute) >= machines }
+}
+
+// Whether `start` is the first time at which a job of this size fits around the bookings.
+pub spec fn is_first_fit(
+  cluster: Cluster,
+  bookings: [Booking],
+  machines: Int,
+  limit: Int,
+  start: Int,
+) -> Bool {
+  start >= 0
+    and fits(cluster, bookings, machines, start, start + limit)
+    and every sooner in 0..start {
+      not fits(cluster, bookings, machines, sooner, sooner + limit)
+    }
+}

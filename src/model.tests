@@ -1,0 +1,37 @@
+// A slow scheduler that tries every minute, and small queues to try it on.
+import ./cluster { Cluster, Job, Shutdown }
+
+pub type Count = Int where 1 <= it <= 5
+pub type Length = Int where 1 <= it <= 12
+pub type Time = Int where -5 <= it <= 60
+
+pub data Sample { requests: List<(Count, Length)>, shutdowns: List<(Time, Length)> }
+
+pub fn Sample.cluster(self) -> Cluster {
+  shutdowns = @shutdowns.map(((start, length)) => Shutdown { start, end: start + length })
+  Cluster { machines: 5, shutdowns }
+}
+
+pub fn Sample.jobs(self) -> List<Job> {
+  List.filled_by(@requests.size, at => {
+    (machines, limit) = @requests[at]
+    Job { name: "job{at}", owner: "owner{at % 3}", machines, limit }
+  })
+}
+
+pub fn starts(cluster: Cluster, jobs: [Job]) -> List<Int> {
+  var free = List.filled(100 + jobs.sum(job => job.limit), Int(cluster.machines))
+  for shutdown in cluster.shutdowns {
+    for minute in max(shutdown.start, 0)..shutdown.end { free[minute] = 0 }
+  }
+
+  var found = List<Int>()
+  for job in jobs {
+    var start = 0
+    while free[start..start + job.limit].any(count => count < job.machines) { start += 1 }
+    for minute in start..start + job.limit { free[minute] -= job.machines }
+    found.push(start)
+  }
+
+  found
+}

@@ -1,0 +1,89 @@
+// Gives each job, in order of rank, the first time at which it fits around the shutdowns and the
+// jobs above it. This is known as conservative backfilling.
+import ./cluster { Booking, Cluster, Job, is_first_fit, machines_free, machines_in_use }
+import ./timeline { Timeline }
+
+// Whether the job gets all that it asked for, as soon as the bookings above it allow.
+spec fn is_booked_right(cluster: Cluster, above: [Booking], job: Job, booking: Booking) -> Bool {
+  booking.machines == job.machines
+    and booking.end == booking.start + job.limit
+    and is_first_fit(cluster, above, job.machines, job.limit, booking.start)
+}
+
+// The lists are in order of rank, the highest first.
+pub type Schedule {
+  pub readonly cluster: Cluster,
+  pub readonly jobs: List<Job>,
+  pub readonly bookings: List<Booking>,
+}
+  claim @bookings.size == @jobs.size
+  // No job waits when there's a gap that it could have used.
+  claim every rank, job in @jobs {
+    is_booked_right(@cluster, @bookings[..rank], job, @bookings[rank])
+  }
+
+pub fn Schedule.new(cluster: Cluster, take jobs: List<Job>) -> Schedule {
+  claim result.cluster == cluster and result.jobs == jobs
+
+  var timeline = Timeline.new(cluster)
+  for job in jobs {
+    start = timeline.first_fit(job.machines, job.limit)
+    timeline.book(Booking { start, end: start + job.limit, machines: job.machines })
+  }
+
+  Schedule { cluster, jobs, bookings: timeline.bookings }
+}
+
+// Jobs never use more machines than exist.
+pub proof fn never_overbooks(schedule: Schedule, minute: Int) {
+  claim machines_in_use(schedule.bookings, minute) <= schedule.cluster.machines
+
+  top_never_overbooks(schedule, schedule.jobs.size, minute)
+}
+
+proof fn top_never_overbooks(schedule: Schedule, count: Int, minute: Int) {
+  require 0 <= count <= schedule.jobs.size
+  claim machines_in_use(schedule.bookings[..count], minute) <= schedule.cluster.machines
+  decreases count
+
+  if count > 0 {
+    top_never_overbooks(schedule, count - 1, minute)
+    spec above = schedule.bookings[..count - 1]
+    spec last = schedule.bookings[count - 1]
+    prove is_booked_right(schedule.cluster, above, schedule.jobs[count - 1], last)
+    prove schedule.bookings[..count] == above + [last]
+    prove if last.start <= minute < last.end {
+      machines_free(schedule.cluster, above, minute) >= last.machines
+    }
+  }
+}
+
+// No job runs into a shutdown, even if it takes the whole of its time limit.
+pub proof fn avoids_shutdowns(schedule: Schedule, rank: Int, minute: Int) {
+  require 0 <= rank < schedule.jobs.size
+  require 0 <= minute - schedule.bookings[rank].start < schedule.jobs[rank].limit
+  claim every shutdown in schedule.cluster.shutdowns {
+    minute < shutdown.start or minute >= shutdown.end
+  }
+
+  prove machines_free(schedule.cluster, schedule.bookings[..rank], minute) >= 1
+}
+
+// No job delays one that's ranked above it: the top of a queue gets the same bookings whatever is
+// below it, and even if nothing is.
+pub proof fn lower_ranks_delay_nothing(one: Schedule, other: Schedule, count: Int) {
+  require one.cluster == other.cluster
+  require 0 <= count <= min(one.jobs.size, other.jobs.size)
+  require one.jobs[..count] == other.jobs[..count]
+  claim one.bookings[..count] == other.bookings[..count]
+  decreases count
+
+  if count > 0 {
+    spec rank = count - 1
+    lower_ranks_delay_nothing(one, other, rank)
+    prove one.jobs[rank] == other.jobs[rank]
+    prove is_booked_right(one.cluster, one.bookings[..rank], one.jobs[rank], one.bookings[rank])
+    prove is_booked_right(one.cluster, one.bookings[..rank], one.jobs[rank], other.bookings[rank])
+    prove one.bookings[rank] == other.bookings[rank]
+  }
+}

@@ -1,0 +1,42 @@
+import ./cluster { Shutdown }
+import ./model { Sample }
+
+// Each job is a machine count and a time limit.
+fn starts(machines: Int, jobs: [(Int, Int)], shutdowns: [(Int, Int)] = []) -> List<Int> {
+  schedule_of(machines, jobs, shutdowns).bookings.map(booking => booking.start)
+}
+
+fn schedule_of(machines: Int, jobs: [(Int, Int)], shutdowns: [(Int, Int)] = []) -> Schedule {
+  Schedule.new(
+    Cluster { machines, shutdowns: shutdowns.map(((start, end)) => Shutdown { start, end }) },
+    jobs.map(((count, limit)) => Job { name: "job", owner: "ann", machines: count, limit }),
+  )
+}
+
+test "jobs run side by side while there are machines" {
+  expect starts(4, [(2, 60), (2, 30), (1, 10)]) == [0, 0, 30]
+  expect starts(4, []) == []
+}
+
+test "a small job fills a gap only if it's done before the job above needs the machines" {
+  expect starts(4, [(3, 60), (4, 60), (1, 60)]) == [0, 60, 0]
+  expect starts(4, [(3, 60), (4, 60), (1, 61)]) == [0, 60, 120]
+}
+
+test "a gap is kept for every job above, and not just for the first that waits" {
+  expect starts(4, [(3, 60), (2, 60), (4, 60), (1, 200)]) == [0, 60, 120, 180]
+}
+
+test "a job may end as a shutdown starts, and no later" {
+  expect starts(4, [(1, 60), (1, 61)], [(60, 100)]) == [0, 100]
+}
+
+test "shutdowns may overlap, come in any order, and be under way or over" {
+  expect starts(4, [(1, 11), (1, 10)], [(50, 90), (-20, 30), (40, 60), (-9, -5)]) == [90, 30]
+}
+
+test "the schedule is the one that trying every minute gives" (sample: Sample) {
+  schedule = Schedule.new(sample.cluster(), sample.jobs())
+  expect schedule.bookings.map(booking => booking.start)
+    == model.starts(sample.cluster(), sample.jobs())
+}

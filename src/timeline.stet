@@ -1,0 +1,147 @@
+// How many machines are free at each time, as jobs are booked one after another.
+import ./cluster { Booking, Cluster, Limit, Machines, fits, is_down, is_first_fit, machines_free }
+
+const forever = Int.max_value()
+
+// A period in which the number of free machines stays the same.
+type Span { start: Int, end: Int, free: Int }
+
+// Whether the spans cover all of time, in order.
+spec fn is_unbroken(spans: [Span]) -> Bool {
+  spans.size > 0
+    and spans[0].start == 0
+    and spans[spans.size - 1].end == forever
+    and (every span in spans { 0 <= span.start < span.end })
+    and every at in 1..spans.size { spans[at - 1].end == spans[at].start }
+}
+
+spec fn is_accurate(span: Span, cluster: Cluster, bookings: [Booking]) -> Bool {
+  every minute in span.start..span.end { span.free == machines_free(cluster, bookings, minute) }
+}
+
+spec fn is_part_of(part: Span, whole: Span) -> Bool {
+  whole.start <= part.start and part.end <= whole.end
+}
+
+pub type Timeline {
+  pub readonly cluster: Cluster,
+  pub readonly bookings: List<Booking>,
+  spans: List<Span>,
+}
+  // The spans are only a quick way to look up what the shutdowns and the bookings leave free.
+  claim is_unbroken(@spans)
+  claim every span in @spans { is_accurate(span, @cluster, @bookings) }
+
+pub fn Timeline.new(cluster: Cluster) -> Timeline {
+  claim result.cluster == cluster and result.bookings.is_empty()
+
+  var spans: List<Span> = [Span { start: 0, end: forever, free: cluster.machines }]
+  for at, shutdown in cluster.shutdowns {
+    invariant is_unbroken(spans)
+    invariant every span in spans {
+      every minute in span.start..span.end {
+        span.free == if is_down(cluster.shutdowns[..at], minute) { 0 } else { cluster.machines }
+      }
+    }
+
+    set_aside(edit spans, shutdown.start, shutdown.end, :all)
+  }
+
+  Timeline { cluster, bookings: [], spans }
+}
+
+pub fn Timeline.book(edit self, booking: Booking) {
+  proved require fits(@cluster, @bookings, booking.machines, booking.start, booking.end)
+  claim @cluster == old @cluster and @bookings == old @bookings + [booking]
+
+  set_aside(edit @spans, booking.start, booking.end, :just(booking.machines))
+  @bookings.push(booking)
+}
+
+type Share = all | just(Machines)
+
+// Takes a share of the machines out of those that are free from `start` to `end`.
+fn set_aside(edit spans: List<Span>, start: Int, end: Int, share: Share) {
+  proved require is_unbroken(spans)
+  claim is_unbroken(spans)
+  claim every span in spans { is_clear_of(span, start) and is_clear_of(span, end) }
+  claim every span in spans {
+    any whole in old spans {
+      is_part_of(span, whole) and span.free == left_free(span.start, whole.free, start, end, share)
+    }
+  }
+
+  cut(edit spans, start)
+  cut(edit spans, end)
+  spec before = spans
+  for at in 0..spans.size {
+    invariant spans.size == before.size
+    invariant every i, span in spans {
+      span.start == before[i].start
+        and span.end == before[i].end
+        and span.free
+          == if i < at {
+            left_free(span.start, before[i].free, start, end, share)
+          } else {
+            before[i].free
+          }
+    }
+
+    if start <= spans[at].start < end {
+      spans[at].free = if share is :just(machines) { spans[at].free - machines } else { 0 }
+    }
+  }
+}
+
+spec fn left_free(minute: Int, free: Int, start: Int, end: Int, share: Share) -> Int {
+  if minute < start or minute >= end { return free }
+  if share is :just(machines) { free - machines } else { 0 }
+}
+
+spec fn is_clear_of(span: Span, time: Int) -> Bool { span.end <= time or time <= span.start }
+
+// Splits the span that `time` falls inside, if there is one.
+fn cut(edit spans: List<Span>, time: Int) {
+  proved require is_unbroken(spans)
+  claim is_unbroken(spans)
+  claim every span in spans { is_clear_of(span, time) }
+  claim every span in spans {
+    any whole in old spans { is_part_of(span, whole) and span.free == whole.free }
+  }
+
+  at = spans.find_where(span => span.start < time < span.end) else return
+  later = Span { ..spans[at], start: time }
+  spans[at].end = time
+  spans.insert(at + 1, later)
+}
+
+pub fn Timeline.first_fit(self, machines: Machines, limit: Limit) -> Int {
+  claim is_first_fit(@cluster, @bookings, machines, limit, result)
+
+  var gap_start = 0
+  for at, span in @spans {
+    spec reached = if at == 0 { 0 } else { @spans[at - 1].end }
+
+    invariant 0 <= gap_start <= reached and reached - gap_start < limit
+    invariant fits(@cluster, @bookings, machines, gap_start, reached)
+    invariant every sooner in 0..gap_start {
+      not fits(@cluster, @bookings, machines, sooner, sooner + limit)
+    }
+
+    prove span.start == reached and is_accurate(span, @cluster, @bookings)
+    prove span.free == machines_free(@cluster, @bookings, span.start)
+    if span.free < machines {
+      prove every sooner in gap_start..span.end {
+        not fits(@cluster, @bookings, machines, sooner, sooner + limit)
+      } by {
+        prove machines_free(@cluster, @bookings, max(sooner, span.start)) < machines
+      }
+
+      gap_start = span.end
+    } else if span.end - gap_start >= limit {
+      return gap_start
+    }
+  }
+
+  panic("a job that can never run is refused when the queue is loaded")
+}
