@@ -5,7 +5,8 @@ import unix { FakeTerminal }
 
 fn disk_with_queue() -> FakeDisk {
   var disk = FakeDisk.new()
-  disk.files["today.queue"] = copy "machines 4\njob fold ann 3 2h\njob dock bob 4 1h\n".bytes
+  disk.files["today.queue"] =
+    copy "machines 4\nnow 2027-01-11 08:00\njob fold ann 3 2h\njob dock bob 4 1h\n".bytes
   disk
 }
 

@@ -1,9 +1,9 @@
 // Reads a queue file. README.md describes the format.
-import ./cluster { Cluster, Job, Limit, Machines }
-import ./times
+import ./cluster { Cluster, Job, Limit, Machines, Shutdown }
+import ./times { Calendar }
 
 // The jobs are in order of rank, the highest first.
-pub data Queue { cluster: Cluster, jobs: List<Job> }
+pub data Queue { calendar: Calendar, cluster: Cluster, jobs: List<Job> }
 
 // `line` is none for a mistake in the file as a whole.
 pub data Mistake { line: Int?, reason: Text }
@@ -16,13 +16,28 @@ fn Line.mistake(self, reason: Str) -> Mistake { Mistake { line: @number, reason 
 pub fn parse(text: Str) -> Queue {
   lines = significant_lines(text)
   for line in lines {
-    if line.words[0] is not ("machines" | "job") {
-      fail line.mistake("expected `machines` or `job`, but found `{line.words[0]}`")
+    if line.words[0] is not ("machines" | "now" | "shutdown" | "job") {
+      fail line.mistake("`{line.words[0]}` isn't `machines`, `now`, `shutdown` or `job`")
     }
   }
 
-  cluster = Cluster { machines: parse_machines(only_line(lines, "machines")) }
-  Queue { cluster, jobs: parse_jobs(lines, cluster) }
+  machines = parse_machines(only_line(lines, "machines"))
+  calendar = parse_now(only_line(lines, "now"))
+  cluster = Cluster { machines, shutdowns: parse_shutdowns(lines, calendar) }
+  queue = Queue { calendar, cluster, jobs: parse_jobs(lines, cluster) }
+  if not queue.ends_in_calendar() {
+    fail Mistake { line: none, reason: "these jobs might run past the year 9999" }
+  }
+
+  queue
+}
+
+// In any order, the jobs end no later than if they ran one at a time after the last shutdown.
+fn Queue.ends_in_calendar(self) -> Bool {
+  var end = 0
+  for shutdown in @cluster.shutdowns { end = max(end, shutdown.end) }
+  for job in @jobs { end = end.checked_add(job.limit) else return false }
+  end <= @calendar.last_minute()
 }
 
 fn significant_lines(text: Str) -> List<Line> {
@@ -56,14 +71,42 @@ fn parse_machines(line: Line) -> Machines {
   parse_count(line, count)
 }
 
+fn parse_now(line: Line) -> Calendar {
+  [_, date, clock] = line.words else fail line.mistake("expected `now DATE TIME`")
+  Calendar { beginning: parse_moment(line, date, clock) }
+}
+
+fn parse_shutdowns(lines: [Line], calendar: Calendar) -> List<Shutdown> {
+  var shutdowns = List<Shutdown>()
+  for line in lines {
+    if line.words[0] != "shutdown" { continue }
+    [_, date, clock, length] =
+      line.words else fail line.mistake("expected `shutdown DATE TIME LENGTH`")
+    start = calendar.minute_of(parse_moment(line, date, clock))
+    minutes = parse_length(line, length)
+    if minutes > calendar.last_minute() - start {
+      fail line.mistake("the shutdown runs past the year 9999")
+    }
+
+    shutdowns.push(Shutdown { start, end: start + minutes })
+  }
+
+  shutdowns
+}
+
+fn parse_moment(line: Line, date: Str, clock: Str) -> Moment {
+  times.parse_moment(date, clock)
+    else fail line.mistake("expected a time such as 2027-01-11 08:00, but found `{date} {clock}`")
+}
+
 fn parse_count(line: Line, word: Str) -> Machines {
   if word.to_int() is some(number) and Machines.of(number) is some(count) { return count }
   fail line.mistake("expected a machine count of 1 or more, but found `{word}`")
 }
 
-fn parse_limit(line: Line, word: Str) -> Limit {
+fn parse_length(line: Line, word: Str) -> Limit {
   if times.parse_length(word) is some(minutes) and Limit.of(minutes) is some(limit) { return limit }
-  fail line.mistake("expected a time limit such as 45m, 4h or 1d12h, but found `{word}`")
+  fail line.mistake("expected a length of time such as 45m, 4h or 1d12h, but found `{word}`")
 }
 
 fn parse_jobs(lines: [Line], cluster: Cluster) -> List<Job> {
@@ -76,7 +119,7 @@ fn parse_jobs(lines: [Line], cluster: Cluster) -> List<Job> {
       name,
       owner,
       machines: parse_count(line, machines),
-      limit: parse_limit(line, limit),
+      limit: parse_length(line, limit),
     }
 
     if job.machines > cluster.machines {

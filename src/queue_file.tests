@@ -1,4 +1,4 @@
-const heading = "machines 8\n"
+const heading = "machines 8\nnow 2027-01-11 08:00\n"
 
 fn mistake_in(text: Str) -> Text {
   _ = parse(text) catch e { return "{e.line else 0}: {e.reason}" }
@@ -35,14 +35,39 @@ test "a mistake in a job is reported with its line" {
   expect mistake_in("\njob a ann -1 1h\n" + heading)
     == "2: expected a machine count of 1 or more, but found `-1`"
   expect mistake_in("job a ann 1 0m\n" + heading)
-    == "1: expected a time limit such as 45m, 4h or 1d12h, but found `0m`"
+    == "1: expected a length of time such as 45m, 4h or 1d12h, but found `0m`"
   expect mistake_in("job a ann 1 1h\njob a bob 1 1h\n" + heading)
     == "2: there's already a job called a, on line 1"
 }
 
 test "a line of an unknown kind is refused, and so is an empty queue" {
-  expect mistake_in("jbo a ann 1 1h") == "1: expected `machines` or `job`, but found `jbo`"
+  expect mistake_in("jbo a ann 1 1h") == "1: `jbo` isn't `machines`, `now`, `shutdown` or `job`"
   expect mistake_in(heading) == "0: there's no `job` line"
+}
+
+test "a shutdown is counted in minutes from now, even if it has begun" {
+  queue =
+    parse(heading + "shutdown 2027-01-12 06:00 8h\nshutdown 2027-01-11 07:30 1h\njob a b 1 1h")
+  expect queue.cluster.shutdowns
+    == [Shutdown { start: 1320, end: 1800 }, Shutdown { start: -30, end: 30 }]
+}
+
+test "a mistake in a date is reported with its line" {
+  expect mistake_in("machines 8") == "0: there's no `now` line"
+  expect mistake_in("machines 8\nnow 08:00") == "2: expected `now DATE TIME`"
+  expect mistake_in(heading + "shutdown 2027-01-12 8h") == "3: expected `shutdown DATE TIME LENGTH`"
+  expect mistake_in(heading + "shutdown 2027-02-30 06:00 8h")
+    == "3: expected a time such as 2027-01-11 08:00, but found `2027-02-30 06:00`"
+}
+
+test "everything has to end within the calendar" {
+  too_long = "0: these jobs might run past the year 9999"
+  late = heading + "shutdown 9999-12-31 22:00 1h\n"
+  expect mistake_in(late + "job a ann 1 59m") == "none"
+  expect mistake_in(late + "job a ann 1 60m") == too_long
+  expect mistake_in(late + "job a ann 1 9223372036854775807m") == too_long
+  expect mistake_in(heading + "shutdown 2027-01-12 06:00 9223372036854775807m")
+    == "3: the shutdown runs past the year 9999"
 }
 
 test "any text is either read or refused" (text: Text) { _ = mistake_in(heading + text) }

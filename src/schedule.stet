@@ -34,6 +34,26 @@ pub fn Schedule.new(cluster: Cluster, take jobs: List<Job>) -> Schedule {
   Schedule { cluster, jobs, bookings: timeline.bookings }
 }
 
+// Says for each rank whether its job starts ahead of its turn, before some job that's above it.
+pub fn Schedule.gap_fillers(self) -> List<Bool> {
+  claim result.size == @bookings.size
+  claim every rank, fills_gap in result {
+    fills_gap == any above in @bookings[..rank] { above.start > @bookings[rank].start }
+  }
+
+  var fillers = List<Bool>(), last_to_start = 0
+  for at, booking in @bookings {
+    invariant last_to_start == 0 or 0 <= last_to_start < at
+    invariant every above in @bookings[..at] { above.start <= @bookings[last_to_start].start }
+
+    is_ahead = booking.start < @bookings[last_to_start].start
+    fillers.push(is_ahead)
+    if not is_ahead { last_to_start = at }
+  }
+
+  fillers
+}
+
 // Jobs never use more machines than exist.
 pub proof fn never_overbooks(schedule: Schedule, minute: Int) {
   claim machines_in_use(schedule.bookings, minute) <= schedule.cluster.machines

@@ -35,6 +35,11 @@ test "shutdowns may overlap, come in any order, and be under way or over" {
   expect starts(4, [(1, 11), (1, 10)], [(50, 90), (-20, 30), (40, 60), (-9, -5)]) == [90, 30]
 }
 
+test "a job fills a gap if it starts before any job above it, and not just alongside one" {
+  expect schedule_of(4, [(2, 60), (1, 60), (4, 60), (1, 30), (1, 30), (1, 5)]).gap_fillers()
+    == [false, false, false, true, true, false]
+}
+
 test "the schedule is the one that trying every minute gives" (sample: Sample) {
   schedule = Schedule.new(sample.cluster(), sample.jobs())
   expect schedule.bookings.map(booking => booking.start)

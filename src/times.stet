@@ -1,4 +1,6 @@
-// Lengths of time, as people read and write them. The program counts in whole minutes.
+// Dates and lengths of time, as people read and write them. The program counts in whole minutes.
+import time
+import zone
 
 pub const hour = 60
 pub const day = 24 * hour
@@ -33,4 +35,32 @@ pub fn length_text(minutes: Int) -> Text {
   }
 
   text
+}
+
+// Reads a date such as 2027-01-11 and a time such as 08:00.
+pub fn parse_moment(date: Str, clock: Str) -> Moment? {
+  if clock.size != "08:00".size { return none }
+  time_of_day = try time.TimeOfDay.parse(clock)
+  (try time.Date.parse(date)).at(time_of_day)
+}
+
+// Converts between dates and minutes since the rehearsal's beginning.
+pub data Calendar { beginning: Moment }
+
+pub fn Calendar.minute_of(self, moment: Moment) -> Int { (moment - @beginning).seconds() / 60 }
+
+// The last minute of the year 9999. No later one can be written as a date.
+pub fn Calendar.last_minute(self) -> Int { @minute_of(Moment.from_ms(time.max_millis)) }
+
+// Every date takes 16 columns. One in a later year gives the year in place of the weekday.
+pub fn Calendar.date_text(self, minute: Int) -> Text {
+  require 0 <= minute <= @last_minute()
+
+  moment = @beginning + 1m * minute
+  is_this_year = time.date(moment).year == time.date(@beginning).year
+  if is_this_year {
+    zone.format("%a %d %b %H:%M", moment)
+  } else {
+    zone.format("%Y-%m-%d %H:%M", moment)
+  }
 }

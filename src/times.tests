@@ -21,3 +21,20 @@ test "a length is written without its empty units" {
 test "a length reads back as it was written" (minutes: Size) {
   expect parse_length(length_text(minutes)) == minutes
 }
+
+fn calendar_from(date: Str, clock: Str) -> Calendar {
+  Calendar { beginning: parse_moment(date, clock) else panic("that's a date") }
+}
+
+test "a minute is shown as a date, with its year if that's a later one" {
+  calendar = calendar_from("2027-12-30", "23:30")
+  expect calendar.date_text(0) == "Thu 30 Dec 23:30"
+  expect calendar.date_text(45) == "Fri 31 Dec 00:15"
+  expect calendar.date_text(day + 30) == "2028-01-01 00:00"
+  expect calendar.date_text(calendar.last_minute()) == "9999-12-31 23:59"
+}
+
+test "a date or a time that doesn't exist isn't read" {
+  expect parse_moment(each("2027-02-29", "11/01/2027", ""), "08:00") is none
+  expect parse_moment("2027-01-11", each("24:00", "08:60", "08", "08:00:30", "")) is none
+}

@@ -3,10 +3,29 @@
 import fcntl
 import os
 import pty
+import re
 import select
 import struct
 import subprocess
 import termios
+
+ROWS, COLUMNS = 40, 120
+
+
+def screen_text(output):
+    """Plays the output on a terminal that knows only how to place the cursor and erase."""
+    cells = [[" "] * COLUMNS for _ in range(ROWS)]
+    row = column = 0
+    for argument, command, char in re.findall(r"\x1b\[([0-?]*)([@-~])|([^\x1b])", output):
+        if command == "H":
+            row, column = (int(number) - 1 for number in argument.split(";"))
+        elif command == "K":
+            start = 0 if argument == "2" else column
+            cells[row][start:] = " " * (COLUMNS - start)
+        elif char and column < COLUMNS:
+            cells[row][column] = char
+            column += 1
+    return "\n".join("".join(line) for line in cells)
 
 
 def rehearse(queue, steps):
@@ -15,16 +34,16 @@ def rehearse(queue, steps):
         file.write(queue)
 
     keyboard, terminal = pty.openpty()
-    fcntl.ioctl(terminal, termios.TIOCSWINSZ, struct.pack("4H", 40, 120, 0, 0))
+    fcntl.ioctl(terminal, termios.TIOCSWINSZ, struct.pack("4H", ROWS, COLUMNS, 0, 0))
     program = subprocess.Popen([os.environ["PROGRAM"], "test.queue"], stdin=terminal, stdout=terminal)
     os.close(terminal)
+    output = b""
     try:
         for keys, expected in steps:
             os.write(keyboard, keys.encode())
-            drawn = b""
-            while expected.encode() not in drawn:
-                assert select.select([keyboard], [], [], 40)[0], f"{keys!r} didn't show {expected!r}"
-                drawn += os.read(keyboard, 65536)
+            while expected not in (screen := screen_text(output.decode(errors="ignore"))):
+                assert select.select([keyboard], [], [], 40)[0], f"no {expected!r} in\n{screen}"
+                output += os.read(keyboard, 65536)
 
         os.write(keyboard, b"q")
         try:
@@ -38,4 +57,5 @@ def rehearse(queue, steps):
         os.close(keyboard)
 
 
-rehearse("machines 4\njob fold ann 3 2h\njob dock bob 4 1h\n", [("", "dock")])
+small = "machines 4\nnow 2027-01-11 08:00\njob fold ann 3 2h\njob dock bob 4 1h\n"
+rehearse(small, [("", "Mon 11 Jan 10:00")])
