@@ -1,6 +1,6 @@
 // Gives each job, in order of rank, the first time at which it fits around the shutdowns and the
 // jobs above it. This is known as conservative backfilling.
-import ./cluster { Booking, Cluster, Job, is_first_fit, machines_free, machines_in_use }
+import ./cluster { Booking, Cluster, Job, fits, is_first_fit, machines_free, machines_in_use }
 import ./timeline { Timeline }
 
 // Whether the job gets all that it asked for, as soon as the bookings above it allow.
@@ -106,4 +106,29 @@ pub proof fn lower_ranks_delay_nothing(one: Schedule, other: Schedule, count: In
     prove is_booked_right(one.cluster, one.bookings[..rank], one.jobs[rank], other.bookings[rank])
     prove one.bookings[rank] == other.bookings[rank]
   }
+}
+
+// A job starts no later for having fewer of the same jobs above it.
+pub proof fn higher_rank_is_no_later(one: Schedule, high: Int, other: Schedule, low: Int) {
+  require one.cluster == other.cluster
+  require 0 <= high < one.jobs.size and high <= low < other.jobs.size
+  require one.bookings[..high] == other.bookings[..high] and one.jobs[high] == other.jobs[low]
+  claim one.bookings[high].start <= other.bookings[low].start
+
+  spec job = one.jobs[high]
+  spec start = other.bookings[low].start
+  spec few = one.bookings[..high]
+  spec many = other.bookings[..low]
+  prove many == few + other.bookings[high..low]
+  prove is_booked_right(one.cluster, many, job, other.bookings[low])
+  prove is_booked_right(one.cluster, few, job, one.bookings[high])
+  prove every minute in start..start + job.limit {
+    machines_free(one.cluster, few, minute) >= job.machines
+  } by {
+    prove machines_in_use(other.bookings[high..low], minute) >= 0
+    prove machines_in_use(few, minute) <= machines_in_use(many, minute)
+    prove machines_free(one.cluster, many, minute) >= job.machines
+  }
+
+  prove fits(one.cluster, few, job.machines, start, start + job.limit)
 }

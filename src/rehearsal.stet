@@ -1,0 +1,118 @@
+// A queue as the user has rearranged it, beside the queue as it was loaded.
+import ./schedule { Schedule }
+
+// A job that no longer starts when it did in the loaded queue. `rank` is its current rank.
+pub data Change { rank: Size, old_start: Int, new_start: Int }
+
+// This is negative for a job that starts sooner.
+pub fn Change.delay(self) -> Int { @new_start - @old_start }
+
+// How much later one owner's delayed jobs start, added up.
+pub data Cost { owner: Text, delay: Int }
+
+pub type Rehearsal {
+  pub readonly loaded: Frozen<Schedule>,
+  pub readonly current: Frozen<Schedule>,
+  // For each rank in `current`, the rank that its job has in `loaded`.
+  pub readonly loaded_ranks: List<Size>,
+}
+  claim @current.cluster == @loaded.cluster
+  claim @current.jobs.size == @loaded.jobs.size and @loaded_ranks.size == @loaded.jobs.size
+  // No job is lost, repeated or altered.
+  claim every rank in @loaded_ranks { rank < @loaded.jobs.size }
+  claim every rank in 0..@loaded.jobs.size { @loaded_ranks.count(each => each == rank) == 1 }
+  claim every rank, job in @current.jobs { job == @loaded.jobs[@loaded_ranks[rank]] }
+
+pub fn Rehearsal.new(loaded: Frozen<Schedule>) -> Rehearsal {
+  claim result.loaded == loaded and result.current == loaded
+
+  Rehearsal {
+    loaded,
+    current: loaded,
+    loaded_ranks: List.filled_by(loaded.jobs.size, rank => rank),
+  }
+}
+
+// Moves the job at one rank to another, and leaves the rest in their order.
+pub fn Rehearsal.with_job_moved(self, from: Size, to: Size) -> Rehearsal {
+  require from < @current.jobs.size and to < @current.jobs.size
+  claim result.loaded == @loaded
+  claim result.current.jobs[to] == @current.jobs[from]
+  claim result.current.jobs.without(to) == @current.jobs.without(from)
+
+  // Moving a job up never makes it start later, and never disturbs the jobs that stay above it.
+  claim if to <= from {
+    result.current.bookings[to].start <= @current.bookings[from].start
+  }
+
+  claim result.current.bookings[..min(from, to)] == @current.bookings[..min(from, to)]
+
+  var jobs = copy @current.jobs, loaded_ranks = copy @loaded_ranks
+  job = jobs.remove(from)
+  jobs.insert(to, job)
+  loaded_rank = loaded_ranks.remove(from)
+  loaded_ranks.insert(to, loaded_rank)
+  moved = Schedule.new(@current.cluster, jobs)
+  proof schedule.lower_ranks_delay_nothing(moved, @current, min(from, to))
+  prove if to <= from { moved.bookings[to].start <= @current.bookings[from].start } by {
+    schedule.higher_rank_is_no_later(moved, to, @current, from)
+  }
+
+  Rehearsal { loaded: @loaded, current: Frozen.of(moved), loaded_ranks }
+}
+
+pub fn Rehearsal.change_at(self, rank: Size) -> Change {
+  require rank < @current.jobs.size
+  claim result.rank == rank and result.new_start == @current.bookings[rank].start
+  claim result.old_start == @loaded.bookings[@loaded_ranks[rank]].start
+
+  Change {
+    rank,
+    old_start: @loaded.bookings[@loaded_ranks[rank]].start,
+    new_start: @current.bookings[rank].start,
+  }
+}
+
+// The longest delay comes first, and the largest gain last.
+pub fn Rehearsal.changes(self) -> List<Change> {
+  // A job is listed once if its start has changed, and otherwise not at all.
+  claim every rank, booking in @current.bookings {
+    result.count(change => change.rank == rank)
+      == if booking.start != @loaded.bookings[@loaded_ranks[rank]].start { 1 } else { 0 }
+  }
+
+  claim every change in result {
+    change.rank < @current.jobs.size
+      and change.old_start == @loaded.bookings[@loaded_ranks[change.rank]].start
+      and change.new_start == @current.bookings[change.rank].start
+  }
+
+  var changes = List<Change>()
+  for at in 0..@current.jobs.size {
+    invariant every rank, booking in @current.bookings {
+      changes.count(change => change.rank == rank)
+        == if rank < at and booking.start != @loaded.bookings[@loaded_ranks[rank]].start {
+          1
+        } else {
+          0
+        }
+    }
+
+    change = @change_at(at)
+    if change.new_start != change.old_start { changes.push(change) }
+  }
+
+  changes.sort_by(change => -change.delay())
+  changes
+}
+
+// Who pays, with the largest cost first. An owner's gains don't cancel their delays.
+pub fn Rehearsal.costs(self) -> List<Cost> {
+  var delays = Map<Text, Int>()
+  for rank, job in @current.jobs {
+    delay = @change_at(rank).delay()
+    if delay > 0 { delays.get_or_insert(job.owner, 0) += delay }
+  }
+
+  delays.map((owner, delay) => Cost { owner, delay }).sorted_by(cost => -cost.delay)
+}

@@ -1,0 +1,63 @@
+import ./cluster { Cluster, Job }
+import ./model { Sample }
+
+// These take turns on one machine, so they start at 0, 10, 30 and 70.
+fn one_at_a_time() -> Rehearsal {
+  jobs: List<Job> = [
+    Job { name: "a", owner: "ann", machines: 1, limit: 10 },
+    Job { name: "b", owner: "bob", machines: 1, limit: 20 },
+    Job { name: "c", owner: "bob", machines: 1, limit: 40 },
+    Job { name: "d", owner: "ann", machines: 1, limit: 80 },
+  ]
+
+  Rehearsal.new(Frozen.of(Schedule.new(Cluster { machines: 1 }, jobs)))
+}
+
+test "a move is compared with the loaded queue, and the longest delay is listed first" {
+  expect one_at_a_time().with_job_moved(2, 1).with_job_moved(1, 0).changes() == [
+    Change { rank: 1, old_start: 0, new_start: 40 },
+    Change { rank: 2, old_start: 10, new_start: 50 },
+    Change { rank: 0, old_start: 30, new_start: 0 },
+  ]
+}
+
+test "moving a job back leaves no changes" {
+  back = one_at_a_time().with_job_moved(3, 0).with_job_moved(0, 3)
+  expect back.changes().is_empty() and back.costs().is_empty()
+}
+
+test "an owner's delays are added up, and a gain doesn't cancel them" {
+  expect one_at_a_time().with_job_moved(3, 0).costs()
+    == [Cost { owner: "bob", delay: 160 }, Cost { owner: "ann", delay: 80 }]
+}
+
+fn starts_by_name(cluster: Cluster, jobs: [Job]) -> Map<Text, Int> {
+  var starts = Map<Text, Int>()
+  for rank, start in model.starts(cluster, jobs) { starts[jobs[rank].name] = start }
+  starts
+}
+
+test "the changes are those that the model finds by name" (sample: Sample, moves: List<(u8, u8)>) {
+  var jobs = sample.jobs()
+  if jobs.is_empty() { return }
+
+  before = starts_by_name(sample.cluster(), jobs)
+  var rehearsal = Rehearsal.new(Frozen.of(Schedule.new(sample.cluster(), jobs)))
+  for (first, second) in moves {
+    (from, to) = (first % jobs.size, second % jobs.size)
+    rehearsal = rehearsal.with_job_moved(from, to)
+    job = jobs.remove(from)
+    jobs.insert(to, job)
+  }
+
+  var expected = Map<Text, (Int, Int)>()
+  for name, start in starts_by_name(sample.cluster(), jobs) {
+    if start != before[name] { expected[name] = (before[name], start) }
+  }
+
+  expect rehearsal.current.jobs == jobs
+  expect expected == Map.of(
+    rehearsal.changes(),
+    change => (jobs[change.rank].name, (change.old_start, change.new_start)),
+  )
+}
