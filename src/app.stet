@@ -1,18 +1,86 @@
 // The state of the interface, and what the user can do to it. It knows nothing about the screen.
 import ./queue_file { Queue }
+import ./rehearsal { Change, Cost, Rehearsal }
 import ./schedule { Schedule }
 import ./times { Calendar }
+
+// What the screen says about a rehearsal, worked out once for each edit and not for each frame.
+pub data Report { changes: List<Change>, costs: List<Cost>, gap_fillers: List<Bool> }
+
+fn report_on(rehearsal: Rehearsal) -> Frozen<Report> {
+  Frozen.of(Report {
+    changes: rehearsal.changes(),
+    costs: rehearsal.costs(),
+    gap_fillers: rehearsal.current.gap_fillers(),
+  })
+}
+
+// Whether the user is holding the selected job, and if so whether they've moved it yet.
+type Grip = empty | lifted | moved
+
+type Earlier { rehearsal: Frozen<Rehearsal>, selected: Size }
 
 // The state is copied for every key, so whatever grows with the queue is Frozen.
 pub type App {
   pub readonly calendar: Calendar,
-  pub readonly schedule: Frozen<Schedule>,
+  pub readonly rehearsal: Frozen<Rehearsal>,
+  pub readonly report: Frozen<Report>,
   // The rank of the selected job.
   pub readonly selected: Size = 0,
+  grip: Grip = :empty,
+  history: List<Earlier> = [],
 }
 
 pub fn App.new(queue: Queue) -> App {
-  App { calendar: queue.calendar, schedule: Frozen.of(Schedule.new(queue.cluster, queue.jobs)) }
+  require not queue.jobs.is_empty()
+
+  rehearsal = Rehearsal.new(Frozen.of(Schedule.new(queue.cluster, queue.jobs)))
+  App { calendar: queue.calendar, report: report_on(rehearsal), rehearsal: Frozen.of(rehearsal) }
 }
 
-pub fn App.select(edit self, rank: Size) { @selected = rank }
+pub fn App.is_carrying(self) -> Bool { @grip is not :empty }
+
+pub fn App.pick_up_or_put_down(edit self) {
+  @grip = if @is_carrying() { :empty } else { :lifted }
+}
+
+// Selects a rank. A job that's being carried goes there too.
+pub fn App.go_to(edit self, rank: Size) {
+  if @is_carrying() { @move_to(rank) } else { @selected = rank }
+}
+
+pub fn App.rush(edit self) { @move_to(0) }
+
+fn App.move_to(edit self, rank: Size) {
+  if rank == @selected { return }
+
+  // However far a job is carried, one undo takes it back.
+  if @grip is not :moved { @remember() }
+  if @grip is :lifted { @grip = :moved }
+  @show(Frozen.of(@rehearsal.with_job_moved(@selected, rank)), rank)
+}
+
+pub fn App.undo(edit self) {
+  // A job that was only lifted is put down, and the edit before it stands.
+  if replace(edit @grip, :empty) is :lifted { return }
+  earlier = @history.pop() else return
+  @show(earlier.rehearsal, earlier.selected)
+}
+
+// Goes back to the queue as it was loaded. This can be undone too.
+pub fn App.reset(edit self) {
+  @grip = :empty
+  if @rehearsal.current.jobs == @rehearsal.loaded.jobs { return }
+  @remember()
+  @show(Frozen.of(Rehearsal.new(@rehearsal.loaded)), @rehearsal.loaded_ranks[@selected])
+}
+
+fn App.remember(edit self) {
+  @history.push(Earlier { rehearsal: @rehearsal, selected: @selected })
+}
+
+fn App.show(edit self, rehearsal: Frozen<Rehearsal>, selected: Size) {
+  @report = report_on(rehearsal)
+  @rehearsal = rehearsal
+  @selected = selected
+}

@@ -1,47 +1,129 @@
 // What the screen shows, and what each key does.
 import extra/term_ui as ui
+import extra/tui { Run, Style }
 import ./app { App }
+import ./rehearsal { Change }
 import ./times
+
+const muted = Style { dim: true }
 
 const queue_columns = [
   ui.TableColumn { title: "Rank", width: :fixed(5), align: :right },
-  ui.TableColumn { title: "Job" },
-  ui.TableColumn { title: "Owner" },
+  ui.TableColumn { title: "Job", width: :weighted(3) },
+  ui.TableColumn { title: "Owner", width: :weighted(2) },
   ui.TableColumn { title: "Machines", width: :fixed(8), align: :right },
   ui.TableColumn { title: "Limit", width: :fixed(9), align: :right },
   ui.TableColumn { title: "Starts", width: :fixed(16) },
-  ui.TableColumn { title: "In gap", width: :fixed(6) },
+  ui.TableColumn { title: "Gap", width: :fixed(3) },
+  ui.TableColumn { title: "Change", width: :fixed(11), align: :right },
 ]
 
 // This runs several times for each key, so it changes the state only inside a handler.
 pub fn show(edit app: App) {
   queue_table(edit app)
-  if ui.is_pressed(:char('q'), help: "quit") { ui.quit() }
+  change_list(app)
+  keys(edit app)
   ui.key_help()
 }
 
+fn keys(edit app: App) {
+  if ui.is_pressed(:char(' '), help: if app.is_carrying() { "put down" } else { "pick up" }) {
+    app.pick_up_or_put_down()
+    ui.focus("queue")
+  }
+
+  if app.is_carrying() and ui.is_pressed(:escape, help: "put back") { app.undo() }
+  if ui.is_pressed(:char('t'), help: "to top") { app.rush() }
+  if ui.is_pressed(:char('u'), help: "undo") { app.undo() }
+  if ui.is_pressed(:char('r'), help: "reset") { app.reset() }
+  if ui.is_pressed(:char('q'), help: "quit") { ui.quit() }
+}
+
+// A title on a rule. It takes one row where a panel's border takes two, which 24 rows can't spare.
+fn heading(title: Str, has_focus: Bool = false) {
+  ui.canvas(height: :fixed(1), (edit frame) => {
+    frame.put(0, 0, "─".repeat(frame.columns), muted)
+    frame.put(1, 0, " {title} ", if has_focus { ui.theme().focus } else { Style { bold: true } })
+  })
+}
+
 fn queue_table(edit app: App) {
-  fillers = app.schedule.gap_fillers()
+  count = app.rehearsal.current.jobs.size
   rank = ui.table_list(
     "queue",
     queue_columns,
-    app.schedule.jobs.size,
+    count,
     app.selected,
+    height: :weighted(3),
     (row, column) => {
-      job = app.schedule.jobs[row]
-      text = match column {
-        0 => "{row + 1}"
-        1 => job.name
-        2 => job.owner
-        3 => "{job.machines}"
-        4 => times.length_text(job.limit)
-        5 => app.calendar.date_text(app.schedule.bookings[row].start)
-        else => if fillers[row] { "yes" } else { "" }
-      }
-
-      ui.label(text, align: queue_columns[column].align)
+      cell = queue_cell(app, row, column)
+      ui.label(cell.text, style: cell.style, align: queue_columns[column].align)
     },
   )
 
-  app.select(rank)
+  if rank != app.selected { app.go_to(rank) }
+}
+
+fn queue_cell(app: App, rank: Size, column: Size) -> Run {
+  job = app.rehearsal.current.jobs[rank]
+  change = app.rehearsal.change_at(rank)
+  is_carried = app.is_carrying() and rank == app.selected
+  match column {
+    0 => Run { text: "{rank + 1}" }
+    1 if is_carried => Run { text: "↕ {job.name}", style: Style { bold: true } }
+    1 => Run { text: job.name }
+    2 => Run { text: job.owner }
+    3 => Run { text: "{job.machines}" }
+    4 => Run { text: times.length_text(job.limit) }
+    5 => Run { text: app.calendar.date_text(change.new_start) }
+    6 => Run { text: if app.report.gap_fillers[rank] { "yes" } else { "" } }
+    else => delay_run(change.delay())
+  }
+}
+
+fn delay_run(delay: Int) -> Run {
+  if delay == 0 { return Run { text: "" } }
+  length = times.length_text(delay.abs())
+  if delay > 0 {
+    Run { text: "+{length}", style: Style { color: :red } }
+  } else {
+    Run { text: "-{length}", style: Style { color: :green } }
+  }
+}
+
+fn change_list(app: App) {
+  changes = app.report.changes
+  if changes.is_empty() {
+    heading("Changed starts")
+    return ui.column(height: :weighted(2), () => {
+      ui.label(
+        " None so far. Select a job and press t to rush it, or Space to pick it up.",
+        style: muted,
+      )
+    })
+  }
+
+  later = changes.count(change => change.delay() > 0)
+  heading("Changed starts: {later} later, {changes.size - later} sooner", ui.has_focus("changes"))
+  ui.column(height: :weighted(2), () => {
+    who_pays(app)
+    ui.scroll_list("changes", changes.size, at => change_row(app, changes[at]))
+  })
+}
+
+fn who_pays(app: App) {
+  costs = app.report.costs.map(cost => "{cost.owner} +{times.length_text(cost.delay)}")
+  ui.label(" Who pays: {if costs.is_empty() { "nobody" } else { costs.join(", ") }}")
+}
+
+fn change_row(app: App, change: Change) {
+  job = app.rehearsal.current.jobs[change.rank]
+  delay = delay_run(change.delay())
+  ui.row(gap: 1, padding: (1, 0), () => {
+    ui.label(job.name, width: :weighted(3))
+    ui.label(job.owner, width: :weighted(2))
+    ui.label(app.calendar.date_text(change.old_start), style: muted)
+    ui.label("→ {app.calendar.date_text(change.new_start)}")
+    ui.label(delay.text, style: delay.style, align: :right, width: :fixed(11))
+  })
 }

@@ -2,7 +2,10 @@
 import extra/tui { Frame }
 import ./queue_file
 
+const up = "\x1b[A"
 const down = "\x1b[B"
+const end = "\x1b[F"
+const escape = "\x1b"
 
 const small_queue = """
   machines 4
@@ -16,7 +19,7 @@ const small_queue = """
 
 fn frame_after(keys: Str) -> Frame {
   var app = App.new(queue_file.parse(small_queue)), session = ui.Session.new((80, 24))
-  session.send_keys(keys)
+  session.send_keys(keys, uses_alt: false)
   session.render((edit provider) => with ui.View = edit provider { show(edit app) })
 }
 
@@ -38,4 +41,52 @@ test "the queue is listed in order of rank, with each start and whether it's in 
 
 test "the arrows select a job" {
   expect selection_after(down + down) == "3 long cat 1 5h Mon 11 Jan 13:00"
+}
+
+test "t rushes a job, and the screen says who pays" {
+  expect selection_after(down + "t") == "1 wide bob 4 3h Mon 11 Jan 08:00 -2h"
+  expect screen_after(down + "t").contains("Changed starts: 2 later, 2 sooner")
+  expect screen_after(down + "t").contains(squeezed("""
+    Who pays: ann +8h
+    quick ann Mon 11 Jan 08:00 → Mon 11 Jan 13:00 +5h
+    first ann Mon 11 Jan 08:00 → Mon 11 Jan 11:00 +3h
+    wide  bob Mon 11 Jan 10:00 → Mon 11 Jan 08:00 -2h
+    long  cat Mon 11 Jan 13:00 → Mon 11 Jan 11:00 -2h
+    """))
+}
+
+test "a job that's picked up moves with the arrows until it's put down" {
+  expect selection_after(" " + down).starts_with("2 ↕ first")
+  expect selection_after(" " + end + up).starts_with("3 ↕ first")
+  expect selection_after(" " + down + " " + down).starts_with("3 long")
+}
+
+test "one undo, or Esc, takes back a whole carry" {
+  expect screen_after(" " + down + down + each(" u", "u", escape)) == screen_after("")
+}
+
+test "putting back a job that was only lifted leaves the edit before it" {
+  expect screen_after(down + "t " + escape) == screen_after(down + "t")
+}
+
+test "r goes back to the loaded queue with the same job selected, and can be undone" {
+  expect screen_after(end + "t" + end + "tr") == screen_after(down + down)
+  expect screen_after(down + "trru") == screen_after(down + "t")
+}
+
+test "a key that changes nothing leaves nothing to undo" {
+  expect screen_after(down + "ttu") == screen_after(down)
+  expect screen_after("tru") == screen_after("")
+}
+
+test "after any keys, undoing everything gives the loaded queue" (choices: List<u8>) {
+  var app = App.new(queue_file.parse(small_queue)), session = ui.Session.new((80, 24))
+  for choice in choices.first_items(30) {
+    _ = session.render((edit provider) => with ui.View = edit provider { show(edit app) })
+    events = session.active_events().filter(event => event is not :key(:char('q'), _))
+    session.send_event(events[choice % events.size])
+  }
+
+  for _ in 0..=choices.size { app.undo() }
+  expect app.rehearsal.current.jobs == app.rehearsal.loaded.jobs and app.report.changes.is_empty()
 }

@@ -58,4 +58,4 @@ def rehearse(queue, steps):
 
 
 small = "machines 4\nnow 2027-01-11 08:00\njob fold ann 3 2h\njob dock bob 4 1h\n"
-rehearse(small, [("", "Mon 11 Jan 10:00")])
+rehearse(small, [("", "Mon 11 Jan 10:00"), ("\x1b[Bt", "Who pays: ann +1h")])
