@@ -18,6 +18,9 @@ pub data Job { name: Text, owner: Text, machines: Machines, limit: Limit }
 // The machines that are set aside for a job, for the whole of its time limit.
 pub data Booking { start: Int, end: Int, machines: Machines }
 
+// A shorter time limit for a job, and the start that the job would get with it.
+pub data Offer { limit: Limit, start: Int }
+
 pub spec fn is_down(shutdowns: [Shutdown], minute: Int) -> Bool {
   any shutdown in shutdowns { shutdown.start <= minute < shutdown.end }
 }
@@ -55,4 +58,38 @@ pub spec fn is_first_fit(
     and every sooner in 0..start {
       not fits(cluster, bookings, machines, sooner, sooner + limit)
     }
+}
+
+// Whether each offer's limit is below `limit`, and gives just the start that the offer shows, which
+// is before `start`.
+pub spec fn are_true_offers(
+  cluster: Cluster,
+  bookings: [Booking],
+  machines: Int,
+  limit: Int,
+  start: Int,
+  offers: [Offer],
+) -> Bool {
+  every offer in offers {
+    offer.limit < limit
+      and offer.start < start
+      and is_first_fit(cluster, bookings, machines, offer.limit, offer.start)
+  }
+}
+
+// Whether every gap before `start` is matched by an offer that starts as soon and lasts as long.
+pub spec fn misses_no_gap(
+  cluster: Cluster,
+  bookings: [Booking],
+  machines: Int,
+  start: Int,
+  offers: [Offer],
+) -> Bool {
+  every sooner in 0..start {
+    every length: Limit {
+      if fits(cluster, bookings, machines, sooner, sooner + length) {
+        any offer in offers { offer.start <= sooner and offer.limit >= length }
+      }
+    }
+  }
 }

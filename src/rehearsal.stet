@@ -1,4 +1,5 @@
 // A queue as the user has rearranged it, beside the queue as it was loaded.
+import ./cluster { Job }
 import ./schedule { Schedule }
 
 // A job that no longer starts when it did in the loaded queue. `rank` is its current rank.
@@ -10,6 +11,10 @@ pub fn Change.delay(self) -> Int { @new_start - @old_start }
 // How much later one owner's delayed jobs start, added up.
 pub data Cost { owner: Text, delay: Int }
 
+spec fn is_same_job(job: Job, loaded: Job) -> Bool {
+  job == Job { ..loaded, limit: job.limit } and job.limit <= loaded.limit
+}
+
 pub type Rehearsal {
   pub readonly loaded: Frozen<Schedule>,
   pub readonly current: Frozen<Schedule>,
@@ -18,10 +23,10 @@ pub type Rehearsal {
 }
   claim @current.cluster == @loaded.cluster
   claim @current.jobs.size == @loaded.jobs.size and @loaded_ranks.size == @loaded.jobs.size
-  // No job is lost, repeated or altered.
+  // No job is lost or repeated, and all that can change in one is that its limit is cut.
   claim every rank in @loaded_ranks { rank < @loaded.jobs.size }
   claim every rank in 0..@loaded.jobs.size { @loaded_ranks.count(each => each == rank) == 1 }
-  claim every rank, job in @current.jobs { job == @loaded.jobs[@loaded_ranks[rank]] }
+  claim every rank, job in @current.jobs { is_same_job(job, @loaded.jobs[@loaded_ranks[rank]]) }
 
 pub fn Rehearsal.new(loaded: Frozen<Schedule>) -> Rehearsal {
   claim result.loaded == loaded and result.current == loaded
@@ -59,6 +64,26 @@ pub fn Rehearsal.with_job_moved(self, from: Size, to: Size) -> Rehearsal {
   }
 
   Rehearsal { loaded: @loaded, current: Frozen.of(moved), loaded_ranks }
+}
+
+// Gives a job the time limit of one of its offers, and schedules the whole queue again.
+pub fn Rehearsal.with_offer_taken(self, rank: Size, choice: Size) -> Rehearsal {
+  require rank < @current.jobs.size and choice < @current.offers[rank].size
+  claim result.loaded == @loaded and result.loaded_ranks == @loaded_ranks
+  claim result.current.jobs[rank].limit == @current.offers[rank][choice].limit
+  claim result.current.jobs.without(rank) == @current.jobs.without(rank)
+
+  // The suggested limit really produces the start shown, which is sooner, and no job above moves.
+  claim result.current.bookings[rank].start == @current.offers[rank][choice].start
+  claim result.current.bookings[rank].start < @current.bookings[rank].start
+  claim result.current.bookings[..rank] == @current.bookings[..rank]
+
+  offer = @current.offers[rank][choice]
+  var jobs = copy @current.jobs
+  jobs[rank].limit = offer.limit
+  shortened = Schedule.new(@current.cluster, jobs)
+  proof schedule.offer_is_kept(@current, shortened, rank, offer)
+  Rehearsal { ..self, current: Frozen.of(shortened) }
 }
 
 pub fn Rehearsal.change_at(self, rank: Size) -> Change {

@@ -1,4 +1,4 @@
-import ./cluster { Cluster, Job }
+import ./cluster { Cluster, Shutdown }
 import ./model { Sample }
 
 // These take turns on one machine, so they start at 0, 10, 30 and 70.
@@ -29,6 +29,19 @@ test "moving a job back leaves no changes" {
 test "an owner's delays are added up, and a gain doesn't cancel them" {
   expect one_at_a_time().with_job_moved(3, 0).costs()
     == [Cost { owner: "bob", delay: 160 }, Cost { owner: "ann", delay: 80 }]
+}
+
+test "a job that takes an offer can push back a job below it" {
+  jobs: List<Job> = [
+    Job { name: "long", owner: "ann", machines: 1, limit: 90 },
+    Job { name: "short", owner: "bob", machines: 1, limit: 20 },
+  ]
+
+  cluster = Cluster { machines: 1, shutdowns: [Shutdown { start: 60, end: 100 }] }
+  expect Rehearsal.new(Frozen.of(Schedule.new(cluster, jobs))).with_offer_taken(0, 0).changes() == [
+    Change { rank: 1, old_start: 0, new_start: 100 },
+    Change { rank: 0, old_start: 100, new_start: 0 },
+  ]
 }
 
 fn starts_by_name(cluster: Cluster, jobs: [Job]) -> Map<Text, Int> {

@@ -1,6 +1,9 @@
 // Gives each job, in order of rank, the first time at which it fits around the shutdowns and the
 // jobs above it. This is known as conservative backfilling.
-import ./cluster { Booking, Cluster, Job, fits, is_first_fit, machines_free, machines_in_use }
+import ./cluster {
+  Booking, Cluster, Job, Offer, are_true_offers, fits, is_first_fit, machines_free, machines_in_use,
+  misses_no_gap,
+}
 import ./timeline { Timeline }
 
 // Whether the job gets all that it asked for, as soon as the bookings above it allow.
@@ -10,28 +13,47 @@ spec fn is_booked_right(cluster: Cluster, above: [Booking], job: Job, booking: B
     and is_first_fit(cluster, above, job.machines, job.limit, booking.start)
 }
 
+spec fn are_right_offers(
+  cluster: Cluster,
+  above: [Booking],
+  job: Job,
+  start: Int,
+  offers: [Offer],
+) -> Bool {
+  are_true_offers(cluster, above, job.machines, job.limit, start, offers)
+    and misses_no_gap(cluster, above, job.machines, start, offers)
+}
+
 // The lists are in order of rank, the highest first.
 pub type Schedule {
   pub readonly cluster: Cluster,
   pub readonly jobs: List<Job>,
   pub readonly bookings: List<Booking>,
+  // The shorter limits that would let each job start sooner, with the smallest cut last.
+  pub readonly offers: List<List<Offer>>,
 }
-  claim @bookings.size == @jobs.size
+  claim @bookings.size == @jobs.size and @offers.size == @jobs.size
   // No job waits when there's a gap that it could have used.
   claim every rank, job in @jobs {
     is_booked_right(@cluster, @bookings[..rank], job, @bookings[rank])
+  }
+  // Every offer is true, and no better one is left out.
+  claim every rank, job in @jobs {
+    are_right_offers(@cluster, @bookings[..rank], job, @bookings[rank].start, @offers[rank])
   }
 
 pub fn Schedule.new(cluster: Cluster, take jobs: List<Job>) -> Schedule {
   claim result.cluster == cluster and result.jobs == jobs
 
-  var timeline = Timeline.new(cluster)
+  var timeline = Timeline.new(cluster), offers = List<List<Offer>>()
   for job in jobs {
-    start = timeline.first_fit(job.machines, job.limit)
+    placement = timeline.place(job.machines, job.limit)
+    start = placement.start
+    offers.push(placement.offers)
     timeline.book(Booking { start, end: start + job.limit, machines: job.machines })
   }
 
-  Schedule { cluster, jobs, bookings: timeline.bookings }
+  Schedule { cluster, jobs, bookings: timeline.bookings, offers }
 }
 
 // Says for each rank whether its job starts ahead of its turn, before some job that's above it.
@@ -131,4 +153,19 @@ pub proof fn higher_rank_is_no_later(one: Schedule, high: Int, other: Schedule, 
   }
 
   prove fits(one.cluster, few, job.machines, start, start + job.limit)
+}
+
+// A job that takes an offer's limit gets that offer's start.
+pub proof fn offer_is_kept(before: Schedule, after: Schedule, rank: Int, offer: Offer) {
+  require 0 <= rank < min(before.jobs.size, after.jobs.size) and before.offers[rank].has(offer)
+  require after.cluster == before.cluster and after.jobs[..rank] == before.jobs[..rank]
+  require after.jobs[rank] == Job { ..before.jobs[rank], limit: offer.limit }
+  claim after.bookings[..rank] == before.bookings[..rank]
+  claim after.bookings[rank].start == offer.start
+  claim offer.start < before.bookings[rank].start and offer.limit < before.jobs[rank].limit
+
+  lower_ranks_delay_nothing(before, after, rank)
+  spec above = before.bookings[..rank]
+  prove is_first_fit(before.cluster, above, before.jobs[rank].machines, offer.limit, offer.start)
+  prove is_booked_right(before.cluster, above, after.jobs[rank], after.bookings[rank])
 }

@@ -45,3 +45,30 @@ test "the schedule is the one that trying every minute gives" (sample: Sample) {
   expect schedule.bookings.map(booking => booking.start)
     == model.starts(sample.cluster(), sample.jobs())
 }
+
+test "a job is offered each gap that's longer than all of those before it" {
+  shutdowns: List<(Int, Int)> = [(10, 20), (25, 30), (40, 50), (80, 90)]
+  expect schedule_of(4, [(1, 31)], shutdowns).offers[0]
+    == [Offer { limit: 10, start: 0 }, Offer { limit: 30, start: 50 }]
+}
+
+test "a job that waits only for machines is offered nothing" {
+  expect schedule_of(4, [(3, 60), (2, 60)]).offers.all(offers => offers.is_empty())
+}
+
+test "the offers are those that trying every shorter limit gives" (sample: Sample, pick: u8) {
+  var jobs = sample.jobs()
+  if jobs.is_empty() { return }
+
+  rank = pick % jobs.size
+  schedule = Schedule.new(sample.cluster(), jobs)
+  var expected = List<Offer>(), soonest = schedule.bookings[rank].start
+  for limit in reverse 1..schedule.jobs[rank].limit {
+    jobs[rank].limit = limit
+    start = model.starts(sample.cluster(), jobs)[rank]
+    if start < soonest { expected.insert(0, Offer { limit, start }) }
+    soonest = min(soonest, start)
+  }
+
+  expect schedule.offers[rank] == expected
+}

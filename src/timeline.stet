@@ -1,5 +1,8 @@
 // How many machines are free at each time, as jobs are booked one after another.
-import ./cluster { Booking, Cluster, Limit, Machines, fits, is_down, is_first_fit, machines_free }
+import ./cluster {
+  Booking, Cluster, Limit, Machines, Offer, are_true_offers, fits, is_down, is_first_fit,
+  machines_free, misses_no_gap,
+}
 
 const forever = Int.max_value()
 
@@ -115,32 +118,55 @@ fn cut(edit spans: List<Span>, time: Int) {
   spans.insert(at + 1, later)
 }
 
-pub fn Timeline.first_fit(self, machines: Machines, limit: Limit) -> Int {
-  claim is_first_fit(@cluster, @bookings, machines, limit, result)
+// The offers are in order of time, and each allows a longer limit than the one before it.
+pub data Placement { start: Int, offers: List<Offer> }
 
-  var gap_start = 0
+// Finds the first gap that's long enough for a job. The gaps that it passes on the way are what a
+// shorter limit could use.
+pub fn Timeline.place(self, machines: Machines, limit: Limit) -> Placement {
+  claim is_first_fit(@cluster, @bookings, machines, limit, result.start)
+  claim are_true_offers(@cluster, @bookings, machines, limit, result.start, result.offers)
+  claim misses_no_gap(@cluster, @bookings, machines, result.start, result.offers)
+
+  var gap_start = 0, longest_gap = 0, offers = List<Offer>()
   for at, span in @spans {
     spec reached = if at == 0 { 0 } else { @spans[at - 1].end }
 
-    invariant 0 <= gap_start <= reached and reached - gap_start < limit
+    invariant 0 <= gap_start <= reached and reached - gap_start < limit and 0 <= longest_gap < limit
     invariant fits(@cluster, @bookings, machines, gap_start, reached)
     invariant every sooner in 0..gap_start {
-      not fits(@cluster, @bookings, machines, sooner, sooner + limit)
+      not fits(@cluster, @bookings, machines, sooner, sooner + longest_gap + 1)
     }
+
+    invariant longest_gap == 0 or any offer in offers { offer.limit == longest_gap }
+    invariant are_true_offers(@cluster, @bookings, machines, limit, gap_start, offers)
+    invariant misses_no_gap(@cluster, @bookings, machines, gap_start, offers)
 
     prove span.start == reached and is_accurate(span, @cluster, @bookings)
     prove span.free == machines_free(@cluster, @bookings, span.start)
-    if span.free < machines {
-      prove every sooner in gap_start..span.end {
-        not fits(@cluster, @bookings, machines, sooner, sooner + limit)
-      } by {
-        prove machines_free(@cluster, @bookings, max(sooner, span.start)) < machines
-      }
-
-      gap_start = span.end
-    } else if span.end - gap_start >= limit {
-      return gap_start
+    if span.free >= machines {
+      if span.end - gap_start >= limit { return Placement { start: gap_start, offers } }
+      continue
     }
+
+    // A job that's short enough for this gap goes to an earlier one instead, unless this is the
+    // longest so far.
+    gap = span.start - gap_start
+    prove every sooner in gap_start..span.end {
+      every length: Limit {
+        if fits(@cluster, @bookings, machines, sooner, sooner + length) { length <= gap }
+      }
+    } by {
+      prove machines_free(@cluster, @bookings, max(sooner, span.start)) < machines
+    }
+
+    if gap > longest_gap {
+      prove is_first_fit(@cluster, @bookings, machines, gap, gap_start)
+      offers.push(Offer { limit: gap, start: gap_start })
+      longest_gap = gap
+    }
+
+    gap_start = span.end
   }
 
   panic("a job that can never run is refused when the queue is loaded")
