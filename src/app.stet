@@ -1,4 +1,5 @@
 // The state of the interface, and what the user can do to it. It knows nothing about the screen.
+import ./cluster { Offer }
 import ./queue_file { Queue }
 import ./rehearsal { Change, Cost, Rehearsal }
 import ./schedule { Schedule }
@@ -58,6 +59,22 @@ fn App.move_to(edit self, rank: Size) {
   if @grip is not :moved { @remember() }
   if @grip is :lifted { @grip = :moved }
   @show(Frozen.of(@rehearsal.with_job_moved(@selected, rank)), rank)
+}
+
+// The selected job's offers, with the smallest cut first.
+pub fn App.offers(self) -> List<Offer> { @rehearsal.current.offers[@selected].reversed() }
+
+// `choice` is a position in `offers()`.
+pub fn App.take_offer(edit self, choice: Size) {
+  require choice < @offers().size
+  claim @selected == old @selected
+  claim @rehearsal.current.jobs[@selected].limit == (old self).offers()[choice].limit
+  claim @rehearsal.current.bookings[@selected].start == (old self).offers()[choice].start
+
+  @grip = :empty
+  @remember()
+  shortened = @rehearsal.with_offer_taken(@selected, @offers().size - 1 - choice)
+  @show(Frozen.of(shortened), @selected)
 }
 
 pub fn App.undo(edit self) {

@@ -2,10 +2,15 @@
 import extra/term_ui as ui
 import extra/tui { Run, Style }
 import ./app { App }
+import ./cluster { Offer }
 import ./rehearsal { Change }
 import ./times
 
 const muted = Style { dim: true }
+const bold = Style { bold: true }
+
+// A narrower screen leaves out the queue's last column.
+const wide_columns = 100
 
 const queue_columns = [
   ui.TableColumn { title: "Rank", width: :fixed(5), align: :right },
@@ -16,14 +21,18 @@ const queue_columns = [
   ui.TableColumn { title: "Starts", width: :fixed(16) },
   ui.TableColumn { title: "Gap", width: :fixed(3) },
   ui.TableColumn { title: "Change", width: :fixed(11), align: :right },
+  ui.TableColumn { title: "Sooner with", width: :fixed(11), align: :right },
 ]
 
 // This runs several times for each key, so it changes the state only inside a handler.
 pub fn show(edit app: App) {
-  queue_table(edit app)
-  change_list(app)
-  keys(edit app)
-  ui.key_help()
+  ui.with_size((columns, rows) => {
+    queue_table(edit app, columns >= wide_columns)
+    offer_list(edit app, if rows < 30 { 2 } else { 3 })
+    change_list(app)
+    keys(edit app)
+    ui.key_help()
+  })
 }
 
 fn keys(edit app: App) {
@@ -43,15 +52,15 @@ fn keys(edit app: App) {
 fn heading(title: Str, has_focus: Bool = false) {
   ui.canvas(height: :fixed(1), (edit frame) => {
     frame.put(0, 0, "─".repeat(frame.columns), muted)
-    frame.put(1, 0, " {title} ", if has_focus { ui.theme().focus } else { Style { bold: true } })
+    frame.put(1, 0, " {title} ", if has_focus { ui.theme().focus } else { bold })
   })
 }
 
-fn queue_table(edit app: App) {
+fn queue_table(edit app: App, is_wide: Bool) {
   count = app.rehearsal.current.jobs.size
   rank = ui.table_list(
     "queue",
-    queue_columns,
+    queue_columns[..if is_wide { queue_columns.size } else { queue_columns.size - 1 }],
     count,
     app.selected,
     height: :weighted(3),
@@ -67,17 +76,23 @@ fn queue_table(edit app: App) {
 fn queue_cell(app: App, rank: Size, column: Size) -> Run {
   job = app.rehearsal.current.jobs[rank]
   change = app.rehearsal.change_at(rank)
+  is_cut = job.limit < app.rehearsal.loaded.jobs[app.rehearsal.loaded_ranks[rank]].limit
   is_carried = app.is_carrying() and rank == app.selected
   match column {
     0 => Run { text: "{rank + 1}" }
-    1 if is_carried => Run { text: "↕ {job.name}", style: Style { bold: true } }
+    1 if is_carried => Run { text: "↕ {job.name}", style: bold }
     1 => Run { text: job.name }
     2 => Run { text: job.owner }
     3 => Run { text: "{job.machines}" }
+    4 if is_cut => Run { text: "*{times.length_text(job.limit)}", style: Style { color: :yellow } }
     4 => Run { text: times.length_text(job.limit) }
     5 => Run { text: app.calendar.date_text(change.new_start) }
     6 => Run { text: if app.report.gap_fillers[rank] { "yes" } else { "" } }
-    else => delay_run(change.delay())
+    7 => delay_run(change.delay())
+    else => {
+      offer = app.rehearsal.current.offers[rank].last() else return Run { text: "" }
+      Run { text: times.length_text(offer.limit), style: muted }
+    }
   }
 }
 
@@ -89,6 +104,45 @@ fn delay_run(delay: Int) -> Run {
   } else {
     Run { text: "-{length}", style: Style { color: :green } }
   }
+}
+
+// Taking the last offer that's shown brings up the deeper cuts, so all of them can be reached.
+fn offer_list(edit app: App, rows: Size) {
+  name = app.rehearsal.current.jobs[app.selected].name
+  offers = app.offers()
+  more = if offers.size > rows { " ({rows} of {offers.size}: take one to see more)" } else { "" }
+  heading("Shorter limits for {name}{more}")
+  ui.column(height: :fixed(rows), padding: (1, 0), () => {
+    if offers.is_empty() { ui.label(why_no_offers(app), style: muted) }
+    for choice, offer in offers.first_items(rows) { offer_row(app, choice + 1, offer) }
+  })
+
+  for choice in 0..min(offers.size, rows) {
+    if ui.is_pressed(:char(Char(u8('1' + choice)))) { app.take_offer(choice) }
+  }
+}
+
+fn why_no_offers(app: App) -> Str {
+  if app.rehearsal.current.bookings[app.selected].start == 0 {
+    "It starts now."
+  } else {
+    "None would help. Enough machines aren't free any sooner."
+  }
+}
+
+fn offer_row(app: App, key: Int, offer: Offer) {
+  gain = app.rehearsal.current.bookings[app.selected].start - offer.start
+  ui.styled_text(
+    runs: [
+      Run { text: "Press {key}: ", style: muted },
+      Run { text: "with a limit of " },
+      Run { text: times.length_text(offer.limit), style: Style { color: :yellow, bold: true } },
+      Run { text: " it starts " },
+      Run { text: app.calendar.date_text(offer.start), style: bold },
+      Run { text: ", {times.length_text(gain)} sooner" },
+    ],
+    wraps: false,
+  )
 }
 
 fn change_list(app: App) {

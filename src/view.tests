@@ -17,8 +17,8 @@ const small_queue = """
   job quick ann 1 1h
   """
 
-fn frame_after(keys: Str) -> Frame {
-  var app = App.new(queue_file.parse(small_queue)), session = ui.Session.new((80, 24))
+fn frame_after(keys: Str, queue: Str = small_queue, columns: Int = 80) -> Frame {
+  var app = App.new(queue_file.parse(queue)), session = ui.Session.new((columns, 24))
   session.send_keys(keys, uses_alt: false)
   session.render((edit provider) => with ui.View = edit provider { show(edit app) })
 }
@@ -26,7 +26,9 @@ fn frame_after(keys: Str) -> Frame {
 // Reduces each run of spaces to one, so that a test doesn't depend on the widths of columns.
 fn squeezed(text: Str) -> Text { text.words().list().join(" ") }
 
-fn screen_after(keys: Str) -> Text { squeezed(frame_after(keys).text()) }
+fn screen_after(keys: Str, queue: Str = small_queue) -> Text {
+  squeezed(frame_after(keys, queue).text())
+}
 
 fn selection_after(keys: Str) -> Text { squeezed(ui.highlighted_text(frame_after(keys))) }
 
@@ -77,6 +79,41 @@ test "r goes back to the loaded queue with the same job selected, and can be und
 test "a key that changes nothing leaves nothing to undo" {
   expect screen_after(down + "ttu") == screen_after(down)
   expect screen_after("tru") == screen_after("")
+}
+
+test "a suggested limit gives the start shown, and can be undone" {
+  expect screen_after(down + down)
+    .contains("Press 1: with a limit of 2h it starts Mon 11 Jan 08:00, 5h sooner")
+  expect selection_after(down + down + "1") == "3 long cat 1 *2h Mon 11 Jan 08:00 yes -5h"
+  expect screen_after(down + down + "1").contains("Who pays: ann +5h")
+  expect screen_after(down + down + "1" + each("u", "r")) == screen_after(down + down)
+}
+
+test "a job with no offer says why, and a digit does nothing" {
+  expect screen_after("").contains("It starts now.")
+  expect screen_after(down).contains("None would help.")
+  expect screen_after(down + "1") == screen_after(down)
+}
+
+test "the smallest cut comes first, and taking one brings up those that didn't fit" {
+  queue = """
+    machines 1
+    now 2027-01-11 00:00
+    shutdown 2027-01-11 01:00 1h
+    shutdown 2027-01-11 04:00 1h
+    shutdown 2027-01-11 08:00 1h
+    job slow ann 1 4h
+    """
+  expect screen_after("", queue).contains("(2 of 3: take one to see more)")
+  expect screen_after("", queue).contains("Press 1: with a limit of 3h it starts Mon 11 Jan 05:00")
+  expect screen_after("3", queue) == screen_after("", queue)
+  expect screen_after("2", queue).contains("1 slow ann 1 *2h Mon 11 Jan 02:00")
+  expect screen_after("21", queue).contains("1 slow ann 1 *1h Mon 11 Jan 00:00")
+}
+
+test "a wide screen gives each job's smallest cut in the queue" {
+  expect squeezed(frame_after("", columns: 100).text())
+    .contains("long cat 1 5h Mon 11 Jan 13:00 2h")
 }
 
 test "after any keys, undoing everything gives the loaded queue" (choices: List<u8>) {
