@@ -1,0 +1,80 @@
+import ./cluster { Cluster, Job, Shutdown }
+import ./model { Sample }
+import ./packing
+
+fn chart_of(
+  schedule: Schedule,
+  selected: Size,
+  columns: Size,
+  rows: Size,
+  zoom: Size = 0,
+) -> Chart {
+  end = schedule.bookings.map(booking => booking.end).max() else panic("there's a job")
+  window = Window.new(end, columns, zoom, schedule.bookings[selected].start)
+  Chart.new(
+    schedule,
+    packing.pack(schedule.cluster.machines, schedule.bookings),
+    selected,
+    window,
+    rows,
+  )
+}
+
+// Draws the top row first, with each job as its rank.
+fn picture(chart: Chart) -> List<Text> {
+  chart.rows.reversed().map(
+    row => row
+      .map(cell => match cell {
+        :idle => "."
+        :down => "#"
+        :job(rank) => "{rank}"
+      })
+      .join("")
+  )
+}
+
+fn schedule_of(cluster: Cluster, jobs: [(Int, Int)]) -> Schedule {
+  Schedule.new(cluster, jobs.map(((machines, limit)) => Job {
+    name: "job",
+    owner: "ann",
+    machines,
+    limit,
+  }))
+}
+
+test "a small job is seen in the hole that it fills" {
+  cluster = Cluster { machines: 3, shutdowns: [Shutdown { start: 60, end: 80 }] }
+  schedule = schedule_of(cluster, [(2, 30), (3, 20), (1, 40), (1, 20)])
+  expect picture(chart_of(schedule, 0, 12, 3)) == ["33.11.##....", "00011.##....", "00011.##2222"]
+}
+
+test "a tiny job takes an idle cell, and another job's only while it's selected" {
+  schedule = schedule_of(Cluster { machines: 100 }, [(50, 400), (1, 1), (99, 100), (1, 1)])
+  expect picture(chart_of(schedule, 0, 5, 2)) == ["1...2", "00002"]
+  expect picture(chart_of(schedule, 3, 5, 2)) == ["3...2", "00002"]
+}
+
+test "a shutdown is seen however short it is" {
+  cluster = Cluster { machines: 1, shutdowns: [Shutdown { start: 200, end: 201 }] }
+  expect picture(chart_of(schedule_of(cluster, [(1, 200), (1, 199)]), 0, 4, 1)) == ["00#1"]
+}
+
+test "zooming in follows the selected job, and stops at a minute for each column" {
+  expect Window.new(800, 100, 1, 300) == Window { start: 200, minutes_per_column: 4, columns: 100 }
+  expect Window.new(800, 100, 9, 790) == Window { start: 700, minutes_per_column: 1, columns: 100 }
+}
+
+test "the selected job is always seen" (
+  sample: Sample,
+  pick: u8,
+  columns: model.Length,
+  rows: model.Count,
+  zoom: Bool,
+) {
+  schedule = Schedule.new(sample.cluster(), sample.jobs())
+  if schedule.jobs.is_empty() { return }
+
+  selected = pick % schedule.jobs.size
+  chart = chart_of(schedule, selected, columns, rows, if zoom { 2 } else { 0 })
+  expect chart.rows.any(row => row.has(:job(selected)))
+}
