@@ -1,19 +1,34 @@
 // The state of the interface, and what the user can do to it. It knows nothing about the screen.
 import ./cluster { Offer }
+import ./packing { Block }
 import ./queue_file { Queue }
 import ./rehearsal { Change, Cost, Rehearsal }
 import ./schedule { Schedule }
 import ./times { Calendar }
 
 // What the screen says about a rehearsal, worked out once for each edit and not for each frame.
-pub data Report { changes: List<Change>, costs: List<Cost>, gap_fillers: List<Bool> }
+pub data Report {
+  changes: List<Change>,
+  costs: List<Cost>,
+  gap_fillers: List<Bool>,
+  blocks: List<Block>,
+  // Where the chart ends. It's never before the loaded schedule does, so that the scale holds
+  // still.
+  end: Int,
+}
 
 fn report_on(rehearsal: Rehearsal) -> Frozen<Report> {
   Frozen.of(Report {
     changes: rehearsal.changes(),
     costs: rehearsal.costs(),
     gap_fillers: rehearsal.current.gap_fillers(),
+    blocks: packing.pack(rehearsal.current.cluster.machines, rehearsal.current.bookings),
+    end: max(end_of(rehearsal.current), end_of(rehearsal.loaded)),
   })
+}
+
+fn end_of(schedule: Schedule) -> Int {
+  schedule.bookings.map(booking => booking.end).max() else panic("an empty queue isn't loaded")
 }
 
 // Whether the user is holding the selected job, and if so whether they've moved it yet.
@@ -28,6 +43,8 @@ pub type App {
   pub readonly report: Frozen<Report>,
   // The rank of the selected job.
   pub readonly selected: Size = 0,
+  // How many times the chart's scale has been doubled.
+  pub readonly zoom: Size = 0,
   grip: Grip = :empty,
   history: List<Earlier> = [],
 }
@@ -90,6 +107,12 @@ pub fn App.reset(edit self) {
   if @rehearsal.current.jobs == @rehearsal.loaded.jobs { return }
   @remember()
   @show(Frozen.of(Rehearsal.new(@rehearsal.loaded)), @rehearsal.loaded_ranks[@selected])
+}
+
+pub fn App.zoom_in(edit self) { @zoom += 1 }
+
+pub fn App.zoom_out(edit self) {
+  if @zoom > 0 { @zoom -= 1 }
 }
 
 fn App.remember(edit self) {

@@ -52,6 +52,17 @@ pub fn Calendar.minute_of(self, moment: Moment) -> Int { (moment - @beginning).s
 // The last minute of the year 9999. No later one can be written as a date.
 pub fn Calendar.last_minute(self) -> Int { @minute_of(Moment.from_ms(time.max_millis)) }
 
+pub fn Calendar.minute_of_day(self, minute: Int) -> Int {
+  time.time_of_day(@beginning + 1m * minute).ms_since_midnight() / 60_000
+}
+
+// Labels a time on a scale: by its day at midnight, and otherwise by the clock.
+pub fn Calendar.tick_text(self, minute: Int) -> Text {
+  text = @date_text(minute)
+  (date, clock) = text.cut_last(' ')
+  if clock is some(hours) and hours != "00:00" { hours } else { date }
+}
+
 // Every date takes 16 columns. One in a later year gives the year in place of the weekday.
 pub fn Calendar.date_text(self, minute: Int) -> Text {
   require 0 <= minute <= @last_minute()

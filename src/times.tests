@@ -38,3 +38,9 @@ test "a date or a time that doesn't exist isn't read" {
   expect parse_moment(each("2027-02-29", "11/01/2027", ""), "08:00") is none
   expect parse_moment("2027-01-11", each("24:00", "08:60", "08", "08:00:30", "")) is none
 }
+
+test "a scale names the day at midnight, and the time otherwise" {
+  calendar = calendar_from("2027-12-30", "23:30")
+  expect [0, 30, day + 30].map(minute => calendar.tick_text(minute))
+    == ["23:30", "Fri 31 Dec", "2028-01-01"]
+}

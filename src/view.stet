@@ -2,6 +2,7 @@
 import extra/term_ui as ui
 import extra/tui { Run, Style }
 import ./app { App }
+import ./chart_view
 import ./cluster { Offer }
 import ./rehearsal { Change }
 import ./times
@@ -27,15 +28,16 @@ const queue_columns = [
 // This runs several times for each key, so it changes the state only inside a handler.
 pub fn show(edit app: App) {
   ui.with_size((columns, rows) => {
+    chart(app, columns)
     queue_table(edit app, columns >= wide_columns)
     offer_list(edit app, if rows < 30 { 2 } else { 3 })
     change_list(app)
-    keys(edit app)
+    keys(edit app, columns)
     ui.key_help()
   })
 }
 
-fn keys(edit app: App) {
+fn keys(edit app: App, columns: Size) {
   if ui.is_pressed(:char(' '), help: if app.is_carrying() { "put down" } else { "pick up" }) {
     app.pick_up_or_put_down()
     ui.focus("queue")
@@ -45,15 +47,26 @@ fn keys(edit app: App) {
   if ui.is_pressed(:char('t'), help: "to top") { app.rush() }
   if ui.is_pressed(:char('u'), help: "undo") { app.undo() }
   if ui.is_pressed(:char('r'), help: "reset") { app.reset() }
+  can_zoom = chart_view.window_for(app, columns) is some(window) and window.minutes_per_column > 1
+  if can_zoom and ui.is_pressed(:char('+'), help: "zoom") { app.zoom_in() }
+  if app.zoom > 0 and ui.is_pressed(:char('-'), help: "out") { app.zoom_out() }
   if ui.is_pressed(:char('q'), help: "quit") { ui.quit() }
 }
 
 // A title on a rule. It takes one row where a panel's border takes two, which 24 rows can't spare.
-fn heading(title: Str, has_focus: Bool = false) {
+fn heading(title: Str, has_focus: Bool = false, legend: [Run] = []) {
   ui.canvas(height: :fixed(1), (edit frame) => {
     frame.put(0, 0, "─".repeat(frame.columns), muted)
     frame.put(1, 0, " {title} ", if has_focus { ui.theme().focus } else { bold })
+    legend_column = frame.columns - tui.row_width(legend) - 1
+    if legend_column > tui.display_width(title) + 3 { frame.put_row(legend_column, 0, legend) }
   })
+}
+
+fn chart(app: App, columns: Size) {
+  window = chart_view.window_for(app, columns) else return
+  heading("Machines from {app.calendar.date_text(window.start)}", legend: chart_view.legend())
+  ui.canvas(height: :weighted(3), (edit frame) => chart_view.draw(edit frame, app))
 }
 
 fn queue_table(edit app: App, is_wide: Bool) {

@@ -116,6 +116,57 @@ test "a wide screen gives each job's smallest cut in the queue" {
     .contains("long cat 1 5h Mon 11 Jan 13:00 2h")
 }
 
+fn chart_after(keys: Str) -> Text {
+  lines = frame_after(keys, columns: 51).text().lines().map(line => "{line.trim_end()}")
+  lines[..7].join("\n")
+}
+
+test "the chart shows a small job in its gap, and is redrawn after a move" {
+  expect chart_after("") == """
+    ─ Machines from Mon 11 Jan 08:00 ──────────────────
+     4 ▏qui…····▏wide         ·························
+       ▶first   ▏             ·························
+       ▶        ▏             ·························
+       ▶        ▏             ·························
+     0 ▶        ▏             ▏long                  ··
+            ▏09:00       ▏12:00        ▏15:00
+    """
+  expect chart_after(down + "t") == """
+    ─ Machines from Mon 11 Jan 08:00 ──────────────────
+     4 ▶wide         ▏first   ·························
+       ▶             ▏        ·························
+       ▶             ▏        ▏qui…····················
+       ▶             ▏        ▏    ····················
+     0 ▶             ▏long                  ···········
+            ▏09:00       ▏12:00        ▏15:00
+    """
+}
+
+test "the chart zooms in on the selected job, and back out" {
+  expect chart_after(down + down + "++").contains("Machines from Mon 11 Jan 12:12")
+  expect chart_after("-+-") == chart_after("")
+  expect chart_after("++++++++++----") == chart_after("")
+}
+
+test "a screen of any size can be drawn" (columns: u8, rows: u8) {
+  var app = App.new(queue_file.parse(small_queue))
+  var session = ui.Session.new((Int(columns), Int(rows)))
+  session.send_keys(down + "t+" + end)
+  _ = session.render((edit provider) => with ui.View = edit provider { show(edit app) })
+}
+
+test "the largest numbers and the last dates can be drawn" {
+  queue = """
+    machines 9223372036854775807
+    now 0000-01-01 00:00
+    shutdown 0000-01-01 00:01 3652424d23h55m
+    job 宽宽宽宽宽宽宽宽宽宽宽宽 ann 9223372036854775807 2m
+    job b bob 1 1m
+    """
+  expect screen_after("", queue).contains("9999-12-31 23:56")
+  expect screen_after("+".repeat(40), queue).contains("▶")
+}
+
 test "after any keys, undoing everything gives the loaded queue" (choices: List<u8>) {
   var app = App.new(queue_file.parse(small_queue)), session = ui.Session.new((80, 24))
   for choice in choices.first_items(30) {
