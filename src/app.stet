@@ -1,4 +1,5 @@
 // The state of the interface, and what the user can do to it. It knows nothing about the screen.
+import unicode
 import ./cluster { Offer }
 import ./packing { Block }
 import ./queue_file { Queue }
@@ -34,6 +35,8 @@ fn end_of(schedule: Schedule) -> Int {
 // Whether the user is holding the selected job, and if so whether they've moved it yet.
 type Grip = empty | lifted | moved
 
+pub data Search { text: Text = "", has_failed: Bool = false }
+
 type Earlier { rehearsal: Frozen<Rehearsal>, selected: Size }
 
 // The state is copied for every key, so whatever grows with the queue is Frozen.
@@ -45,6 +48,8 @@ pub type App {
   pub readonly selected: Size = 0,
   // How many times the chart's scale has been doubled.
   pub readonly zoom: Size = 0,
+  // What's being typed after a /.
+  pub search: Search? = none,
   grip: Grip = :empty,
   history: List<Earlier> = [],
 }
@@ -65,6 +70,23 @@ pub fn App.pick_up_or_put_down(edit self) {
 // Selects a rank. A job that's being carried goes there too.
 pub fn App.go_to(edit self, rank: Size) {
   if @is_carrying() { @move_to(rank) } else { @selected = rank }
+}
+
+// Selects the next job whose name or owner contains the text, in any case, going round from the
+// bottom to the top. Returns false if there's none.
+pub fn App.find_next(edit self, text: Str) -> Bool {
+  wanted = unicode.lower(text)
+  count = @rehearsal.current.jobs.size
+  for step in 1..=count {
+    rank = (@selected + step) % count
+    job = @rehearsal.current.jobs[rank]
+    if unicode.lower(job.name).contains(wanted) or unicode.lower(job.owner).contains(wanted) {
+      @selected = rank
+      return true
+    }
+  }
+
+  false
 }
 
 pub fn App.rush(edit self) { @move_to(0) }

@@ -1,7 +1,7 @@
 // What the screen shows, and what each key does.
 import extra/term_ui as ui
 import extra/tui { Run, Style }
-import ./app { App }
+import ./app { App, Search }
 import ./chart_view
 import ./cluster { Offer }
 import ./rehearsal { Change }
@@ -34,6 +34,7 @@ pub fn show(edit app: App) {
     change_list(app)
     keys(edit app, columns)
     ui.key_help()
+    search_dialog(edit app)
   })
 }
 
@@ -45,12 +46,32 @@ fn keys(edit app: App, columns: Size) {
 
   if app.is_carrying() and ui.is_pressed(:escape, help: "put back") { app.undo() }
   if ui.is_pressed(:char('t'), help: "to top") { app.rush() }
+  if not app.is_carrying() and ui.is_pressed(:char('/'), help: "find") { app.search = Search {} }
   if ui.is_pressed(:char('u'), help: "undo") { app.undo() }
   if ui.is_pressed(:char('r'), help: "reset") { app.reset() }
   can_zoom = chart_view.window_for(app, columns) is some(window) and window.minutes_per_column > 1
   if can_zoom and ui.is_pressed(:char('+'), help: "zoom") { app.zoom_in() }
   if app.zoom > 0 and ui.is_pressed(:char('-'), help: "out") { app.zoom_out() }
   if ui.is_pressed(:char('q'), help: "quit") { ui.quit() }
+}
+
+fn search_dialog(edit app: App) {
+  var search = app.search else return
+  var is_open = true
+  ui.dialog("search", "Find a job by its name or owner", () => {
+    is_entered = ui.text_input("text", edit search.text)
+    if ui.has_changed("text", search.text) { search.has_failed = false }
+    if is_entered {
+      search.has_failed = not app.find_next(search.text.trim())
+      is_open = search.has_failed
+    }
+
+    if search.has_failed { ui.label("No job matches.", style: ui.theme().error) }
+    if ui.is_pressed(:escape, help: "cancel") { is_open = false }
+    ui.key_help()
+  })
+
+  app.search = if is_open { search } else { none }
 }
 
 // A title on a rule. It takes one row where a panel's border takes two, which 24 rows can't spare.
@@ -171,7 +192,13 @@ fn change_list(app: App) {
   }
 
   later = changes.count(change => change.delay() > 0)
-  heading("Changed starts: {later} later, {changes.size - later} sooner", ui.has_focus("changes"))
+  has_focus = ui.has_focus("changes")
+  hint = Run {
+    text: if has_focus { " tab for the queue " } else { " tab to scroll " },
+    style: muted,
+  }
+
+  heading("Changed starts: {later} later, {changes.size - later} sooner", has_focus, [hint])
   ui.column(height: :weighted(2), () => {
     who_pays(app)
     ui.scroll_list("changes", changes.size, at => change_row(app, changes[at]))

@@ -116,6 +116,27 @@ test "a wide screen gives each job's smallest cut in the queue" {
     .contains("long cat 1 5h Mon 11 Jan 13:00 2h")
 }
 
+test "/ finds the next job by a part of its name or owner" {
+  expect selection_after("/LON\r").starts_with("3 long")
+  expect selection_after("/ann\r").starts_with("4 quick")
+  expect selection_after("/ann\r/ann\r").starts_with("1 first")
+  expect selection_after("/quick\rt" + down).starts_with("2 first")
+}
+
+test "a search that finds nothing says so, and can be corrected or canceled" {
+  expect screen_after("/longer\r").contains("No job matches.")
+  expect not screen_after("/longer\r\x7f").contains("No job matches.")
+  expect selection_after("/longer\r\x7f\x7f\r").starts_with("3 long")
+  expect screen_after("/longer\r" + escape) == screen_after("")
+}
+
+test "Tab goes to the changes, and the arrows then scroll them" {
+  queue = small_queue + "\njob last dan 4 1h"
+  expect not screen_after(end + "t", queue).contains("last dan Mon 11 Jan 18:00 →")
+  expect screen_after(end + "t\t" + end, queue).contains("last dan Mon 11 Jan 18:00 →")
+  expect selection_after(end + "t\tu" + up).starts_with("3 long")
+}
+
 fn chart_after(keys: Str) -> Text {
   lines = frame_after(keys, columns: 51).text().lines().map(line => "{line.trim_end()}")
   lines[..7].join("\n")
