@@ -126,7 +126,7 @@ pub fn App.undo(edit self) {
 // Goes back to the queue as it was loaded. This can be undone too.
 pub fn App.reset(edit self) {
   @grip = :empty
-  if @rehearsal.current.jobs == @rehearsal.loaded.jobs { return }
+  if not @rehearsal.is_edited() { return }
   @remember()
   @show(Frozen.of(Rehearsal.new(@rehearsal.loaded)), @rehearsal.loaded_ranks[@selected])
 }

@@ -38,6 +38,8 @@ pub fn Rehearsal.new(loaded: Frozen<Schedule>) -> Rehearsal {
   }
 }
 
+pub fn Rehearsal.is_edited(self) -> Bool { @current.jobs != @loaded.jobs }
+
 // Moves the job at one rank to another, and leaves the rest in their order.
 pub fn Rehearsal.with_job_moved(self, from: Size, to: Size) -> Rehearsal {
   require from < @current.jobs.size and to < @current.jobs.size

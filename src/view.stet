@@ -183,12 +183,13 @@ fn change_list(app: App) {
   changes = app.report.changes
   if changes.is_empty() {
     heading("Changed starts")
-    return ui.column(height: :weighted(2), () => {
-      ui.label(
-        " None so far. Select a job and press t to rush it, or Space to pick it up.",
-        style: muted,
-      )
-    })
+    note = if app.rehearsal.is_edited() {
+      "None. Every job starts when it did before."
+    } else {
+      "None so far. Select a job and press t to rush it, or Space to pick it up."
+    }
+
+    return ui.column(height: :weighted(2), padding: (1, 0), () => ui.label(note, style: muted))
   }
 
   later = changes.count(change => change.delay() > 0)

@@ -57,6 +57,11 @@ test "t rushes a job, and the screen says who pays" {
     """))
 }
 
+test "a move that changes no start says so" {
+  expect screen_after("").contains("None so far.")
+  expect screen_after(end + "t").contains("None. Every job starts when it did before.")
+}
+
 test "a job that's picked up moves with the arrows until it's put down" {
   expect selection_after(" " + down).starts_with("2 ↕ first")
   expect selection_after(" " + end + up).starts_with("3 ↕ first")
