@@ -105,7 +105,7 @@ pub fn App.offers(self) -> List<Offer> { @rehearsal.current.offers[@selected].re
 
 // `choice` is a position in `offers()`.
 pub fn App.take_offer(edit self, choice: Size) {
-  require choice < @offers().size
+  require choice < @rehearsal.current.offers[@selected].size
   claim @selected == old @selected
   claim @rehearsal.current.jobs[@selected].limit == (old self).offers()[choice].limit
   claim @rehearsal.current.bookings[@selected].start == (old self).offers()[choice].start

@@ -3,7 +3,7 @@ import extra/term_ui as ui
 import extra/tui { Run, Style }
 import ./app { App, Search }
 import ./chart_view
-import ./cluster { Offer }
+import ./cluster { Job, Offer }
 import ./rehearsal { Change }
 import ./times
 
@@ -11,27 +11,66 @@ const muted = Style { dim: true }
 const bold = Style { bold: true }
 
 // A narrower screen leaves out the queue's last column.
-const wide_columns = 100
+const wide_screen = 100
 
-const queue_columns = [
-  ui.TableColumn { title: "Rank", width: :fixed(5), align: :right },
-  ui.TableColumn { title: "Job", width: :weighted(3) },
-  ui.TableColumn { title: "Owner", width: :weighted(2) },
-  ui.TableColumn { title: "Machines", width: :fixed(8), align: :right },
-  ui.TableColumn { title: "Limit", width: :fixed(9), align: :right },
-  ui.TableColumn { title: "Starts", width: :fixed(16) },
-  ui.TableColumn { title: "Gap", width: :fixed(3) },
-  ui.TableColumn { title: "Change", width: :fixed(11), align: :right },
-  ui.TableColumn { title: "Sooner with", width: :fixed(11), align: :right },
-]
+// What a row of the queue takes apart from its two names, on a narrow screen and on a wide one.
+const fixed_width = (61, 73)
+
+// On a screen that's too narrow even for this, the columns on the right are cut off.
+const least_room_for_names = 12
+
+// The columns that the names of jobs and owners get.
+type Widths { name: Size, owner: Size }
+
+// Each gets what its longest needs, and if there isn't room for that, the owner gets less than
+// half.
+fn widths_for(jobs: [Job], columns: Size) -> Widths {
+  var name = "↕ Job".char_count(), owner = "Owner".size
+  for job in jobs {
+    name = max(name, tui.display_width(job.name) + "↕ ".char_count())
+    owner = max(owner, tui.display_width(job.owner))
+  }
+
+  fixed = if columns >= wide_screen { fixed_width.1 } else { fixed_width.0 }
+  room = max(columns - fixed, least_room_for_names)
+  owner = min(owner, max(room - name, room * 2 / 5))
+  Widths { name: min(name, room - owner), owner }
+}
+
+// The jobs of a batch often differ only in a number at the end, so a name is cut in its middle.
+fn shortened(name: Str, width: Int) -> Text {
+  tail = name.last_bytes(4)
+  if tui.display_width(name) <= width or width <= 2 * tail.size { return name }
+  tui.truncate(name, width - tui.display_width(tail)) + tail
+}
+
+fn queue_columns(widths: Widths, is_wide: Bool) -> List<ui.TableColumn> {
+  var columns: List<ui.TableColumn> = [
+    ui.TableColumn { title: "Rank", width: :fixed(5), align: :right },
+    ui.TableColumn { title: "Job", width: :fixed(widths.name) },
+    ui.TableColumn { title: "Owner", width: :fixed(widths.owner) },
+    ui.TableColumn { title: "Machines", width: :fixed(8), align: :right },
+    ui.TableColumn { title: "Limit", width: :fixed(9), align: :right },
+    ui.TableColumn { title: "Starts", width: :fixed(16) },
+    ui.TableColumn { title: "Gap", width: :fixed(3) },
+    ui.TableColumn { title: "Change", width: :fixed(11), align: :right },
+  ]
+
+  if is_wide {
+    columns.push(ui.TableColumn { title: "Sooner with", width: :fixed(11), align: :right })
+  }
+
+  columns
+}
 
 // This runs several times for each key, so it changes the state only inside a handler.
 pub fn show(edit app: App) {
   ui.with_size((columns, rows) => {
+    widths = widths_for(app.rehearsal.loaded.jobs, columns)
     chart(app, columns)
-    queue_table(edit app, columns >= wide_columns)
-    offer_list(edit app, if rows < 30 { 2 } else { 3 })
-    change_list(app)
+    queue_table(edit app, widths, columns >= wide_screen)
+    offer_list(edit app, if rows < 30 { 2 } else { offer_keys.size })
+    change_list(app, widths)
     keys(edit app, columns)
     ui.key_help()
     search_dialog(edit app)
@@ -39,12 +78,12 @@ pub fn show(edit app: App) {
 }
 
 fn keys(edit app: App, columns: Size) {
-  if ui.is_pressed(:char(' '), help: if app.is_carrying() { "put down" } else { "pick up" }) {
+  if ui.is_pressed(:char(' '), help: if app.is_carrying() { "drop" } else { "pick up" }) {
     app.pick_up_or_put_down()
     ui.focus("queue")
   }
 
-  if app.is_carrying() and ui.is_pressed(:escape, help: "put back") { app.undo() }
+  if app.is_carrying() and ui.is_pressed(:escape, help: "cancel") { app.undo() }
   if ui.is_pressed(:char('t'), help: "to top") { app.rush() }
   if not app.is_carrying() and ui.is_pressed(:char('/'), help: "find") { app.search = Search {} }
   if ui.is_pressed(:char('u'), help: "undo") { app.undo() }
@@ -90,32 +129,33 @@ fn chart(app: App, columns: Size) {
   ui.canvas(height: :weighted(3), (edit frame) => chart_view.draw(edit frame, app))
 }
 
-fn queue_table(edit app: App, is_wide: Bool) {
+fn queue_table(edit app: App, widths: Widths, is_wide: Bool) {
+  columns = queue_columns(widths, is_wide)
   count = app.rehearsal.current.jobs.size
   rank = ui.table_list(
     "queue",
-    queue_columns[..if is_wide { queue_columns.size } else { queue_columns.size - 1 }],
+    columns,
     count,
     app.selected,
     height: :weighted(3),
     (row, column) => {
-      cell = queue_cell(app, row, column)
-      ui.label(cell.text, style: cell.style, align: queue_columns[column].align)
+      cell = queue_cell(app, row, column, widths)
+      ui.label(cell.text, style: cell.style, align: columns[column].align)
     },
   )
 
   if rank != app.selected { app.go_to(rank) }
 }
 
-fn queue_cell(app: App, rank: Size, column: Size) -> Run {
+fn queue_cell(app: App, rank: Size, column: Size, widths: Widths) -> Run {
   job = app.rehearsal.current.jobs[rank]
   change = app.rehearsal.change_at(rank)
   is_cut = job.limit < app.rehearsal.loaded.jobs[app.rehearsal.loaded_ranks[rank]].limit
   is_carried = app.is_carrying() and rank == app.selected
   match column {
     0 => Run { text: "{rank + 1}" }
-    1 if is_carried => Run { text: "↕ {job.name}", style: bold }
-    1 => Run { text: job.name }
+    1 if is_carried => Run { text: shortened("↕ {job.name}", widths.name), style: bold }
+    1 => Run { text: shortened(job.name, widths.name) }
     2 => Run { text: job.owner }
     3 => Run { text: "{job.machines}" }
     4 if is_cut => Run { text: "*{times.length_text(job.limit)}", style: Style { color: :yellow } }
@@ -140,6 +180,8 @@ fn delay_run(delay: Int) -> Run {
   }
 }
 
+const offer_keys: [Char; 3] = ['1', '2', '3']
+
 // Taking the last offer that's shown brings up the deeper cuts, so all of them can be reached.
 fn offer_list(edit app: App, rows: Size) {
   name = app.rehearsal.current.jobs[app.selected].name
@@ -151,8 +193,8 @@ fn offer_list(edit app: App, rows: Size) {
     for choice, offer in offers.first_items(rows) { offer_row(app, choice + 1, offer) }
   })
 
-  for choice in 0..min(offers.size, rows) {
-    if ui.is_pressed(:char(Char(u8('1' + choice)))) { app.take_offer(choice) }
+  for choice, key in offer_keys.first_items(min(offers.size, rows)) {
+    if ui.is_pressed(:char(key)) { app.take_offer(choice) }
   }
 }
 
@@ -179,7 +221,7 @@ fn offer_row(app: App, key: Int, offer: Offer) {
   )
 }
 
-fn change_list(app: App) {
+fn change_list(app: App, widths: Widths) {
   changes = app.report.changes
   if changes.is_empty() {
     heading("Changed starts")
@@ -202,7 +244,7 @@ fn change_list(app: App) {
   heading("Changed starts: {later} later, {changes.size - later} sooner", has_focus, [hint])
   ui.column(height: :weighted(2), () => {
     who_pays(app)
-    ui.scroll_list("changes", changes.size, at => change_row(app, changes[at]))
+    ui.scroll_list("changes", changes.size, at => change_row(app, changes[at], widths))
   })
 }
 
@@ -211,12 +253,12 @@ fn who_pays(app: App) {
   ui.label(" Who pays: {if costs.is_empty() { "nobody" } else { costs.join(", ") }}")
 }
 
-fn change_row(app: App, change: Change) {
+fn change_row(app: App, change: Change, widths: Widths) {
   job = app.rehearsal.current.jobs[change.rank]
   delay = delay_run(change.delay())
   ui.row(gap: 1, padding: (1, 0), () => {
-    ui.label(job.name, width: :weighted(3))
-    ui.label(job.owner, width: :weighted(2))
+    ui.label(shortened(job.name, widths.name), width: :fixed(widths.name))
+    ui.label(job.owner, width: :fixed(widths.owner))
     ui.label(app.calendar.date_text(change.old_start), style: muted)
     ui.label("→ {app.calendar.date_text(change.new_start)}")
     ui.label(delay.text, style: delay.style, align: :right, width: :fixed(11))

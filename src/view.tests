@@ -174,6 +174,14 @@ test "the chart zooms in on the selected job, and back out" {
   expect chart_after("++++++++++----") == chart_after("")
 }
 
+test "long names take the room that there is, and leave the other columns whole" {
+  queue = small_queue + "\njob a-very-long-name-for-one-job chemistry-department 4 1h"
+  expect screen_after(end + "t", queue)
+    .contains("1 a-very-…-job chemis… 4 1h Mon 11 Jan 08:00 -10h")
+  expect squeezed(frame_after(end + "t", queue, 130).text())
+    .contains("1 a-very-long-name-for-one-job chemistry-department 4 1h Mon 11 Jan 08:00 -10h")
+}
+
 test "a screen of any size can be drawn" (columns: u8, rows: u8) {
   var app = App.new(queue_file.parse(small_queue))
   var session = ui.Session.new((Int(columns), Int(rows)))
