@@ -56,3 +56,17 @@ test "a missing file is reported" {
   _ = Fs.files.swap_remove("today.queue")
   expect main() == 1 and Log.lines == [`rehearse: "today.queue": no such file or folder`]
 }
+
+test "a rehearsal shows who pays, and leaves the file as it was" {
+  run_as_written()
+  Stdin.after(1s, "\x1b[Bt")
+  Stdin.after(2s, "q")
+  expect main() == 0 and Stdout.out.contains("+1h")
+  expect Fs.files == disk_with_queue().files
+}
+
+test "a file can't send control codes to the terminal through a message" {
+  run_as_written()
+  Fs.files["today.queue"] = copy "\x1b[2J\n".bytes
+  expect main() == 1 and Log.lines.size == 1 and not Log.lines[0].contains("\x1b")
+}

@@ -3,6 +3,7 @@
 import fcntl
 import os
 import pty
+import random
 import re
 import select
 import struct
@@ -59,3 +60,23 @@ def rehearse(queue, steps):
 
 small = "machines 4\nnow 2027-01-11 08:00\njob fold ann 3 2h\njob dock bob 4 1h\n"
 rehearse(small, [("", "Mon 11 Jan 10:00"), ("\x1b[Bt", "Who pays: ann +1h")])
+
+# A queue of 20,000 jobs of mixed sizes. The last needs every machine for a day, so rushing it
+# delays the others.
+dice = random.Random(1)
+lines = ["machines 4096", "now 2027-01-11 08:00"]
+lines += [f"shutdown 2027-{month:02}-01 06:00 8h" for month in range(2, 13)]
+lines += [
+    f"job run{number} user{number % 60} {2 ** dice.randrange(12)} {dice.randint(5, 2880)}m"
+    for number in range(19_999)
+]
+lines.append("job urgent chemist 4096 1d")
+rehearse(
+    "\n".join(lines),
+    [
+        ("", "limits for run0"),
+        ("/chemist\r", "limits for urgent"),
+        ("t", "Who pays: user"),
+        ("u", "None so far"),
+    ],
+)
