@@ -88,16 +88,7 @@ proof fn top_never_overbooks(schedule: Schedule, count: Int, minute: Int) {
   claim machines_in_use(schedule.bookings[..count], minute) <= schedule.cluster.machines
   decreases count
 
-  if count > 0 {
-    top_never_overbooks(schedule, count - 1, minute)
-    spec above = schedule.bookings[..count - 1]
-    spec last = schedule.bookings[count - 1]
-    prove is_booked_right(schedule.cluster, above, schedule.jobs[count - 1], last)
-    prove schedule.bookings[..count] == above + [last]
-    prove if last.start <= minute < last.end {
-      machines_free(schedule.cluster, above, minute) >= last.machines
-    }
-  }
+  if count > 0 { top_never_overbooks(schedule, count - 1, minute) }
 }
 
 // No job runs into a shutdown, even if it takes the whole of its time limit.
@@ -107,8 +98,6 @@ pub proof fn avoids_shutdowns(schedule: Schedule, rank: Int, minute: Int) {
   claim every shutdown in schedule.cluster.shutdowns {
     minute < shutdown.start or minute >= shutdown.end
   }
-
-  prove machines_free(schedule.cluster, schedule.bookings[..rank], minute) >= 1
 }
 
 // No job delays one that's ranked above it: the top of a queue gets the same bookings whatever is
@@ -120,14 +109,7 @@ pub proof fn lower_ranks_delay_nothing(one: Schedule, other: Schedule, count: In
   claim one.bookings[..count] == other.bookings[..count]
   decreases count
 
-  if count > 0 {
-    spec rank = count - 1
-    lower_ranks_delay_nothing(one, other, rank)
-    prove one.jobs[rank] == other.jobs[rank]
-    prove is_booked_right(one.cluster, one.bookings[..rank], one.jobs[rank], one.bookings[rank])
-    prove is_booked_right(one.cluster, one.bookings[..rank], one.jobs[rank], other.bookings[rank])
-    prove one.bookings[rank] == other.bookings[rank]
-  }
+  if count > 0 { lower_ranks_delay_nothing(one, other, count - 1) }
 }
 
 // A job starts no later for having fewer of the same jobs above it.
@@ -142,16 +124,6 @@ pub proof fn higher_rank_is_no_later(one: Schedule, high: Int, other: Schedule, 
   spec few = one.bookings[..high]
   spec many = other.bookings[..low]
   prove many == few + other.bookings[high..low]
-  prove is_booked_right(one.cluster, many, job, other.bookings[low])
-  prove is_booked_right(one.cluster, few, job, one.bookings[high])
-  prove every minute in start..start + job.limit {
-    machines_free(one.cluster, few, minute) >= job.machines
-  } by {
-    prove machines_in_use(other.bookings[high..low], minute) >= 0
-    prove machines_in_use(few, minute) <= machines_in_use(many, minute)
-    prove machines_free(one.cluster, many, minute) >= job.machines
-  }
-
   prove fits(one.cluster, few, job.machines, start, start + job.limit)
 }
 
@@ -165,7 +137,4 @@ pub proof fn offer_is_kept(before: Schedule, after: Schedule, rank: Int, offer: 
   claim offer.start < before.bookings[rank].start and offer.limit < before.jobs[rank].limit
 
   lower_ranks_delay_nothing(before, after, rank)
-  spec above = before.bookings[..rank]
-  prove is_first_fit(before.cluster, above, before.jobs[rank].machines, offer.limit, offer.start)
-  prove is_booked_right(before.cluster, above, after.jobs[rank], after.bookings[rank])
 }

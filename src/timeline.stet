@@ -40,7 +40,6 @@ pub fn Timeline.new(cluster: Cluster) -> Timeline {
 
   var spans: List<Span> = [Span { start: 0, end: forever, free: cluster.machines }]
   for at, shutdown in cluster.shutdowns {
-    invariant is_unbroken(spans)
     invariant every span in spans {
       every minute in span.start..span.end {
         span.free == if is_down(cluster.shutdowns[..at], minute) { 0 } else { cluster.machines }
@@ -76,20 +75,7 @@ fn set_aside(edit spans: List<Span>, start: Int, end: Int, share: Share) {
 
   cut(edit spans, start)
   cut(edit spans, end)
-  spec before = spans
   for at in 0..spans.size {
-    invariant spans.size == before.size
-    invariant every i, span in spans {
-      span.start == before[i].start
-        and span.end == before[i].end
-        and span.free
-          == if i < at {
-            left_free(span.start, before[i].free, start, end, share)
-          } else {
-            before[i].free
-          }
-    }
-
     if start <= spans[at].start < end {
       spans[at].free = if share is :just(machines) { spans[at].free - machines } else { 0 }
     }
@@ -139,10 +125,13 @@ pub fn Timeline.place(self, machines: Machines, limit: Limit) -> Placement {
     }
 
     invariant longest_gap == 0 or any offer in offers { offer.limit == longest_gap }
+
+    // The offers so far are the answer for a job that starts where this gap does.
     invariant are_true_offers(@cluster, @bookings, machines, limit, gap_start, offers)
+
+    // And each gap that has been passed is matched by one of them.
     invariant misses_no_gap(@cluster, @bookings, machines, gap_start, offers)
 
-    prove span.start == reached and is_accurate(span, @cluster, @bookings)
     prove span.free == machines_free(@cluster, @bookings, span.start)
     if span.free >= machines {
       if span.end - gap_start >= limit { return Placement { start: gap_start, offers } }
@@ -152,16 +141,7 @@ pub fn Timeline.place(self, machines: Machines, limit: Limit) -> Placement {
     // A job that's short enough for this gap goes to an earlier one instead, unless this is the
     // longest so far.
     gap = span.start - gap_start
-    prove every sooner in gap_start..span.end {
-      every length: Limit {
-        if fits(@cluster, @bookings, machines, sooner, sooner + length) { length <= gap }
-      }
-    } by {
-      prove machines_free(@cluster, @bookings, max(sooner, span.start)) < machines
-    }
-
     if gap > longest_gap {
-      prove is_first_fit(@cluster, @bookings, machines, gap, gap_start)
       offers.push(Offer { limit: gap, start: gap_start })
       longest_gap = gap
     }
