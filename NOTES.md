@@ -4,6 +4,7 @@
 - **Should jobs that are already running count?** SPEC.md names only a queue and shutdowns, so every machine is free when the rehearsal begins, and every job can be moved.
 - **Can a shutdown take only some of the machines?** Here it takes them all.
 - **Should clock changes count?** All times are on one clock with no daylight saving. A queue that spans a clock change should be written in UTC.
+- **May a suggested limit delay others?** Here it may, but only jobs ranked below, and they're listed once it's tried.
 
 ## Rules that must always hold
 1. Jobs never use more machines than exist.
@@ -13,3 +14,17 @@
 5. Any suggested time limit really produces the start shown.
 6. Every job whose start has changed is listed, with its true old and new starts.
 7. Moving a job never loses, repeats or alters a job.
+
+## Other rules
+- Time is counted in whole minutes, and every job is taken to run for its whole limit.
+- A job may end in the minute when a shutdown or another job starts.
+- Shutdowns may overlap, and may have begun or ended before `now`.
+- A file is refused, with the reason and exit code 1, if it has no jobs, two jobs with one name, or a job that needs more machines than exist. So is one whose jobs would pass the year 9999 if they ran one at a time after the last shutdown.
+- Changed starts are always measured from the loaded queue, and not from the last edit. The longest delay comes first.
+- "Who pays" adds up each owner's delays, the largest total first. An owner's gains don't cancel them.
+- Each suggested limit is the longest that gets its start, and the smallest cut comes first. Two are shown, or three on a screen of 30 rows, and taking one brings up the rest.
+- A screen of 100 columns also gives each job's smallest cut in the queue, under "Sooner with".
+- A limit that has been cut stays cut when its job is moved.
+- One undo takes back a whole carry, from picking up to dropping. A reset can be undone too.
+- A date in a later year than `now` shows the year in place of the weekday.
+- The chart rounds to whole cells, so it may leave out a very small job, but never the selected one. Which machines it draws a job on is only for the picture.

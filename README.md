@@ -1,3 +1,76 @@
 # Batch Queue Rehearsal
 
-A full-screen terminal program that shows what reordering a queue of computing jobs would do.
+A full-screen terminal program for a cluster's support desk. It loads a queue of computing jobs and shows when each would start, which small ones slip into the gaps, who pays when one is moved ahead, and which shorter time limit would let a job start sooner. It only rehearses, and never changes the file.
+
+    stet build
+    tmp/main examples/monday.queue
+
+A chemist wants `catalyst` rushed. Type `/cata` and Enter to find it, and `t` to move it to the top: eight jobs start later. Press `u` to undo that, and `1` to try the suggested limit of five hours: it starts 21 hours sooner, and only two jobs pay.
+
+    ─ Machines from Mon 11 Jan 08:00 ──── selected  gap  later  sooner  ░ shutdown──
+     64 ▏genome ▏ ▏ ▏galaxy       ▏me…···░░░░░░░░░···········▏glac…·················
+        ▏protein ···▏             ▶catal…░░░░░░░░░▏quake     ▏     ·················
+        ▏ocean      ▏             ▶      ░░░░░░░░░▏airfoil       ···················
+        ▏           ▏             ▶      ░░░░░░░░░▏              ···················
+      0 ▏           ▏             ▶      ░░░░░░░░░▏              ▏render       ·····
+        ▏08:00      ▏16:00      ▏Tue 12 Jan ▏08:00      ▏16:00      ▏Wed 13 Jan
+     Rank Job        Owner     Machines     Limit Starts           Gap      Change
+        2 genome     tanaka          16        5h Mon 11 Jan 08:00                 ┃
+        3 galaxy     moreau          56        9h Mon 11 Jan 16:00                 ┃
+        4 airfoil    singh           32       10h Tue 12 Jan 12:00                 ┃
+        5 protein    tanaka           8        6h Mon 11 Jan 08:00 yes
+        6 quake      alvarez         24        7h Tue 12 Jan 12:00
+        7 catalyst   okafor          48       *5h Tue 12 Jan 01:00 yes        -21h
+    ─ Shorter limits for catalyst ──────────────────────────────────────────────────
+     None would help. Enough machines aren't free any sooner.
+
+    ─ Changed starts: 2 later, 1 sooner ──────────────────────────── tab to scroll──
+     Who pays: lindqvist +18h, alvarez +3h
+     glacier    lindqvist Tue 12 Jan 01:00 → Tue 12 Jan 19:00        +18h
+     render     alvarez   Tue 12 Jan 19:00 → Tue 12 Jan 22:00         +3h
+     catalyst   okafor    Tue 12 Jan 22:00 → Tue 12 Jan 01:00        -21h
+
+    space pick up  t to top  / find  u undo  r reset  + zoom  q quit
+
+The chart has time running across and the machines stacked up. In the queue, "Gap" marks a job that starts before one ranked above it, and `*` a limit that has been cut. The screen is made for 80 by 24 or more.
+
+| Key | What it does |
+|-|-|
+| ↑ ↓ PgUp PgDn Home End | Select a job |
+| `/` | Find the next job by a part of its name or owner |
+| `t` | Move the job to the top |
+| Space | Pick the job up, so that the keys for selecting move it. Space drops it, and Esc puts it back |
+| `1` `2` `3` | Try a suggested time limit |
+| `u` `r` | Undo, or reset to the loaded queue |
+| `+` `-` | Zoom the chart in on the selected job, or out |
+| Tab | Switch between the queue and the changed starts, to scroll them |
+| `q` | Quit |
+
+## The queue file
+
+    machines 64
+    now 2027-01-11 08:00
+    shutdown 2027-01-12 06:00 6h  # its start and its length
+
+    #   name      owner     machines  limit
+    job ocean     lindqvist 40        8h
+    job catalyst  okafor    48        1d2h30m
+
+`machines` and `now` are given once, and there may be any number of shutdowns. The first job ranks highest. A job's name and its owner are one word each. A word that begins with `#` starts a comment.
+
+## What's proved
+
+These hold for every schedule that the program works out:
+
+- Jobs never use more machines than exist, and none runs into a shutdown.
+- A job delays nothing ranked above it: the top of the queue gets the same starts whatever is below.
+- Each job starts at the first minute when it fits around the shutdowns and the jobs above it. So moving a job up never makes it start later.
+- A suggested limit, once taken, gives exactly the suggested start. No earlier gap is overlooked, and no longer limit would get that start.
+- A job is among the changed starts exactly when its start differs from the loaded queue's, with both starts right. It's counted as filling a gap exactly when it starts before a job above it.
+- Moving a job or cutting its limit loses and repeats no job, and alters nothing else about any job.
+
+## What's only tested
+
+Reading the file, turning minutes into dates, the totals for each owner, the order of the lists, the chart, the keys, undo and everything that's drawn. So is that a loaded queue always gets a schedule, with no crash. The starts, the suggestions and the changes are also compared with a slow scheduler that tries every minute, and a script drives the built program on 20,000 jobs.
+
+A move takes about 0.01 s with 2,000 jobs, 0.1 s with 10,000 and 4 s with 50,000.
