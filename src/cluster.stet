@@ -61,7 +61,7 @@ pub spec fn is_first_fit(
 }
 
 // Whether each offer's limit is below `limit`, and gives just the start that the offer shows, which
-// is before `start`.
+// is before `start`. It has to be the longest limit that does.
 pub spec fn are_true_offers(
   cluster: Cluster,
   bookings: [Booking],
@@ -74,6 +74,7 @@ pub spec fn are_true_offers(
     offer.limit < limit
       and offer.start < start
       and is_first_fit(cluster, bookings, machines, offer.limit, offer.start)
+      and not fits(cluster, bookings, machines, offer.start, offer.start + offer.limit + 1)
   }
 }
 
