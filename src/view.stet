@@ -190,7 +190,7 @@ fn offer_list(edit app: App, rows: Size) {
   heading("Shorter limits for {name}{more}")
   ui.column(height: :fixed(rows), padding: (1, 0), () => {
     if offers.is_empty() { ui.label(why_no_offers(app), style: muted) }
-    for choice, offer in offers.first_items(rows) { offer_row(app, choice + 1, offer) }
+    for choice, offer in offers.first_items(rows) { offer_row(app, offer_keys[choice], offer) }
   })
 
   for choice, key in offer_keys.first_items(min(offers.size, rows)) {
@@ -206,7 +206,7 @@ fn why_no_offers(app: App) -> Str {
   }
 }
 
-fn offer_row(app: App, key: Int, offer: Offer) {
+fn offer_row(app: App, key: Char, offer: Offer) {
   gain = app.rehearsal.current.bookings[app.selected].start - offer.start
   ui.styled_text(
     runs: [

@@ -17,8 +17,8 @@ const small_queue = """
   job quick ann 1 1h
   """
 
-fn frame_after(keys: Str, queue: Str = small_queue, columns: Int = 80) -> Frame {
-  var app = App.new(queue_file.parse(queue)), session = ui.Session.new((columns, 24))
+fn frame_after(keys: Str, queue: Str = small_queue, columns: Int = 80, rows: Int = 24) -> Frame {
+  var app = App.new(queue_file.parse(queue)), session = ui.Session.new((columns, rows))
   session.send_keys(keys, uses_alt: false)
   session.render((edit provider) => with ui.View = edit provider { show(edit app) })
 }
@@ -26,8 +26,8 @@ fn frame_after(keys: Str, queue: Str = small_queue, columns: Int = 80) -> Frame 
 // Reduces each run of spaces to one, so that a test doesn't depend on the widths of columns.
 fn squeezed(text: Str) -> Text { text.words().list().join(" ") }
 
-fn screen_after(keys: Str, queue: Str = small_queue) -> Text {
-  squeezed(frame_after(keys, queue).text())
+fn screen_after(keys: Str, queue: Str = small_queue, rows: Int = 24) -> Text {
+  squeezed(frame_after(keys, queue, rows: rows).text())
 }
 
 fn selection_after(keys: Str) -> Text { squeezed(ui.highlighted_text(frame_after(keys))) }
@@ -114,6 +114,41 @@ test "the smallest cut comes first, and taking one brings up those that didn't f
   expect screen_after("3", queue) == screen_after("", queue)
   expect screen_after("2", queue).contains("1 slow ann 1 *2h Mon 11 Jan 02:00")
   expect screen_after("21", queue).contains("1 slow ann 1 *1h Mon 11 Jan 00:00")
+}
+
+// The job is too long for each of the gaps before these shutdowns, which last 1, 2, 3 and 4 hours.
+const four_gaps = """
+  machines 1
+  now 2027-01-11 00:00
+  shutdown 2027-01-11 01:00 1h
+  shutdown 2027-01-11 04:00 1h
+  shutdown 2027-01-11 08:00 1h
+  shutdown 2027-01-11 13:00 1h
+  job slow ann 1 5h
+  """
+
+test "on a screen of 30 rows, each of 1, 2 and 3 gives the limit and the start that it's beside" {
+  (key, limit, start, gain) =
+    each(("1", "4h", "09:00", "5h"), ("2", "3h", "05:00", "9h"), ("3", "2h", "02:00", "12h"))
+  expect screen_after("", four_gaps, rows: 30)
+    .contains("Press {key}: with a limit of {limit} it starts Mon 11 Jan {start}, {gain} sooner")
+  expect screen_after(key, four_gaps, rows: 30)
+    .contains("1 slow ann 1 *{limit} Mon 11 Jan {start} -{gain}")
+}
+
+test "a digit that the screen doesn't name does nothing" {
+  (rows, shown) = each((29, 2), (30, 3))
+  screen = screen_after("", four_gaps, rows)
+  expect screen.contains("({shown} of 4: take one to see more)")
+  for digit in 0..=9 {
+    is_named = 1 <= digit <= shown
+    expect screen.contains("Press {digit}:") == is_named
+    expect (screen_after("{digit}", four_gaps, rows) != screen) == is_named
+  }
+}
+
+test "the heading promises no more limits once they all fit" {
+  expect screen_after("1", four_gaps, rows: 30).contains("Shorter limits for slow ─")
 }
 
 test "a wide screen gives each job's smallest cut in the queue" {
