@@ -22,6 +22,15 @@ fn Role.style(self, is_second_shade: Bool = false) -> Style {
 }
 
 fn role_of(app: App, rank: Size) -> Role {
+  require rank < app.rehearsal.current.jobs.size
+
+  // No job is marked as paying unless it's delayed, and none that's delayed is marked as gaining.
+  spec now = app.rehearsal.current.bookings[rank].start
+  spec was = app.rehearsal.loaded.bookings[app.rehearsal.loaded_ranks[rank]].start
+  claim (result is :selected) == (rank == app.selected)
+  claim (result is :later) == (rank != app.selected and now > was)
+  claim (result is :sooner) == (rank != app.selected and now < was)
+
   delay = app.rehearsal.change_at(rank).delay()
   if rank == app.selected { return :selected }
   if delay > 0 { return :later }

@@ -1,5 +1,7 @@
 // A slow scheduler that tries every minute, and small queues to try it on.
 import ./cluster { Cluster, Job, Shutdown }
+import ./queue_file { Queue }
+import ./times { Calendar }
 
 pub type Count = Int where 1 <= it <= 5
 pub type Length = Int where 1 <= it <= 12
@@ -17,6 +19,18 @@ pub fn Sample.jobs(self) -> List<Job> {
     (machines, limit) = @requests[at]
     Job { name: "job{at}", owner: "owner{at % 3}", machines, limit }
   })
+}
+
+// It begins at midnight on Monday 11 January.
+pub fn Sample.queue(self) -> Queue {
+  beginning = times.parse_moment("2027-01-11", "00:00") else panic("that's a date")
+  Queue { calendar: Calendar { beginning }, cluster: @cluster(), jobs: @jobs() }
+}
+
+pub fn starts_by_name(cluster: Cluster, jobs: [Job]) -> Map<Text, Int> {
+  var by_name = Map<Text, Int>()
+  for rank, start in starts(cluster, jobs) { by_name[jobs[rank].name] = start }
+  by_name
 }
 
 pub fn starts(cluster: Cluster, jobs: [Job]) -> List<Int> {

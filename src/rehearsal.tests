@@ -1,5 +1,5 @@
 import ./cluster { Cluster, Shutdown }
-import ./model { Sample }
+import ./model { Sample, starts_by_name }
 
 // These take turns on one machine, so they start at 0, 10, 30 and 70.
 fn one_at_a_time() -> Rehearsal {
@@ -42,12 +42,6 @@ test "a job that takes an offer can push back a job below it" {
     Change { rank: 1, old_start: 0, new_start: 100 },
     Change { rank: 0, old_start: 100, new_start: 0 },
   ]
-}
-
-fn starts_by_name(cluster: Cluster, jobs: [Job]) -> Map<Text, Int> {
-  var starts = Map<Text, Int>()
-  for rank, start in model.starts(cluster, jobs) { starts[jobs[rank].name] = start }
-  starts
 }
 
 test "the changes are those that the model finds by name" (sample: Sample, moves: List<(u8, u8)>) {

@@ -57,6 +57,25 @@ test "t rushes a job, and the screen says who pays" {
     """))
 }
 
+// The text on the screen that has this color, from the top down.
+fn text_in(frame: Frame, color: tui.Color) -> List<Text> {
+  frame.runs()
+    .flat_map(runs => runs.filter(run => run.style.color == color).map(run => "{run.text.trim()}"))
+}
+
+test "a delay is red and a gain is green, in the queue and in the changes" {
+  expect text_in(frame_after(down + "t"), :red) == ["+3h", "+5h", "+5h", "+3h"]
+  expect text_in(frame_after(down + "t"), :green) == ["-2h", "-2h", "-2h", "-2h"]
+}
+
+test "the chart colors the jobs that pay as its legend colors later, and those that gain as sooner" {
+  runs = frame_after(down + "t").runs().flat_map(row => row)
+  (label, name) = each((" later ", "▏first"), (" sooner ", "▏long"))
+  key = runs.first_where(run => run.text == label) else panic("it's in the legend")
+  job = runs.first_where(run => run.text.starts_with(name)) else panic("it's on the chart")
+  expect job.style.background == key.style.background
+}
+
 test "a move that changes no start says so" {
   expect screen_after("").contains("None so far.")
   expect screen_after(end + "t").contains("None. Every job starts when it did before.")
