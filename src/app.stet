@@ -3,8 +3,8 @@ import unicode
 import ./cluster { Offer }
 import ./packing { Block }
 import ./queue_file { Queue }
-import ./rehearsal { Change, Cost, Rehearsal }
-import ./schedule { Schedule }
+import ./rehearsal { Change, Cost, Rehearsal, are_true_changes, lists_each_change }
+import ./schedule { Schedule, are_gap_fillers }
 import ./times { Calendar }
 
 // What the screen says about a rehearsal, worked out once for each edit and not for each frame.
@@ -53,9 +53,24 @@ pub type App {
   grip: Grip = :empty,
   history: List<Earlier> = [],
 }
+  // The report is never stale, and what it says is true of the queue that's shown.
+  claim @report == report_on(@rehearsal)
+  claim lists_each_change(@rehearsal, @report.changes)
+  claim are_true_changes(@rehearsal, @report.changes)
+  claim are_gap_fillers(@rehearsal.current.bookings, @report.gap_fillers)
+  // Changes are always measured from the queue that was loaded, even after an undo.
+  claim every method {
+    @rehearsal.loaded == old @rehearsal.loaded and @calendar == old @calendar
+  }
+  claim every earlier in @history { earlier.rehearsal.loaded == @rehearsal.loaded }
 
 pub fn App.new(queue: Queue) -> App {
   require not queue.jobs.is_empty()
+
+  // The first schedule is that of the whole queue, just as it was given.
+  claim result.rehearsal.loaded.cluster == queue.cluster
+  claim result.rehearsal.loaded.jobs == queue.jobs and result.calendar == queue.calendar
+  claim result.rehearsal.current == result.rehearsal.loaded
 
   rehearsal = Rehearsal.new(Frozen.of(Schedule.new(queue.cluster, queue.jobs)))
   App { calendar: queue.calendar, report: report_on(rehearsal), rehearsal: Frozen.of(rehearsal) }
@@ -142,6 +157,8 @@ fn App.remember(edit self) {
 }
 
 fn App.show(edit self, rehearsal: Frozen<Rehearsal>, selected: Size) {
+  proved require rehearsal.loaded == @rehearsal.loaded
+
   @report = report_on(rehearsal)
   @rehearsal = rehearsal
   @selected = selected

@@ -2,6 +2,7 @@
 import extra/tui { Frame, Run, Style }
 import ./app { App }
 import ./chart { Cell, Chart, Window }
+import ./rehearsal
 import ./times { Calendar, day, hour }
 
 const muted = Style { dim: true }
@@ -26,10 +27,14 @@ fn role_of(app: App, rank: Size) -> Role {
 
   // No job is marked as paying unless it's delayed, and none that's delayed is marked as gaining.
   spec now = app.rehearsal.current.bookings[rank].start
-  spec was = app.rehearsal.loaded.bookings[app.rehearsal.loaded_ranks[rank]].start
+  spec was = rehearsal.loaded_start(app.rehearsal, rank)
   claim (result is :selected) == (rank == app.selected)
   claim (result is :later) == (rank != app.selected and now > was)
   claim (result is :sooner) == (rank != app.selected and now < was)
+  claim (result is :in_gap)
+    == (rank != app.selected
+      and now == was
+      and any above in app.rehearsal.current.bookings[..rank] { above.start > now })
 
   delay = app.rehearsal.change_at(rank).delay()
   if rank == app.selected { return :selected }

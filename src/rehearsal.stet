@@ -28,6 +28,11 @@ pub type Rehearsal {
   claim every rank in 0..@loaded.jobs.size { @loaded_ranks.count(each => each == rank) == 1 }
   claim every rank, job in @current.jobs { is_same_job(job, @loaded.jobs[@loaded_ranks[rank]]) }
 
+// When the job that's now at this rank starts in the loaded queue.
+pub spec fn loaded_start(rehearsal: Rehearsal, rank: Int) -> Int {
+  rehearsal.loaded.bookings[rehearsal.loaded_ranks[rank]].start
+}
+
 pub fn Rehearsal.new(loaded: Frozen<Schedule>) -> Rehearsal {
   claim result.loaded == loaded and result.current == loaded
 
@@ -91,7 +96,7 @@ pub fn Rehearsal.with_offer_taken(self, rank: Size, choice: Size) -> Rehearsal {
 pub fn Rehearsal.change_at(self, rank: Size) -> Change {
   require rank < @current.jobs.size
   claim result.rank == rank and result.new_start == @current.bookings[rank].start
-  claim result.old_start == @loaded.bookings[@loaded_ranks[rank]].start
+  claim result.old_start == loaded_start(self, rank)
 
   Change {
     rank,
@@ -100,29 +105,33 @@ pub fn Rehearsal.change_at(self, rank: Size) -> Change {
   }
 }
 
+// Whether each job is listed once if its start has changed, and otherwise not at all.
+pub spec fn lists_each_change(rehearsal: Rehearsal, changes: [Change]) -> Bool {
+  every rank, booking in rehearsal.current.bookings {
+    changes.count(change => change.rank == rank)
+      == if booking.start != loaded_start(rehearsal, rank) { 1 } else { 0 }
+  }
+}
+
+// Whether each change gives its job's true old and new starts.
+pub spec fn are_true_changes(rehearsal: Rehearsal, changes: [Change]) -> Bool {
+  every change in changes {
+    change.rank < rehearsal.current.jobs.size
+      and change.old_start == loaded_start(rehearsal, change.rank)
+      and change.new_start == rehearsal.current.bookings[change.rank].start
+  }
+}
+
 // The longest delay comes first, and the largest gain last.
 pub fn Rehearsal.changes(self) -> List<Change> {
-  // A job is listed once if its start has changed, and otherwise not at all.
-  claim every rank, booking in @current.bookings {
-    result.count(change => change.rank == rank)
-      == if booking.start != @loaded.bookings[@loaded_ranks[rank]].start { 1 } else { 0 }
-  }
-
-  claim every change in result {
-    change.rank < @current.jobs.size
-      and change.old_start == @loaded.bookings[@loaded_ranks[change.rank]].start
-      and change.new_start == @current.bookings[change.rank].start
-  }
+  claim lists_each_change(self, result)
+  claim are_true_changes(self, result)
 
   var changes = List<Change>()
   for at in 0..@current.jobs.size {
     invariant every rank, booking in @current.bookings {
       changes.count(change => change.rank == rank)
-        == if rank < at and booking.start != @loaded.bookings[@loaded_ranks[rank]].start {
-          1
-        } else {
-          0
-        }
+        == if rank < at and booking.start != loaded_start(self, rank) { 1 } else { 0 }
     }
 
     change = @change_at(at)

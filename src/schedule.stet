@@ -56,12 +56,16 @@ pub fn Schedule.new(cluster: Cluster, take jobs: List<Job>) -> Schedule {
   Schedule { cluster, jobs, bookings: timeline.bookings, offers }
 }
 
-// Says for each rank whether its job starts ahead of its turn, before some job that's above it.
-pub fn Schedule.gap_fillers(self) -> List<Bool> {
-  claim result.size == @bookings.size
-  claim every rank, fills_gap in result {
-    fills_gap == any above in @bookings[..rank] { above.start > @bookings[rank].start }
+// Whether the list says for each rank if its job starts ahead of its turn, before some job that's
+// above it.
+pub spec fn are_gap_fillers(bookings: [Booking], fillers: [Bool]) -> Bool {
+  fillers.size == bookings.size and every rank, fills_gap in fillers {
+    fills_gap == any above in bookings[..rank] { above.start > bookings[rank].start }
   }
+}
+
+pub fn Schedule.gap_fillers(self) -> List<Bool> {
+  claim are_gap_fillers(@bookings, result)
 
   var fillers = List<Bool>(), last_to_start = 0
   for at, booking in @bookings {
