@@ -58,6 +58,9 @@ pub type App {
   claim lists_each_change(@rehearsal, @report.changes)
   claim are_true_changes(@rehearsal, @report.changes)
   claim are_gap_fillers(@rehearsal.current.bookings, @report.gap_fillers)
+  // The selection is always a job, and so is each one that an undo can bring back.
+  claim @selected < @rehearsal.current.jobs.size
+  claim every earlier in @history { earlier.selected < earlier.rehearsal.current.jobs.size }
   // Changes are always measured from the queue that was loaded, even after an undo.
   claim every method {
     @rehearsal.loaded == old @rehearsal.loaded and @calendar == old @calendar
@@ -84,6 +87,8 @@ pub fn App.pick_up_or_put_down(edit self) {
 
 // Selects a rank. A job that's being carried goes there too.
 pub fn App.go_to(edit self, rank: Size) {
+  require rank < @rehearsal.current.jobs.size
+
   if @is_carrying() { @move_to(rank) } else { @selected = rank }
 }
 
@@ -157,7 +162,7 @@ fn App.remember(edit self) {
 }
 
 fn App.show(edit self, rehearsal: Frozen<Rehearsal>, selected: Size) {
-  proved require rehearsal.loaded == @rehearsal.loaded
+  proved require rehearsal.loaded == @rehearsal.loaded and selected < rehearsal.current.jobs.size
 
   @report = report_on(rehearsal)
   @rehearsal = rehearsal

@@ -24,6 +24,9 @@ const ui_options = ui.Options { uses_mouse: false, uses_alt: false }
 
 // Takes over the terminal, runs the view until it ends, and then puts the terminal back.
 fn run_on_screen(edit app: App) -> ui.Ending {
+  // Only an App's own methods can change it from here on, and they all keep the loaded queue.
+  claim never uses App.new
+
   (ending, received) = terminal.full_screen(time_to_stop, screen => with ScreenIo = screen.io() {
     ui.run(edit app, ui_options, (edit draft, edit provider) => with ui.View = edit provider {
       view.show(edit draft)
@@ -36,6 +39,16 @@ fn run_on_screen(edit app: App) -> ui.Ending {
 }
 
 fn main() -> u8 {
+  // The screen opens on the schedule of just the queue that was read from the file.
+  claim before queue_file.parse(parsed) { last io.read_text(_, _) returned read and parsed == read }
+  claim before run_on_screen(shown) {
+    last queue_file.parse(_) returned loaded
+      and shown.rehearsal.loaded.cluster == loaded.cluster
+      and shown.rehearsal.loaded.jobs == loaded.jobs
+      and shown.rehearsal.current == shown.rehearsal.loaded
+      and shown.calendar == loaded.calendar
+  }
+
   options = cli.read<Options>("rehearse") catch e { return cli.report(e) }
   text = io.read_text(options.file.path()) catch e { return io.report(1, "rehearse: {e}") }
   queue = queue_file.parse(text) catch mistake {

@@ -4,7 +4,7 @@ import extra/tui { Run, Style }
 import ./app { App, Search }
 import ./chart_view
 import ./cluster { Job, Offer }
-import ./rehearsal { Change }
+import ./rehearsal { Change, are_true_changes }
 import ./times
 
 const muted = Style { dim: true }
@@ -65,6 +65,9 @@ fn queue_columns(widths: Widths, is_wide: Bool) -> List<ui.TableColumn> {
 
 // This runs several times for each key, so it changes the state only inside a handler.
 pub fn show(edit app: App) {
+  // Whatever keys are pressed, changes are still measured from the queue that was loaded.
+  claim app.rehearsal.loaded == old app.rehearsal.loaded and app.calendar == old app.calendar
+
   ui.with_size((columns, rows) => {
     widths = widths_for(app.rehearsal.loaded.jobs, columns)
     chart(app, columns)
@@ -207,6 +210,8 @@ fn why_no_offers(app: App) -> Str {
 }
 
 fn offer_row(app: App, key: Char, offer: Offer) {
+  proved require app.rehearsal.current.offers[app.selected].has(offer)
+
   gain = app.rehearsal.current.bookings[app.selected].start - offer.start
   ui.styled_text(
     runs: [
@@ -254,6 +259,8 @@ fn who_pays(app: App) {
 }
 
 fn change_row(app: App, change: Change, widths: Widths) {
+  proved require are_true_changes(app.rehearsal, [change])
+
   job = app.rehearsal.current.jobs[change.rank]
   delay = delay_run(change.delay())
   ui.row(gap: 1, padding: (1, 0), () => {
