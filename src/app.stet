@@ -3,7 +3,10 @@ import unicode
 import ./cluster { Offer }
 import ./packing { Block }
 import ./queue_file { Queue }
-import ./rehearsal { Change, Cost, Rehearsal, are_true_changes, lists_each_change }
+import ./rehearsal {
+  Change, Cost, Rehearsal, are_ranked_costs, are_true_changes, are_true_costs, is_longest_first,
+  lists_each_change,
+}
 import ./schedule { Schedule, are_gap_fillers }
 import ./times { Calendar }
 
@@ -56,7 +59,8 @@ pub type App {
   // The report is never stale, and what it says is true of the queue that's shown.
   claim @report == report_on(@rehearsal)
   claim lists_each_change(@rehearsal, @report.changes)
-  claim are_true_changes(@rehearsal, @report.changes)
+  claim are_true_changes(@rehearsal, @report.changes) and is_longest_first(@report.changes)
+  claim are_true_costs(@rehearsal, @report.costs) and are_ranked_costs(@report.costs)
   claim are_gap_fillers(@rehearsal.current.bookings, @report.gap_fillers)
   // The selection is always a job, and so is each one that an undo can bring back.
   claim @selected < @rehearsal.current.jobs.size

@@ -122,10 +122,18 @@ pub spec fn are_true_changes(rehearsal: Rehearsal, changes: [Change]) -> Bool {
   }
 }
 
-// The longest delay comes first, and the largest gain last.
+// Whether the longest delay comes first, and the largest gain last.
+pub spec fn is_longest_first(changes: [Change]) -> Bool {
+  every at in 1..changes.size {
+    (above, below) = (changes[at - 1], changes[at])
+    above.new_start - above.old_start >= below.new_start - below.old_start
+  }
+}
+
 pub fn Rehearsal.changes(self) -> List<Change> {
   claim lists_each_change(self, result)
   claim are_true_changes(self, result)
+  claim is_longest_first(result)
 
   var changes = List<Change>()
   for at in 0..@current.jobs.size {
@@ -142,10 +150,45 @@ pub fn Rehearsal.changes(self) -> List<Change> {
   changes
 }
 
-// Who pays, with the largest cost first. An owner's gains don't cancel their delays.
+// Adds up one owner's delays among the first `count` ranks. Their gains don't cancel these.
+spec fn total_delay(rehearsal: Rehearsal, owner: Text, count: Int) -> Int {
+  range_list(0, count).sum(rank => if rehearsal.current.jobs[rank].owner == owner {
+    max(rehearsal.current.bookings[rank].start - loaded_start(rehearsal, rank), 0)
+  } else {
+    0
+  })
+}
+
+// Whether the list has just the owners who pay, each with their total.
+pub spec fn are_true_costs(rehearsal: Rehearsal, costs: [Cost]) -> Bool {
+  count = rehearsal.current.jobs.size
+  are_right = every cost in costs {
+    cost.delay > 0 and cost.delay == total_delay(rehearsal, cost.owner, count)
+  }
+
+  are_right and every owner: Text {
+    if total_delay(rehearsal, owner, count) > 0 {
+      any cost in costs { cost.owner == owner }
+    }
+  }
+}
+
+// Whether the largest cost comes first, and no owner comes twice.
+pub spec fn are_ranked_costs(costs: [Cost]) -> Bool {
+  every at, cost in costs {
+    every above in costs[..at] { above.delay >= cost.delay and above.owner != cost.owner }
+  }
+}
+
 pub fn Rehearsal.costs(self) -> List<Cost> {
+  claim are_true_costs(self, result)
+  claim are_ranked_costs(result)
+
   var delays = Map<Text, Int>()
   for rank, job in @current.jobs {
+    invariant every owner: Text { (delays.get(owner) else 0) == total_delay(self, owner, rank) }
+    invariant every _, total in delays { total > 0 }
+
     delay = @change_at(rank).delay()
     if delay > 0 { delays.get_or_insert(job.owner, 0) += delay }
   }
