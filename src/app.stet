@@ -125,7 +125,12 @@ fn App.move_to(edit self, rank: Size) {
 }
 
 // The selected job's offers, with the smallest cut first.
-pub fn App.offers(self) -> List<Offer> { @rehearsal.current.offers[@selected].reversed() }
+pub fn App.offers(self) -> List<Offer> {
+  claim is_permutation(result, @rehearsal.current.offers[@selected])
+  claim every at in 1..result.size { result[at - 1].limit > result[at].limit }
+
+  @rehearsal.current.offers[@selected].reversed()
+}
 
 // `choice` is a position in `offers()`.
 pub fn App.take_offer(edit self, choice: Size) {

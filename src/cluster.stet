@@ -78,6 +78,13 @@ pub spec fn are_true_offers(
   }
 }
 
+// Whether each offer allows a longer limit than those before it, so that the smallest cut is last.
+pub spec fn is_shortest_first(offers: [Offer]) -> Bool {
+  every at, offer in offers {
+    every before in offers[..at] { before.limit < offer.limit }
+  }
+}
+
 // Whether every gap before `start` is matched by an offer that starts as soon and lasts as long.
 pub spec fn misses_no_gap(
   cluster: Cluster,

@@ -1,8 +1,8 @@
 // Gives each job, in order of rank, the first time at which it fits around the shutdowns and the
 // jobs above it. This is known as conservative backfilling.
 import ./cluster {
-  Booking, Cluster, Job, Offer, are_true_offers, fits, is_first_fit, machines_free, machines_in_use,
-  misses_no_gap,
+  Booking, Cluster, Job, Offer, are_true_offers, fits, is_first_fit, is_shortest_first,
+  machines_free, machines_in_use, misses_no_gap,
 }
 import ./timeline { Timeline }
 
@@ -22,6 +22,7 @@ spec fn are_right_offers(
 ) -> Bool {
   are_true_offers(cluster, above, job.machines, job.limit, start, offers)
     and misses_no_gap(cluster, above, job.machines, start, offers)
+    and is_shortest_first(offers)
 }
 
 // The lists are in order of rank, the highest first.

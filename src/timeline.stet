@@ -1,7 +1,7 @@
 // How many machines are free at each time, as jobs are booked one after another.
 import ./cluster {
   Booking, Cluster, Limit, Machines, Offer, are_true_offers, fits, is_down, is_first_fit,
-  machines_free, misses_no_gap,
+  is_shortest_first, machines_free, misses_no_gap,
 }
 
 const forever = Int.max_value()
@@ -113,6 +113,7 @@ pub fn Timeline.place(self, machines: Machines, limit: Limit) -> Placement {
   claim is_first_fit(@cluster, @bookings, machines, limit, result.start)
   claim are_true_offers(@cluster, @bookings, machines, limit, result.start, result.offers)
   claim misses_no_gap(@cluster, @bookings, machines, result.start, result.offers)
+  claim is_shortest_first(result.offers)
 
   var gap_start = 0, longest_gap = 0, offers = List<Offer>()
   for at, span in @spans {
@@ -125,6 +126,7 @@ pub fn Timeline.place(self, machines: Machines, limit: Limit) -> Placement {
     }
 
     invariant longest_gap == 0 or any offer in offers { offer.limit == longest_gap }
+    invariant is_shortest_first(offers) and every offer in offers { offer.limit <= longest_gap }
 
     // The offers so far are the answer for a job that starts where this gap does.
     invariant are_true_offers(@cluster, @bookings, machines, limit, gap_start, offers)
