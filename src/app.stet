@@ -1,6 +1,6 @@
 // The state of the interface, and what the user can do to it. It knows nothing about the screen.
 import unicode
-import ./cluster { Offer }
+import ./cluster { Job, Offer }
 import ./packing { Block }
 import ./queue_file { Queue }
 import ./rehearsal {
@@ -62,6 +62,13 @@ pub type App {
   claim are_true_changes(@rehearsal, @report.changes) and is_longest_first(@report.changes)
   claim are_true_costs(@rehearsal, @report.costs) and are_ranked_costs(@report.costs)
   claim are_gap_fillers(@rehearsal.current.bookings, @report.gap_fillers)
+  // Whatever changes the queue leaves a way back to it, unless it's a part of the same carry.
+  // `show` is only the last step of the other methods.
+  claim every method except [undo, show] {
+    @rehearsal == old @rehearsal
+      or @history == old @history + [Earlier { rehearsal: old @rehearsal, selected: old @selected }]
+      or (old @grip is :moved and @history == old @history)
+  }
   // The selection is always a job, and so is each one that an undo can bring back.
   claim @selected < @rehearsal.current.jobs.size
   claim every earlier in @history { earlier.selected < earlier.rehearsal.current.jobs.size }
@@ -89,9 +96,20 @@ pub fn App.pick_up_or_put_down(edit self) {
   @grip = if @is_carrying() { :empty } else { :lifted }
 }
 
+// Whether the job at `from` has gone to `to`, with the rest unaltered and in their order.
+spec fn has_moved(before: [Job], from: Int, after: [Job], to: Int) -> Bool {
+  after[to] == before[from] and after.without(to) == before.without(from)
+}
+
 // Selects a rank. A job that's being carried goes there too.
 pub fn App.go_to(edit self, rank: Size) {
   require rank < @rehearsal.current.jobs.size
+  claim @selected == rank
+  claim if (old self).is_carrying() {
+    has_moved(old @rehearsal.current.jobs, old @selected, @rehearsal.current.jobs, rank)
+  } else {
+    @rehearsal == old @rehearsal
+  }
 
   if @is_carrying() { @move_to(rank) } else { @selected = rank }
 }
@@ -113,7 +131,13 @@ pub fn App.find_next(edit self, text: Str) -> Bool {
   false
 }
 
-pub fn App.rush(edit self) { @move_to(0) }
+pub fn App.rush(edit self) {
+  claim @selected == 0
+    and has_moved(old @rehearsal.current.jobs, old @selected, @rehearsal.current.jobs, 0)
+  claim @rehearsal.current.bookings[0].start <= old @rehearsal.current.bookings[@selected].start
+
+  @move_to(0)
+}
 
 fn App.move_to(edit self, rank: Size) {
   if rank == @selected { return }
@@ -146,6 +170,14 @@ pub fn App.take_offer(edit self, choice: Size) {
 }
 
 pub fn App.undo(edit self) {
+  claim if old @grip is not :lifted and (old @history).last() is some(last) {
+    @rehearsal == last.rehearsal
+      and @selected == last.selected
+      and @history + [last] == old @history
+  } else {
+    @rehearsal == old @rehearsal and @history == old @history
+  }
+
   // A job that was only lifted is put down, and the edit before it stands.
   if replace(edit @grip, :empty) is :lifted { return }
   earlier = @history.pop() else return
@@ -154,6 +186,9 @@ pub fn App.undo(edit self) {
 
 // Goes back to the queue as it was loaded. This can be undone too.
 pub fn App.reset(edit self) {
+  claim @rehearsal.current.jobs == @rehearsal.loaded.jobs
+  claim @rehearsal.current.jobs[@selected].name == old @rehearsal.current.jobs[@selected].name
+
   @grip = :empty
   if not @rehearsal.is_edited() { return }
   @remember()
