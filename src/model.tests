@@ -1,5 +1,5 @@
 // A slow scheduler that tries every minute, and small queues to try it on.
-import ./cluster { Cluster, Job, Shutdown }
+import ./cluster { Cluster, Job, Offer, Shutdown }
 import ./queue_file { Queue }
 import ./times { Calendar }
 
@@ -45,6 +45,20 @@ pub fn starts(cluster: Cluster, jobs: [Job]) -> List<Int> {
     while free[start..start + job.limit].any(count => count < job.machines) { start += 1 }
     for minute in start..start + job.limit { free[minute] -= job.machines }
     found.push(start)
+  }
+
+  found
+}
+
+// Tries every shorter limit for one job, and keeps each that gains on those before it. The smallest
+// cut comes first.
+pub fn offers(cluster: Cluster, jobs: [Job], rank: Size) -> List<Offer> {
+  var tried = copy jobs, found = List<Offer>(), soonest = starts(cluster, jobs)[rank]
+  for limit in reverse 1..jobs[rank].limit {
+    tried[rank].limit = limit
+    start = starts(cluster, tried)[rank]
+    if start < soonest { found.push(Offer { limit, start }) }
+    soonest = min(soonest, start)
   }
 
   found

@@ -57,18 +57,10 @@ test "a job that waits only for machines is offered nothing" {
 }
 
 test "the offers are those that trying every shorter limit gives" (sample: Sample, pick: u8) {
-  var jobs = sample.jobs()
+  jobs = sample.jobs()
   if jobs.is_empty() { return }
 
   rank = pick % jobs.size
-  schedule = Schedule.new(sample.cluster(), jobs)
-  var expected = List<Offer>(), soonest = schedule.bookings[rank].start
-  for limit in reverse 1..schedule.jobs[rank].limit {
-    jobs[rank].limit = limit
-    start = model.starts(sample.cluster(), jobs)[rank]
-    if start < soonest { expected.insert(0, Offer { limit, start }) }
-    soonest = min(soonest, start)
-  }
-
-  expect schedule.offers[rank] == expected
+  expect Schedule.new(sample.cluster(), jobs).offers[rank]
+    == model.offers(sample.cluster(), jobs, rank).reversed()
 }

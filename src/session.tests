@@ -1,0 +1,256 @@
+// Loads a generated file and presses generated keys. After each one, all that the screen says below
+// the chart has to be what a slow model says. The model uses none of the program's functions.
+import extra/term_ui as ui
+import ./app { App }
+import ./cluster { Cluster, Job }
+import ./model { Count, Length, Sample, Time }
+import ./queue_file
+import ./view
+
+table Key | bytes: Str {
+  up      | "\x1b[A"
+  down    | "\x1b[B"
+  home    | "\x1b[H"
+  end     | "\x1b[F"
+  space   | " "
+  escape  | "\x1b"
+  rush    | "t"
+  undo    | "u"
+  reset   | "r"
+  one     | "1"
+  two     | "2"
+  three   | "3"
+}
+
+// What README.md and NOTES.md say that the keys do.
+type Desk {
+  cluster: Cluster,
+  loaded: List<Job>,
+  jobs: List<Job>,
+  selected: Size = 0,
+  is_carrying: Bool = false,
+  has_carried: Bool = false,
+  earlier: List<(List<Job>, Size)> = [],
+}
+
+fn Desk.press(edit self, key: Key) {
+  match key {
+    :up => @go_to(max(@selected - 1, 0))
+    :down => @go_to(min(@selected + 1, @jobs.size - 1))
+    :home => @go_to(0)
+    :end => @go_to(@jobs.size - 1)
+    :space => if @is_carrying { @put_down() } else { @is_carrying = true }
+    :escape => if @is_carrying { @undo() }
+    :rush => @move_to(0)
+    :undo => @undo()
+    :reset => @reset()
+    :one => @cut(0)
+    :two => @cut(1)
+    :three => @cut(2)
+  }
+}
+
+fn Desk.put_down(edit self) { (@is_carrying, @has_carried) = (false, false) }
+
+fn Desk.go_to(edit self, rank: Size) {
+  if @is_carrying { @move_to(rank) } else { @selected = rank }
+}
+
+fn Desk.move_to(edit self, rank: Size) {
+  if rank == @selected { return }
+  if not @has_carried { @earlier.push((@jobs, @selected)) }
+  job = @jobs.remove(@selected)
+  @jobs.insert(rank, job)
+  (@selected, @has_carried) = (rank, @is_carrying)
+}
+
+fn Desk.undo(edit self) {
+  if @has_carried or not @is_carrying {
+    if @earlier.pop() is some((jobs, selected)) { (@jobs, @selected) = (jobs, selected) }
+  }
+
+  @put_down()
+}
+
+fn Desk.reset(edit self) {
+  @put_down()
+  if @jobs == @loaded { return }
+  @earlier.push((@jobs, @selected))
+  @selected = @loaded_rank(@selected)
+  @jobs = @loaded
+}
+
+fn Desk.cut(edit self, choice: Size) {
+  offers = model.offers(@cluster, @jobs, @selected)
+  if choice >= offers.size { return }
+  @put_down()
+  @earlier.push((@jobs, @selected))
+  @jobs[@selected].limit = offers[choice].limit
+}
+
+fn Desk.loaded_rank(self, rank: Size) -> Size {
+  @loaded.find_where(job => job.name == @jobs[rank].name) else panic("no job is made up")
+}
+
+fn Desk.start(self, rank: Size) -> Int { model.starts(@cluster, @jobs)[rank] }
+
+fn Desk.delay(self, rank: Size) -> Int {
+  @start(rank) - model.starts(@cluster, @loaded)[@loaded_rank(rank)]
+}
+
+// These queues begin at midnight, and end on the same day.
+fn clock(minute: Int) -> Text { "{(minute / 60).zero_pad(2)}:{(minute % 60).zero_pad(2)}" }
+
+fn date(minute: Int) -> Text { "Mon 11 Jan {clock(minute)}" }
+
+fn length(minutes: Int) -> Text {
+  if minutes < 60 { return "{minutes}m" }
+  if minutes % 60 == 0 { "{minutes / 60}h" } else { "{minutes / 60}h{minutes % 60}m" }
+}
+
+fn signed(delay: Int) -> Text {
+  if delay == 0 { "" } else if delay > 0 { "+{length(delay)}" } else { "-{length(-delay)}" }
+}
+
+fn Desk.queue_line(self, rank: Size) -> Text {
+  job = @jobs[rank]
+  grip = if @is_carrying and rank == @selected { "↕" } else { "" }
+  star = if job.limit < @loaded[@loaded_rank(rank)].limit { "*" } else { "" }
+  is_in_gap = model.starts(@cluster, @jobs)[..rank].any(above => above > @start(rank))
+  cut = if model.offers(@cluster, @jobs, rank).first() is some(offer) {
+    length(offer.limit)
+  } else {
+    ""
+  }
+
+  "{rank + 1} {grip} {job.name} {job.owner} {job.machines} {star}{length(job.limit)} "
+    + "{date(@start(rank))} {if is_in_gap { "yes" } else { "" }} {signed(@delay(rank))} {cut}"
+}
+
+fn Desk.offer_lines(self) -> List<Text> {
+  offers = model.offers(@cluster, @jobs, @selected)
+  start = @start(@selected)
+  more = if offers.size > 3 { "(3 of {offers.size}: take one to see more)" } else { "" }
+  var lines: List<Text> = ["Shorter limits for {@jobs[@selected].name} {more}"]
+  if start == 0 {
+    lines.push("It starts now.")
+  } else if offers.is_empty() {
+    lines.push("None would help. Enough machines aren't free any sooner.")
+  }
+
+  for at, offer in offers.first_items(3) {
+    lines.push(
+      "Press {at + 1}: with a limit of {length(offer.limit)} it starts {date(offer.start)}, "
+        + "{length(start - offer.start)} sooner"
+    )
+  }
+
+  lines
+}
+
+fn Desk.who_pays(self) -> Text {
+  var totals = Map<Text, Int>()
+  for rank, job in @jobs {
+    if @delay(rank) > 0 {
+      totals[job.owner] = (totals.get(job.owner) else 0) + @delay(rank)
+    }
+  }
+
+  if totals.is_empty() { return "nobody" }
+  totals.entry_list()
+    .sorted_by(total => -total.value)
+    .map(total => "{total.key} {signed(total.value)}")
+    .join(", ")
+}
+
+fn Desk.change_lines(self) -> List<Text> {
+  changed = List.filled_by(@jobs.size, rank => rank).filter(rank => @delay(rank) != 0)
+  if @jobs == @loaded {
+    return [
+      "Changed starts",
+      "None so far. Select a job and press t to rush it, or Space to pick it up.",
+    ]
+  }
+
+  if changed.is_empty() {
+    return ["Changed starts", "None. Every job starts when it did before."]
+  }
+
+  later = changed.count(rank => @delay(rank) > 0)
+  sooner = changed.count(rank => @delay(rank) < 0)
+  var lines: List<Text> = ["Changed starts: {later} later, {sooner} sooner tab to scroll"]
+  lines.push("Who pays: {@who_pays()}")
+  for rank in changed.sorted_by(each => -@delay(each)) {
+    (job, start, delay) = (@jobs[rank], @start(rank), @delay(rank))
+    lines.push("{job.name} {job.owner} {date(start - delay)} → {date(start)} {signed(delay)}")
+  }
+
+  lines
+}
+
+fn file_of(sample: Sample) -> Text {
+  var text = "machines 5\nnow 2027-01-11 00:00\n"
+  for (start, minutes) in sample.shutdowns {
+    moment = if start < 0 {
+      "2027-01-10 {clock(24 * 60 + start)}"
+    } else {
+      "2027-01-11 {clock(start)}"
+    }
+
+    text.add("shutdown {moment} {minutes}m\n")
+  }
+
+  for job in sample.jobs() {
+    text.add("job {job.name} {job.owner} {job.machines} {job.limit}m\n")
+  }
+
+  text
+}
+
+// Leaves out rules, blank lines and the widths of columns.
+fn plain(lines: [Text]) -> List<Text> {
+  lines.map(line => line.replace("─", " ").words().list().join(" ")).filter(line => line != "")
+}
+
+fn check_session(sample: Sample, keys: [Key]) {
+  var app = App.new(queue_file.parse(file_of(sample))), session = ui.Session.new((100, 60))
+  var desk = Desk { cluster: sample.cluster(), loaded: sample.jobs(), jobs: sample.jobs() }
+  for pressed in 0..=keys.size {
+    if pressed > 0 {
+      session.send_keys(keys[pressed - 1].bytes, uses_alt: false)
+      desk.press(keys[pressed - 1])
+    }
+
+    frame = session.render((edit provider) => with ui.View = edit provider { view.show(edit app) })
+    lines = plain(frame.text().lines().map(line => "{line}"))
+    header = lines.find_where(line => line.starts_with("Rank")) else panic("the queue is drawn")
+    queue = List.filled_by(desk.jobs.size, rank => desk.queue_line(rank))
+
+    // The last line only names the keys.
+    expect lines[header + 1..lines.size - 1]
+      == plain(queue + desk.offer_lines() + desk.change_lines())
+    expect plain([ui.highlighted_text(frame)]) == plain([queue[desk.selected]])
+  }
+}
+
+// Twelve jobs and their changes fit on the screen with no scrolling.
+type Requests = List<(Count, Length)> where 1 <= it.size <= 12
+type Keys = List<Key> where it.size <= 30
+
+test "after any keys on any small file, the screen says what the model does" (
+  requests: Requests,
+  shutdowns: List<(Time, Length)>,
+  keys: Keys,
+) {
+  check_session(Sample { requests, shutdowns }, keys)
+}
+
+// Generated queues seldom have so many gaps, nor generated keys each of these sequences.
+test "after any three keys on a queue with many gaps, the screen says what the model does" {
+  sample = Sample {
+    requests: [(3, 9), (5, 6), (2, 12), (1, 2)],
+    shutdowns: [(1, 1), (4, 1), (8, 1), (13, 1)],
+  }
+
+  check_session(sample, [:down, each(Key.all), each(Key.all), each(Key.all), :up, :undo, :undo])
+}
