@@ -101,3 +101,21 @@ pub spec fn misses_no_gap(
     }
   }
 }
+
+// When the last shutdown ends, or 0 if none is left.
+pub spec fn last_reopening(shutdowns: [Shutdown]) -> Int {
+  claim result >= 0 and every shutdown in shutdowns { shutdown.end <= result }
+
+  last = shutdowns.last() else return 0
+  max(last_reopening(shutdowns[..shutdowns.size - 1]), last.end)
+}
+
+// When the jobs would end if they ran one at a time after the last shutdown.
+pub spec fn latest_end(cluster: Cluster, jobs: [Job]) -> Int {
+  last_reopening(cluster.shutdowns) + jobs.sum(job => job.limit)
+}
+
+// Whether every job is sure to get its machines and to end by the deadline, in any order.
+pub spec fn can_all_run(cluster: Cluster, jobs: [Job], deadline: Int) -> Bool {
+  (every job in jobs { job.machines <= cluster.machines }) and latest_end(cluster, jobs) <= deadline
+}

@@ -51,6 +51,12 @@ test "a mistake in the file is reported with its line" {
   expect Log.lines == ["rehearse: line 1: expected a machine count of 1 or more, but found `none`"]
 }
 
+test "a mistake in the file as a whole names no line" {
+  run_as_written()
+  Fs.files["today.queue"] = []
+  expect main() == 1 and Log.lines == ["rehearse: there's no `machines` line"]
+}
+
 test "a missing file is reported" {
   run_as_written()
   _ = Fs.files.swap_remove("today.queue")

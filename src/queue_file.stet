@@ -1,5 +1,7 @@
 // Reads a queue file. README.md describes the format.
-import ./cluster { Cluster, Job, Limit, Machines, Shutdown }
+import ./cluster {
+  Cluster, Job, Limit, Machines, Shutdown, can_all_run, last_reopening, latest_end,
+}
 import ./times { Calendar }
 
 // The jobs are in order of rank, the highest first.
@@ -13,7 +15,35 @@ type Line { number: Int, words: List<Str> }
 
 fn Line.mistake(self, reason: Str) -> Mistake { Mistake { line: @number, reason } }
 
+// Whether a name is enough to tell each job from the others.
+spec fn has_distinct_names(jobs: [Job]) -> Bool {
+  every rank, job in jobs {
+    every above in jobs[..rank] { above.name != job.name }
+  }
+}
+
 pub fn parse(text: Str) -> Queue {
+  claim if succeeds {
+    not result.jobs.is_empty() and has_distinct_names(result.jobs)
+  }
+
+  claim if succeeds {
+    can_all_run(result.cluster, result.jobs, result.calendar.last_minute())
+  }
+
+  // No job or shutdown in the file is left out, and the jobs keep their order.
+  claim if succeeds {
+    result.jobs.map(job => job.name)
+      == significant_lines(text)
+        .filter(line => line.words[0] == "job")
+        .map(line => line.words.get(1) else "")
+  }
+
+  claim if succeeds {
+    result.cluster.shutdowns.size
+      == significant_lines(text).count(line => line.words[0] == "shutdown")
+  }
+
   lines = significant_lines(text)
   for line in lines {
     if line.words[0] is not ("machines" | "now" | "shutdown" | "job") {
@@ -34,8 +64,15 @@ pub fn parse(text: Str) -> Queue {
 
 // In any order, the jobs end no later than if they ran one at a time after the last shutdown.
 fn Queue.ends_in_calendar(self) -> Bool {
+  claim result == (latest_end(@cluster, @jobs) <= @calendar.last_minute())
+
   var end = 0
-  for shutdown in @cluster.shutdowns { end = max(end, shutdown.end) }
+  for at, shutdown in @cluster.shutdowns {
+    invariant end == last_reopening(@cluster.shutdowns[..at])
+
+    end = max(end, shutdown.end)
+  }
+
   for job in @jobs { end = end.checked_add(job.limit) else return false }
   end <= @calendar.last_minute()
 }
@@ -77,6 +114,10 @@ fn parse_now(line: Line) -> Calendar {
 }
 
 fn parse_shutdowns(lines: [Line], calendar: Calendar) -> List<Shutdown> {
+  claim if succeeds {
+    result.size == lines.count(line => line.words[0] == "shutdown")
+  }
+
   var shutdowns = List<Shutdown>()
   for line in lines {
     if line.words[0] != "shutdown" { continue }
@@ -110,6 +151,16 @@ fn parse_length(line: Line, word: Str) -> Limit {
 }
 
 fn parse_jobs(lines: [Line], cluster: Cluster) -> List<Job> {
+  claim if succeeds { not result.is_empty() and has_distinct_names(result) }
+  claim if succeeds {
+    every job in result { job.machines <= cluster.machines }
+  }
+
+  claim if succeeds {
+    result.map(job => job.name)
+      == lines.filter(line => line.words[0] == "job").map(line => line.words.get(1) else "")
+  }
+
   var jobs = List<Job>(), line_of_name = Map<Text, Int>()
   for line in lines {
     if line.words[0] != "job" { continue }

@@ -71,3 +71,20 @@ test "everything has to end within the calendar" {
 }
 
 test "any text is either read or refused" (text: Text) { _ = mistake_in(heading + text) }
+
+test "the calendar has to hold all of the jobs after the latest shutdown, wherever that's listed" {
+  late = heading + "shutdown 9999-12-31 22:00 1h\nshutdown 2027-01-12 06:00 1h\n"
+  jobs = "job a ann 1 20m\njob b ann 1 20m\njob c ann 1 "
+  expect mistake_in(late + jobs + "19m") == "none"
+  expect mistake_in(late + jobs + "20m") == "0: these jobs might run past the year 9999"
+}
+
+test "a shutdown is blamed only if it runs past the last minute" {
+  last_hour = heading + "job a ann 1 1m\nshutdown 9999-12-31 23:00 "
+  expect mistake_in(last_hour + "59m") == "0: these jobs might run past the year 9999"
+  expect mistake_in(last_hour + "60m") == "4: the shutdown runs past the year 9999"
+}
+
+test "a byte-order mark at the start is ignored" {
+  expect mistake_in("\u{feff}" + heading + "job a ann 1 1h") == "none"
+}
