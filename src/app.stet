@@ -1,6 +1,6 @@
 // The state of the interface, and what the user can do to it. It knows nothing about the screen.
 import unicode
-import ./cluster { Job, Offer }
+import ./cluster { Job, Offer, can_all_run, latest_end }
 import ./packing { Block }
 import ./queue_file { Queue }
 import ./rehearsal {
@@ -69,6 +69,9 @@ pub type App {
       or @history == old @history + [Earlier { rehearsal: old @rehearsal, selected: old @selected }]
       or (old @grip is :moved and @history == old @history)
   }
+  // However the jobs are rearranged, they end on a date that can be written.
+  claim latest_end(@rehearsal.loaded.cluster, @rehearsal.loaded.jobs) <= @calendar.last_minute()
+  claim every booking in @rehearsal.current.bookings { booking.end <= @calendar.last_minute() }
   // The selection is always a job, and so is each one that an undo can bring back.
   claim @selected < @rehearsal.current.jobs.size
   claim every earlier in @history { earlier.selected < earlier.rehearsal.current.jobs.size }
@@ -80,6 +83,7 @@ pub type App {
 
 pub fn App.new(queue: Queue) -> App {
   require not queue.jobs.is_empty()
+  proved require can_all_run(queue.cluster, queue.jobs, queue.calendar.last_minute())
 
   // The first schedule is that of the whole queue, just as it was given.
   claim result.rehearsal.loaded.cluster == queue.cluster

@@ -1,5 +1,5 @@
 // A queue as the user has rearranged it, beside the queue as it was loaded.
-import ./cluster { Job }
+import ./cluster { Job, latest_end }
 import ./schedule { Schedule }
 
 // A job that no longer starts when it did in the loaded queue. `rank` is its current rank.
@@ -27,6 +27,7 @@ pub type Rehearsal {
   claim every rank in @loaded_ranks { rank < @loaded.jobs.size }
   claim every rank in 0..@loaded.jobs.size { @loaded_ranks.count(each => each == rank) == 1 }
   claim every rank, job in @current.jobs { is_same_job(job, @loaded.jobs[@loaded_ranks[rank]]) }
+  claim latest_end(@current.cluster, @current.jobs) <= latest_end(@loaded.cluster, @loaded.jobs)
 
 // When the job that's now at this rank starts in the loaded queue.
 pub spec fn loaded_start(rehearsal: Rehearsal, rank: Int) -> Int {

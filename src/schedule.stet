@@ -1,10 +1,10 @@
 // Gives each job, in order of rank, the first time at which it fits around the shutdowns and the
 // jobs above it. This is known as conservative backfilling.
 import ./cluster {
-  Booking, Cluster, Job, Offer, are_true_offers, fits, is_first_fit, is_shortest_first,
-  machines_free, machines_in_use, misses_no_gap,
+  Booking, Cluster, Job, Offer, are_true_offers, can_all_run, fits, last_reopening, latest_end,
+  is_first_fit, is_shortest_first, machines_free, machines_in_use, misses_no_gap,
 }
-import ./timeline { Timeline }
+import ./timeline { Timeline, forever }
 
 // Whether the job gets all that it asked for, as soon as the bookings above it allow.
 spec fn is_booked_right(cluster: Cluster, above: [Booking], job: Job, booking: Booking) -> Bool {
@@ -34,6 +34,8 @@ pub type Schedule {
   pub readonly offers: List<List<Offer>>,
 }
   claim @bookings.size == @jobs.size and @offers.size == @jobs.size
+  claim can_all_run(@cluster, @jobs, forever)
+  claim every booking in @bookings { booking.end <= latest_end(@cluster, @jobs) }
   // No job waits when there's a gap that it could have used.
   claim every rank, job in @jobs {
     is_booked_right(@cluster, @bookings[..rank], job, @bookings[rank])
@@ -44,12 +46,25 @@ pub type Schedule {
   }
 
 pub fn Schedule.new(cluster: Cluster, take jobs: List<Job>) -> Schedule {
+  proved require can_all_run(cluster, jobs, forever)
   claim result.cluster == cluster and result.jobs == jobs
 
+  // The claims are only about a schedule that's returned, so this says that one always is.
+  claim never panics
+  claim terminates
+
   var timeline = Timeline.new(cluster), offers = List<List<Offer>>()
-  for job in jobs {
+  for at, job in jobs {
+    invariant every booking in timeline.bookings { booking.end <= latest_end(cluster, jobs[..at]) }
+
+    // At worst, the job waits until the shutdowns and all of the jobs above it are over.
+    spec idle_from = latest_end(cluster, jobs[..at])
+    prove idle_from >= last_reopening(cluster.shutdowns)
+    prove idle_from + job.limit <= latest_end(cluster, jobs)
+    prove fits(cluster, timeline.bookings, job.machines, idle_from, idle_from + job.limit)
     placement = timeline.place(job.machines, job.limit)
     start = placement.start
+    prove start <= idle_from
     offers.push(placement.offers)
     timeline.book(Booking { start, end: start + job.limit, machines: job.machines })
   }

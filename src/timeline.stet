@@ -4,7 +4,8 @@ import ./cluster {
   is_shortest_first, machines_free, misses_no_gap,
 }
 
-const forever = Int.max_value()
+// Later than any job ends.
+pub const forever = Int.max_value()
 
 // A period in which the number of free machines stays the same.
 type Span { start: Int, end: Int, free: Int }
@@ -34,6 +35,7 @@ pub type Timeline {
   // The spans are only a quick way to look up what the shutdowns and the bookings leave free.
   claim is_unbroken(@spans)
   claim every span in @spans { is_accurate(span, @cluster, @bookings) }
+  claim every span in @spans { span.free >= 0 }
 
 pub fn Timeline.new(cluster: Cluster) -> Timeline {
   claim result.cluster == cluster and result.bookings.is_empty()
@@ -57,6 +59,16 @@ pub fn Timeline.book(edit self, booking: Booking) {
   claim @cluster == old @cluster and @bookings == old @bookings + [booking]
 
   set_aside(edit @spans, booking.start, booking.end, :just(booking.machines))
+  prove every span in @spans {
+    was_free = machines_free(@cluster, @bookings, span.start)
+    span.free
+      == if booking.start <= span.start < booking.end {
+        was_free - booking.machines
+      } else {
+        was_free
+      }
+  }
+
   @bookings.push(booking)
 }
 
@@ -65,6 +77,8 @@ type Share = all | just(Machines)
 // Takes a share of the machines out of those that are free from `start` to `end`.
 fn set_aside(edit spans: List<Span>, start: Int, end: Int, share: Share) {
   proved require is_unbroken(spans)
+  proved require share is :all or every span in spans { span.free >= 0 }
+  claim never panics
   claim is_unbroken(spans)
   claim every span in spans { is_clear_of(span, start) and is_clear_of(span, end) }
   claim every span in spans {
@@ -110,6 +124,11 @@ pub data Placement { start: Int, offers: List<Offer> }
 // Finds the first gap that's long enough for a job. The gaps that it passes on the way are what a
 // shorter limit could use.
 pub fn Timeline.place(self, machines: Machines, limit: Limit) -> Placement {
+  proved require any start in 0..=forever - limit {
+    fits(@cluster, @bookings, machines, start, start + limit)
+  }
+
+  claim never panics
   claim is_first_fit(@cluster, @bookings, machines, limit, result.start)
   claim are_true_offers(@cluster, @bookings, machines, limit, result.start, result.offers)
   claim misses_no_gap(@cluster, @bookings, machines, result.start, result.offers)
