@@ -69,6 +69,8 @@ pub type App {
       or @history == old @history + [Earlier { rehearsal: old @rehearsal, selected: old @selected }]
       or (old @grip is :moved and @history == old @history)
   }
+  // No job is off the end of the chart.
+  claim every booking in @rehearsal.current.bookings { booking.end <= @report.end }
   // However the jobs are rearranged, they end on a date that can be written.
   claim latest_end(@rehearsal.loaded.cluster, @rehearsal.loaded.jobs) <= @calendar.last_minute()
   claim every booking in @rehearsal.current.bookings { booking.end <= @calendar.last_minute() }

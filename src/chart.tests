@@ -54,6 +54,16 @@ test "a tiny job takes an idle cell, and another job's only while it's selected"
   expect picture(chart_of(schedule, 3, 5, 2)) == ["3...2", "00002"]
 }
 
+test "nothing is drawn of a job or a shutdown that only touches the window's edge" {
+  shutdowns: List<Shutdown> = [Shutdown { start: -9, end: 0 }, Shutdown { start: 40, end: 50 }]
+  schedule = schedule_of(Cluster { machines: 2, shutdowns }, [(1, 40), (1, 10), (2, 10)])
+  blocks = packing.pack(2, schedule.bookings)
+  from_0 = Window { start: 0, minutes_per_column: 10, columns: 4 }
+  from_10 = Window { start: 10, minutes_per_column: 10, columns: 4 }
+  expect picture(Chart.new(schedule, blocks, 0, from_0, 2)) == ["1...", "0000"]
+  expect picture(Chart.new(schedule, blocks, 0, from_10, 2)) == ["...#", "000#"]
+}
+
 test "a shutdown is seen however short it is" {
   cluster = Cluster { machines: 1, shutdowns: [Shutdown { start: 200, end: 201 }] }
   expect picture(chart_of(schedule_of(cluster, [(1, 200), (1, 199)]), 0, 4, 1)) == ["00#1"]

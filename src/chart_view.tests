@@ -89,3 +89,34 @@ test "with a cell for each machine and minute, the chart shows just what the mod
         .sorted()
   }
 }
+
+test "neighbors differ in shade, and a job's bottom edge is underlined" {
+  sample = Sample { requests: [(5, 12), (5, 12), (5, 12)], shutdowns: [] }
+  rows = frame_of(App.new(sample.queue()), 39, 3).runs()[..2]
+  (top, bottom) = (rows[0].last_items(2), rows[1].last_items(2))
+  expect top.map(run => "{run.text.trim()}") == ["▏job1", "▏job2"]
+  expect top[0].style.background != top[1].style.background
+  expect top.all(run => not run.style.underline) and bottom.all(run => run.style.underline)
+}
+
+test "a job's name goes in its widest strip" {
+  strips =
+    [2, 5, 3].map(width => Strip { cell: :job(7), row: 0, column: 0, width, is_bottom: true })
+  expect widest_strips(strips) == Set.of([1])
+}
+
+test "the scale marks round times in the window, with room for each label" (
+  start: u16,
+  scale: u16,
+) {
+  calendar = Sample { requests: [], shutdowns: [] }.queue().calendar
+  window = Window { start, minutes_per_column: Int(scale) + 1, columns: 80 }
+  minutes = ticks(calendar, window)
+  expect minutes.size >= 2 and minutes.all(minute => window.start <= minute < window.end())
+
+  // The calendar begins at midnight.
+  interval = minutes[1] - minutes[0]
+  expect interval >= "▏Mon 11 Jan ".char_count() * window.minutes_per_column
+  expect interval % 15 == 0 and (day % interval == 0 or interval % day == 0)
+  expect minutes.all(minute => minute % min(interval, day) == 0)
+}

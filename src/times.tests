@@ -31,6 +31,7 @@ test "a minute is shown as a date, with its year if that's a later one" {
   expect calendar.date_text(0) == "Thu 30 Dec 23:30"
   expect calendar.date_text(45) == "Fri 31 Dec 00:15"
   expect calendar.date_text(day + 30) == "2028-01-01 00:00"
+  expect calendar.date_text(367 * day + 30) == "2029-01-01 00:00"
   expect calendar.date_text(calendar.last_minute()) == "9999-12-31 23:59"
 }
 
