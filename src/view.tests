@@ -76,6 +76,19 @@ test "the chart colors the jobs that pay as its legend colors later, and those t
   expect job.style.background == key.style.background
 }
 
+const monday: [u8] = embed "../examples/monday.queue"
+
+test "the example goes as README.md tells it" {
+  queue = monday.utf8() else panic("it's text")
+  expect screen_after("/cata\rt", queue).contains("Changed starts: 8 later")
+  expect screen_after("/cata\rtu1", queue).contains(squeezed("""
+    Who pays: lindqvist +18h, alvarez +3h
+    glacier  lindqvist Tue 12 Jan 01:00 → Tue 12 Jan 19:00 +18h
+    render   alvarez   Tue 12 Jan 19:00 → Tue 12 Jan 22:00  +3h
+    catalyst okafor    Tue 12 Jan 22:00 → Tue 12 Jan 01:00 -21h
+    """))
+}
+
 test "a move that changes no start says so" {
   expect screen_after("").contains("None so far.")
   expect screen_after(end + "t").contains("None. Every job starts when it did before.")
@@ -173,6 +186,7 @@ test "the heading promises no more limits once they all fit" {
 test "a wide screen gives each job's smallest cut in the queue" {
   expect squeezed(frame_after("", columns: 100).text())
     .contains("long cat 1 5h Mon 11 Jan 13:00 2h")
+  expect not frame_after("", columns: 99).text().contains("Sooner with")
 }
 
 test "/ finds the next job by a part of its name or owner" {
@@ -180,6 +194,18 @@ test "/ finds the next job by a part of its name or owner" {
   expect selection_after("/ann\r").starts_with("4 quick")
   expect selection_after("/ann\r/ann\r").starts_with("1 first")
   expect selection_after("/quick\rt" + down).starts_with("2 first")
+}
+
+test "a search ignores case and spaces at its ends, and can come round to the selected job" {
+  queue = small_queue + "\njob Fold Émile 1 1h"
+  expect screen_after(each("/fold\r", "/émi\r", "/ fold \r"), queue).contains("limits for Fold")
+  expect screen_after("/first\r") == screen_after("")
+}
+
+test "there's no search while a job is carried" { expect screen_after(" /") == screen_after(" ") }
+
+test "picking a job up gives the arrows back to the queue" {
+  expect selection_after(down + "t\t " + down).starts_with("2 ↕ wide")
 }
 
 test "a search that finds nothing says so, and can be corrected or canceled" {
