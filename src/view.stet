@@ -13,28 +13,32 @@ const bold = Style { bold: true }
 // A narrower screen leaves out the queue's last column.
 const wide_screen = 100
 
-// What a row of the queue takes apart from its two names, on a narrow screen and on a wide one.
-const fixed_width = (61, 73)
+// What a row of the queue takes apart from its names and its limit, on a narrow screen and on a
+// wide one.
+const fixed_width = (52, 64)
 
 // On a screen that's too narrow even for this, the columns on the right are cut off.
 const least_room_for_names = 12
 
-// The columns that the names of jobs and owners get.
-type Widths { name: Size, owner: Size }
+// The columns that the names of jobs and owners get, and the time limits.
+type Widths { name: Size, owner: Size, limit: Size }
 
-// Each gets what its longest needs, and if there isn't room for that, the owner gets less than
-// half.
+// Each gets what its longest needs. If there isn't room for that, the names share what the limits
+// leave, and the owner gets less than half.
 fn widths_for(jobs: [Job], columns: Size) -> Widths {
-  var name = "↕ Job".char_count(), owner = "Owner".size
+  var name = "↕ Job".char_count(), owner = "Owner".size, days = 0
   for job in jobs {
     name = max(name, tui.display_width(job.name) + "↕ ".char_count())
     owner = max(owner, tui.display_width(job.owner))
+    days = max(days, job.limit / times.day)
   }
 
+  // A limit takes more room to write once it's cut, as when 14d becomes *13d22h15m.
+  limit = "*{days}d23h59m".size
   fixed = if columns >= wide_screen { fixed_width.1 } else { fixed_width.0 }
-  room = max(columns - fixed, least_room_for_names)
+  room = max(columns - fixed - limit, least_room_for_names)
   owner = min(owner, max(room - name, room * 2 / 5))
-  Widths { name: min(name, room - owner), owner }
+  Widths { name: min(name, room - owner), owner, limit }
 }
 
 // The jobs of a batch often differ only in a number at the end, so a name is cut in its middle.
@@ -50,7 +54,7 @@ fn queue_columns(widths: Widths, is_wide: Bool) -> List<ui.TableColumn> {
     ui.TableColumn { title: "Job", width: :fixed(widths.name) },
     ui.TableColumn { title: "Owner", width: :fixed(widths.owner) },
     ui.TableColumn { title: "Machines", width: :fixed(8), align: :right },
-    ui.TableColumn { title: "Limit", width: :fixed(9), align: :right },
+    ui.TableColumn { title: "Limit", width: :fixed(widths.limit), align: :right },
     ui.TableColumn { title: "Starts", width: :fixed(16) },
     ui.TableColumn { title: "Gap", width: :fixed(3) },
     ui.TableColumn { title: "Change", width: :fixed(11), align: :right },

@@ -262,6 +262,17 @@ test "long names take the room that there is, and leave the other columns whole"
     .contains("1 a-very-long-name-for-one-job chemistry-department 4 1h Mon 11 Jan 08:00 -10h")
 }
 
+test "a limit of many days is shown whole once it's cut" {
+  queue = """
+    machines 1
+    now 2027-01-11 08:00
+    shutdown 2027-01-25 06:15 1h
+    job climate ann 1 14d
+    """
+  expect screen_after("", queue).contains("Press 1: with a limit of 13d22h15m")
+  expect screen_after("1", queue).contains("1 climate ann 1 *13d22h15m Mon 11 Jan 08:00 -13d23h15m")
+}
+
 test "a screen of any size can be drawn" (columns: u8, rows: u8) {
   var app = App.new(queue_file.parse(small_queue))
   var session = ui.Session.new((Int(columns), Int(rows)))
