@@ -280,6 +280,38 @@ test "a screen of any size can be drawn" (columns: u8, rows: u8) {
   _ = session.render((edit provider) => with ui.View = edit provider { show(edit app) })
 }
 
+// Wide, joining, invisible and control characters, which a name in a file may have.
+const odd_characters: List<Text> = [
+  "a",
+  "宽",
+  "\u{301}",
+  "\u{200d}",
+  "👩",
+  "\u{fe0f}",
+  "\u{1f1f3}",
+  "\u{202e}",
+  "\x1b",
+  "\x00",
+]
+
+fn odd_word(choices: [u8]) -> Text {
+  choices.map(choice => odd_characters[choice % odd_characters.size]).join("")
+}
+
+test "jobs of any name and length can be moved and drawn, and the selected one is on the chart" (
+  jobs: List<(List<u8>, List<u8>, u8, u16)>,
+  shutdown_length: u16,
+) {
+  var queue = "machines 256\nnow 2027-12-31 08:00\njob a b 1 1m\n"
+  queue.add("shutdown 2027-12-31 09:00 {Int(shutdown_length) + 1}m\n")
+  for at, (name, owner, machines, limit) in jobs {
+    queue.add("job {odd_word(name)}{at} {odd_word(owner)}x {Int(machines) + 1} {Int(limit) + 1}m\n")
+  }
+
+  screen = frame_after(each("", end, end + "t", end + "1+ " + up), queue).text()
+  expect screen.contains("▶") and not screen.contains("\x1b")
+}
+
 test "the largest numbers and the last dates can be drawn" {
   queue = """
     machines 9223372036854775807
