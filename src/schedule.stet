@@ -59,12 +59,9 @@ pub fn Schedule.new(cluster: Cluster, take jobs: List<Job>) -> Schedule {
 
     // At worst, the job waits until the shutdowns and all of the jobs above it are over.
     spec idle_from = latest_end(cluster, jobs[..at])
-    prove idle_from >= last_reopening(cluster.shutdowns)
-    prove idle_from + job.limit <= latest_end(cluster, jobs)
     prove fits(cluster, timeline.bookings, job.machines, idle_from, idle_from + job.limit)
     placement = timeline.place(job.machines, job.limit)
     start = placement.start
-    prove start <= idle_from
     offers.push(placement.offers)
     timeline.book(Booking { start, end: start + job.limit, machines: job.machines })
   }

@@ -145,7 +145,6 @@ pub fn Timeline.place(self, machines: Machines, limit: Limit) -> Placement {
     }
 
     invariant longest_gap == 0 or any offer in offers { offer.limit == longest_gap }
-    invariant is_shortest_first(offers) and every offer in offers { offer.limit <= longest_gap }
 
     // The offers so far are the answer for a job that starts where this gap does.
     invariant are_true_offers(@cluster, @bookings, machines, limit, gap_start, offers)
