@@ -41,6 +41,18 @@ test "the queue is listed in order of rank, with each start and whether it's in 
     """))
 }
 
+test "the columns have their titles" {
+  expect squeezed(frame_after("", columns: 100).text())
+    .contains("Rank Job Owner Machines Limit Starts Gap Change Sooner with 1 first")
+}
+
+test "the screen says what each key would do now" {
+  expect screen_after("").ends_with("space pick up t to top / find u undo r reset + zoom q quit")
+  expect screen_after("+ ")
+    .ends_with("space drop escape cancel t to top u undo r reset + zoom - out q quit")
+  expect screen_after(down + "t\t").contains("tab for the queue")
+}
+
 test "the arrows select a job" {
   expect selection_after(down + down) == "3 long cat 1 5h Mon 11 Jan 13:00"
 }
@@ -271,6 +283,7 @@ test "a limit of many days is shown whole once it's cut" {
     """
   expect screen_after("", queue).contains("Press 1: with a limit of 13d22h15m")
   expect screen_after("1", queue).contains("1 climate ann 1 *13d22h15m Mon 11 Jan 08:00 -13d23h15m")
+  expect screen_after("1", queue).contains("→ Mon 11 Jan 08:00 -13d23h15m")
 }
 
 test "a screen of any size can be drawn" (columns: u8, rows: u8) {

@@ -76,6 +76,8 @@ rehearse(
     [
         ("", "limits for run0"),
         ("/chemist\r", "limits for urgent"),
+        ("", "20000 urgent"),
+        ("", "chemist     4096"),
         ("t", "Who pays: user"),
         ("u", "None so far"),
     ],
