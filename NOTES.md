@@ -14,6 +14,7 @@
 5. Any suggested time limit really produces the start shown.
 6. Every job whose start has changed is listed, with its true old and new starts.
 7. Moving a job never loses, repeats or alters a job.
+8. All that the screen says, in words or in color, is about the queue that it shows, measured from the one that was loaded.
 
 ## Other rules
 - Time is counted in whole minutes, and every job is taken to run for its whole limit.
@@ -22,9 +23,12 @@
 - A file is refused, with the reason and exit code 1, if it has no jobs, two jobs with one name, or a job that needs more machines than exist. So is one whose jobs would pass the year 9999 if they ran one at a time after the last shutdown.
 - Changed starts are always measured from the loaded queue, and not from the last edit. The longest delay comes first.
 - "Who pays" adds up each owner's delays, the largest total first. An owner's gains don't cancel them.
+- Equal delays are listed in order of rank, and equal totals in the order of each owner's highest delayed job.
+- Red means later, and green sooner. On the chart the selection's blue comes before those, and they come before a gap's amber.
 - Each suggested limit is the longest that gets its start, and the smallest cut comes first. Two are shown, or three on a screen of 30 rows, and taking one brings up the rest.
 - A screen of 100 columns also gives each job's smallest cut in the queue, under "Sooner with".
 - A limit that has been cut stays cut when its job is moved.
+- The Limit column widens for a queue that has a limit of ten days or more, and the names get less room.
 - One undo takes back a whole carry, from picking up to dropping. A reset can be undone too.
 - A date in a later year than `now` shows the year in place of the weekday.
 - The chart rounds to whole cells, so it may leave out a very small job, but never the selected one. Which machines it draws a job on is only for the picture.

@@ -65,12 +65,33 @@ These hold for every schedule that the program works out:
 - Jobs never use more machines than exist, and none runs into a shutdown.
 - A job delays nothing ranked above it: the top of the queue gets the same starts whatever is below.
 - Each job starts at the first minute when it fits around the shutdowns and the jobs above it. So moving a job up never makes it start later.
-- A suggested limit, once taken, gives exactly the suggested start. No earlier gap is overlooked, and no longer limit would get that start.
-- A job is among the changed starts exactly when its start differs from the loaded queue's, with both starts right. It's counted as filling a gap exactly when it starts before a job above it.
+- A suggested limit, once taken, gives exactly the suggested start. No earlier gap is overlooked, and no longer limit would get that start. The smallest cut comes first.
 - Moving a job or cutting its limit loses and repeats no job, and alters nothing else about any job.
+
+These hold from the moment that a file is accepted, whatever keys are pressed:
+
+- Every `job` line gives a job, in the file's order and with a name of its own, and every `shutdown` line gives a shutdown. Splitting the file into lines and words, and reading the values in them, is only tested.
+- The first schedule is that of just the queue that was read, and changes are always measured from it.
+- The queue gets a schedule however it's rearranged: unless memory runs out, the scheduler neither crashes nor runs forever.
+- The report that the screen reads is always that of the queue that's shown. In it:
+  - A job is among the changed starts exactly when its start differs from the loaded queue's, with both starts right, and the longest delay comes first.
+  - "Who pays" has just the owners of delayed jobs, each once with the sum of their delays, the largest first.
+  - A job is counted as filling a gap exactly when it starts before a job above it.
+- For the chart, a job other than the selected one is classed as "later" or "sooner" exactly when its start is. The color that each class is drawn in is only tested.
+- Each edit records the queue before it, and an undo brings back the last one recorded. A carry is recorded once. A reset brings back the loaded jobs, with the same one selected.
+
+The proofs stop at those numbers and lists, before they're turned into text or cells.
 
 ## What's only tested
 
-Reading the file, turning minutes into dates, the totals for each owner, the order of the lists, the chart, the keys, undo and everything that's drawn. So is that a loaded queue always gets a schedule, with no crash. The starts, the suggestions and the changes are also compared with a slow scheduler that tries every minute, and a script drives the built program on 20,000 jobs.
+- That a valid file is accepted, the reasons for refusing one, and turning minutes into dates.
+- Which key does what, including that each digit takes the limit that it's shown beside, and finding a job.
+- Everything that's drawn, including where the chart puts each job, and that laying out and drawing don't crash.
+
+A slow scheduler that tries every minute is the reference for these. On small generated files, the text below the chart is compared with it after each generated key, and so are the chart's colors, minute by minute, after a move. A script drives the built program on 20,000 jobs.
+
+## What's checked as it runs
+
+The limits in package.stet let the program read the file that it's given, and write none. Indexes, sums and dates that aren't proved to be in range are checked where they're used. If such a check fails while a key is handled, that key is taken back and the last row says so.
 
 A move takes about 0.01 s with 2,000 jobs, 0.1 s with 10,000 and 4 s with 50,000.
