@@ -69,6 +69,11 @@ test "a shutdown is seen however short it is" {
   expect picture(chart_of(schedule_of(cluster, [(1, 200), (1, 199)]), 0, 4, 1)) == ["00#1"]
 }
 
+test "a short shutdown is still seen when the job that waits for it is selected" {
+  cluster = Cluster { machines: 1, shutdowns: [Shutdown { start: 200, end: 201 }] }
+  expect picture(chart_of(schedule_of(cluster, [(1, 200), (1, 199)]), 1, 4, 1)) == ["00#1"]
+}
+
 test "zooming in follows the selected job, and stops at a minute for each column" {
   expect Window.new(800, 100, 1, 300) == Window { start: 200, minutes_per_column: 4, columns: 100 }
   expect Window.new(800, 100, 9, 790) == Window { start: 700, minutes_per_column: 1, columns: 100 }
