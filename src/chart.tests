@@ -93,3 +93,28 @@ test "the selected job is always seen" (
   chart = chart_of(schedule, selected, columns, rows, if zoom { 2 } else { 0 })
   expect chart.rows.any(row => row.has(:job(selected)))
 }
+
+// With a single row, a shutdown and the selected job may have only one cell between them.
+type Rows = Int where 2 <= it <= 6
+
+test "whichever job is selected, it's seen, and so is each shutdown from its start to its end" (
+  sample: Sample,
+  columns: model.Length,
+  rows: Rows,
+  zoom: Bool,
+) {
+  schedule = Schedule.new(sample.cluster(), sample.jobs())
+  for selected in 0..schedule.jobs.size {
+    chart = chart_of(schedule, selected, columns, rows, if zoom { 2 } else { 0 })
+    expect chart.rows.any(row => row.has(:job(selected)))
+
+    window = chart.window
+    for shutdown in schedule.cluster.shutdowns {
+      if shutdown.end <= window.start or shutdown.start >= window.end() { continue }
+      first = window.edge(shutdown.start).clamp(0, columns - 1)
+      for column in first..window.edge(shutdown.end).clamp(first + 1, columns) {
+        expect chart.rows.any(row => row[column] is :down)
+      }
+    }
+  }
+}
