@@ -31,4 +31,4 @@
 - The Limit column widens for a queue that has a limit of ten days or more, and the names get less room.
 - One undo takes back a whole carry, from picking up to dropping. A reset can be undone too.
 - A date in a later year than `now` shows the year in place of the weekday.
-- The chart rounds to whole cells, so it may leave out a very small job, but never the selected one. Which machines it draws a job on is only for the picture.
+- The chart rounds to whole cells, so it may leave out a very small job, but never the selected one or a shutdown. Which machines it draws a job on is only for the picture.

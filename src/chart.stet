@@ -59,13 +59,17 @@ pub fn Chart.new(
   shapes.sort_by(shape => shape.is_too_small())
   for shape in shapes { chart.paint(shape, only_if_idle: shape.is_too_small()) }
 
+  selected_shapes = shapes.filter(shape => shape.cell == :job(selected))
+  for shape in selected_shapes { chart.paint(shape) }
+
   for shutdown in schedule.cluster.shutdowns {
     columns = chart.columns_of(shutdown.start, shutdown.end) else continue
     chart.paint(Shape { cell: :down, columns, rows: Extent { first: 0, end: height } })
   }
 
-  for shape in shapes {
-    if shape.cell == :job(selected) { chart.paint(shape) }
+  // If shutdowns have covered all of the selected job, it takes back just one row.
+  if not chart.rows.any(row => row.has(:job(selected))) and selected_shapes.first() is some(shape) {
+    chart.paint(Shape { ..shape, rows: Extent { ..shape.rows, end: shape.rows.first + 1 } })
   }
 
   chart
