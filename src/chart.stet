@@ -55,8 +55,7 @@ pub fn Chart.new(
   require height > 0 and window.columns > 0
 
   var chart = Chart { window, rows: List.filled(height, List.filled(window.columns, Cell.idle)) }
-  var shapes = blocks.filter_map(block => chart.shape_of(schedule, block))
-  shapes.sort_by(shape => shape.is_too_small())
+  shapes = blocks.filter_map(block => chart.shape_of(schedule, block))
   for shape in shapes { chart.paint(shape, only_if_idle: shape.is_too_small()) }
 
   selected_shapes = shapes.filter(shape => shape.cell == :job(selected))
