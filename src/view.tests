@@ -234,6 +234,12 @@ test "Tab goes to the changes, and the arrows then scroll them" {
   expect selection_after(end + "t\tu" + up).starts_with("3 long")
 }
 
+test "after another move, the changes are shown from the longest delay again" {
+  queue = monday.utf8() else panic("it's text")
+  expect screen_after("/cata\rt\t" + end + "\t/galaxy\rt", queue)
+    .contains("ocean lindqvist Mon 11 Jan 08:00 → Tue 12 Jan 12:00 +1d4h")
+}
+
 fn chart_after(keys: Str) -> Text {
   lines = frame_after(keys, columns: 51).text().lines().map(line => "{line.trim_end()}")
   lines[..7].join("\n")
