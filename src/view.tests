@@ -240,6 +240,15 @@ test "after another move, the changes are shown from the longest delay again" {
     .contains("ocean lindqvist Mon 11 Jan 08:00 → Tue 12 Jan 12:00 +1d4h")
 }
 
+test "what any edit shows doesn't depend on how the last one's changes were scrolled" {
+  queue = monday.utf8() else panic("it's text")
+  earlier = "/cata\rt/airfoil\rt/galaxy\r"
+  scroll = "\t" + each(down, end) + "\t"
+  keys = each("t", " " + up, " " + end, "1", "u", "ru", " " + up + escape)
+  expect screen_after(earlier + scroll, queue) != screen_after(earlier, queue)
+  expect screen_after(earlier + scroll + keys, queue) == screen_after(earlier + keys, queue)
+}
+
 fn chart_after(keys: Str) -> Text {
   lines = frame_after(keys, columns: 51).text().lines().map(line => "{line.trim_end()}")
   lines[..7].join("\n")
