@@ -73,6 +73,7 @@ pub fn show(edit app: App) {
   claim app.rehearsal.loaded == old app.rehearsal.loaded and app.calendar == old app.calendar
 
   ui.with_size((columns, rows) => {
+    before_keys = app.rehearsal.current
     widths = widths_for(app.rehearsal.loaded.jobs, columns)
     chart(app, columns)
     queue_table(edit app, widths, columns >= wide_screen)
@@ -81,6 +82,9 @@ pub fn show(edit app: App) {
     keys(edit app, columns)
     ui.key_help()
     search_dialog(edit app)
+
+    // After an edit, the changes are read from the top, where the longest delays are.
+    if app.rehearsal.current.jobs != before_keys.jobs { ui.scroll_to("changes", 0) }
   })
 }
 

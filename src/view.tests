@@ -242,7 +242,7 @@ test "after another move, the changes are shown from the longest delay again" {
 
 test "what any edit shows doesn't depend on how the last one's changes were scrolled" {
   queue = monday.utf8() else panic("it's text")
-  earlier = "/cata\rt/airfoil\rt/galaxy\r"
+  earlier = "/cata\rt/airfoil\rt/quake\r"
   scroll = "\t" + each(down, end) + "\t"
   keys = each("t", " " + up, " " + end, "1", "u", "ru", " " + up + escape)
   expect screen_after(earlier + scroll, queue) != screen_after(earlier, queue)
