@@ -301,6 +301,12 @@ test "a limit of many days is shown whole once it's cut" {
   expect screen_after("1", queue).contains("→ Mon 11 Jan 08:00 -13d23h15m")
 }
 
+test "a change of a thousand days or more is shown whole" {
+  queue = "machines 1\nnow 2027-01-11 08:00\njob backlog ann 1 1000d23h59m\njob urgent bob 1 1h"
+  expect screen_after(end + "t", queue).contains("1 urgent bob 1 1h Mon 11 Jan 08:00 -1000d23h59m")
+  expect screen_after(end + "t", queue).contains("→ Mon 11 Jan 08:00 -1000d23h59m")
+}
+
 test "a screen of any size can be drawn" (columns: u8, rows: u8) {
   var app = App.new(queue_file.parse(small_queue))
   var session = ui.Session.new((Int(columns), Int(rows)))
