@@ -307,6 +307,31 @@ test "a change of a thousand days or more is shown whole" {
   expect screen_after(end + "t", queue).contains("→ Mon 11 Jan 08:00 -1000d23h59m")
 }
 
+type MachineDigits = Int where 1 <= it <= 18
+type DayDigits = Int where 1 <= it <= 6
+
+test "no number is cut short while the screen has room for it" (
+  machine_digits: MachineDigits,
+  day_digits: DayDigits,
+) {
+  (machines, days) = ("9".repeat(machine_digits), "9".repeat(day_digits))
+  queue = """
+    machines {machines}
+    now 2027-01-11 08:00
+    job a ann 1 {days}d22h58m
+    job b bob {machines} 11m
+    job c cat 1 {days}d23h59m
+    """
+  columns = if machine_digits <= 8 and day_digits <= 4 { each(80, 100) } else { 130 }
+  screen = frame_after(each(end, end + "t", end + "1"), queue, columns).text()
+  (_, some(below_chart)) = screen.cut_text("Rank") else panic("the queue is drawn")
+
+  // All that may be cut is the word that ends a suggested limit.
+  for word in below_chart.words() {
+    if word.contains("…") { expect "sooner".starts_with(word.trim_suffix("…")) }
+  }
+}
+
 test "a screen of any size can be drawn" (columns: u8, rows: u8) {
   var app = App.new(queue_file.parse(small_queue))
   var session = ui.Session.new((Int(columns), Int(rows)))
