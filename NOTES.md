@@ -28,7 +28,7 @@
 - Each suggested limit is the longest that gets its start, and the smallest cut comes first. Two are shown, or three on a screen of 30 rows, and taking one brings up the rest.
 - A screen of 100 columns also gives each job's smallest cut in the queue, under "Sooner with".
 - A limit that has been cut stays cut when its job is moved.
-- The Limit column widens for a queue that has a limit of ten days or more, and the names get less room.
+- A column of numbers widens to hold the largest that it could have, and the names get less room. Once they're down to 12 columns, the right of the row is cut off.
 - One undo takes back a whole carry, from picking up to dropping. A reset can be undone too.
 - A date in a later year than `now` shows the year in place of the weekday.
 - The chart rounds to whole cells, so it may leave out a very small job, but never the selected one or a shutdown. Which machines it draws a job on is only for the picture.

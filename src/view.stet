@@ -13,33 +13,51 @@ const bold = Style { bold: true }
 // A narrower screen leaves out the queue's last column.
 const wide_screen = 100
 
-// What a row of the queue takes apart from its names and its limit, on a narrow screen and on a
-// wide one.
-const fixed_width = (52, 64)
+// What a row of the queue takes for its start, its "Gap", its scroll bar and the spaces between.
+const fixed_width = 28
 
 // On a screen that's too narrow even for this, the columns on the right are cut off.
 const least_room_for_names = 12
 
-// The columns that the names of jobs and owners get, and the time limits.
-type Widths { name: Size, owner: Size, limit: Size }
+// The columns whose widths depend on the queue.
+type Widths {
+  rank: Size,
+  name: Size,
+  owner: Size,
+  machines: Size,
+  limit: Size,
+  change: Size,
+  offer: Size,
+}
 
-// Each gets what its longest needs. If there isn't room for that, the names share what the limits
+// Each gets what its longest needs. If there isn't room for that, the names share what the numbers
 // leave, and the owner gets less than half.
-fn widths_for(jobs: [Job], columns: Size) -> Widths {
-  var name = "↕ Job".char_count(), owner = "Owner".size, days = 0
-  for job in jobs {
+fn widths_for(app: App, columns: Size) -> Widths {
+  loaded = app.rehearsal.loaded
+  var name = "↕ Job".char_count(), owner = "Owner".size, longest_limit = 0
+  for job in loaded.jobs {
     name = max(name, tui.display_width(job.name) + "↕ ".char_count())
     owner = max(owner, tui.display_width(job.owner))
-    days = max(days, job.limit / times.day)
+    longest_limit = max(longest_limit, job.limit)
   }
 
-  // A limit takes more room to write once it's cut, as when 14d becomes *13d22h15m.
-  limit = "*{days}d23h59m".size
-  fixed = if columns >= wide_screen { fixed_width.1 } else { fixed_width.0 }
-  room = max(columns - fixed - limit, least_room_for_names)
+  rank = max("{loaded.jobs.size}".size, " Rank".size)
+  machines = max("{loaded.cluster.machines}".size, "Machines".size)
+  limit = "*".size + length_width(longest_limit)
+  offer = max(length_width(longest_limit), "Sooner with".size)
+
+  // There's always room for 999 days, so that an edit seldom moves the columns.
+  change = "+".size + length_width(max(app.report.end, 999 * times.day))
+  last_column = if columns >= wide_screen { 1 + offer } else { 0 }
+  taken = fixed_width + rank + machines + limit + change + last_column
+  room = max(columns - taken, least_room_for_names)
   owner = min(owner, max(room - name, room * 2 / 5))
-  Widths { name: min(name, room - owner), owner, limit }
+  Widths { rank, name: min(name, room - owner), owner, machines, limit, change, offer }
 }
+
+// Room for any length of time up to this one. A shorter one may take more, as 13d22h15m does than
+// 14d.
+fn length_width(minutes: Int) -> Size { "{minutes / times.day}d23h59m".size }
 
 // The jobs of a batch often differ only in a number at the end, so a name is cut in its middle.
 fn shortened(name: Str, width: Int) -> Text {
@@ -50,18 +68,22 @@ fn shortened(name: Str, width: Int) -> Text {
 
 fn queue_columns(widths: Widths, is_wide: Bool) -> List<ui.TableColumn> {
   var columns: List<ui.TableColumn> = [
-    ui.TableColumn { title: "Rank", width: :fixed(5), align: :right },
+    ui.TableColumn { title: "Rank", width: :fixed(widths.rank), align: :right },
     ui.TableColumn { title: "Job", width: :fixed(widths.name) },
     ui.TableColumn { title: "Owner", width: :fixed(widths.owner) },
-    ui.TableColumn { title: "Machines", width: :fixed(8), align: :right },
+    ui.TableColumn { title: "Machines", width: :fixed(widths.machines), align: :right },
     ui.TableColumn { title: "Limit", width: :fixed(widths.limit), align: :right },
     ui.TableColumn { title: "Starts", width: :fixed(16) },
     ui.TableColumn { title: "Gap", width: :fixed(3) },
-    ui.TableColumn { title: "Change", width: :fixed(11), align: :right },
+    ui.TableColumn { title: "Change", width: :fixed(widths.change), align: :right },
   ]
 
   if is_wide {
-    columns.push(ui.TableColumn { title: "Sooner with", width: :fixed(11), align: :right })
+    columns.push(ui.TableColumn {
+      title: "Sooner with",
+      width: :fixed(widths.offer),
+      align: :right,
+    })
   }
 
   columns
@@ -74,7 +96,7 @@ pub fn show(edit app: App) {
 
   ui.with_size((columns, rows) => {
     before_keys = app.rehearsal.current
-    widths = widths_for(app.rehearsal.loaded.jobs, columns)
+    widths = widths_for(app, columns)
     chart(app, columns)
     queue_table(edit app, widths, columns >= wide_screen)
     offer_list(edit app, if rows < 30 { 2 } else { offer_keys.size })
@@ -276,6 +298,6 @@ fn change_row(app: App, change: Change, widths: Widths) {
     ui.label(job.owner, width: :fixed(widths.owner))
     ui.label(app.calendar.date_text(change.old_start), style: muted)
     ui.label("→ {app.calendar.date_text(change.new_start)}")
-    ui.label(delay.text, style: delay.style, align: :right, width: :fixed(11))
+    ui.label(delay.text, style: delay.style, align: :right, width: :fixed(widths.change))
   })
 }
