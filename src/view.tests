@@ -289,6 +289,18 @@ test "long names take the room that there is, and leave the other columns whole"
     .contains("1 a-very-long-name-for-one-job chemistry-department 4 1h Mon 11 Jan 08:00 -10h")
 }
 
+test "delayed jobs whose names differ only in the middle can be told apart" {
+  queue = """
+    machines 2
+    now 2027-01-11 08:00
+    job md_run_001_equil chemistry-brown 1 1h
+    job md_run_002_equil chemistry-green 1 1h
+    job urgent okafor 2 1h
+    """
+  rows = frame_after(end + "t", queue).text().lines().filter(line => line.contains("→"))
+  expect rows.size == 3 and rows[0] != rows[1]
+}
+
 test "a limit of many days is shown whole once it's cut" {
   queue = """
     machines 1
