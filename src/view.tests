@@ -383,6 +383,20 @@ test "jobs of any name and length can be moved and drawn, and the selected one i
   expect screen.contains("▶") and not screen.contains("\x1b")
 }
 
+test "however alike the names are, no two changed starts look the same" (
+  prefix: List<u8>,
+  suffix: List<u8>,
+  middles: [List<u8>; 3],
+) {
+  names = Set.of(middles.map(middle => "j{odd_word(prefix + middle + suffix)}"))
+  var queue = "machines 3\nnow 2027-01-11 08:00\n"
+  for name in names { queue.add("job {name} ann 1 1h\n") }
+  queue.add("job urgent bob 3 1h")
+
+  rows = frame_after(end + "t", queue).text().lines().filter(line => line.contains("→"))
+  expect Set.of(rows.map(row => squeezed(row))).size == names.size + 1
+}
+
 test "the largest numbers and the last dates can be drawn" {
   queue = """
     machines 9223372036854775807
