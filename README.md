@@ -26,13 +26,13 @@ A chemist wants `catalyst` rushed. Type `/cata` and Enter to find it, and `t` to
 
     ─ Changed starts: 2 later, 1 sooner ──────────────────────────── tab to scroll──
      Who pays: lindqvist +18h, alvarez +3h
-     glacier    lindqvist Tue 12 Jan 01:00 → Tue 12 Jan 19:00        +18h
-     render     alvarez   Tue 12 Jan 19:00 → Tue 12 Jan 22:00         +3h
-     catalyst   okafor    Tue 12 Jan 22:00 → Tue 12 Jan 01:00        -21h
+       10 glacier    lindqvist Tue 12 Jan 01:00 → Tue 12 Jan 19:00        +18h
+       11 render     alvarez   Tue 12 Jan 19:00 → Tue 12 Jan 22:00         +3h
+        7 catalyst   okafor    Tue 12 Jan 22:00 → Tue 12 Jan 01:00        -21h
 
     space pick up  t to top  / find  u undo  r reset  + zoom  q quit
 
-The chart has time running across and the machines stacked up. In the queue, "Gap" marks a job that starts before one ranked above it, and `*` a limit that has been cut. The screen is made for 80 by 24 or more.
+The chart has time running across and the machines stacked up. In the queue, "Gap" marks a job that starts before one ranked above it, and `*` a limit that has been cut. Each changed start begins with its job's rank. The screen is made for 80 by 24 or more.
 
 | Key | What it does |
 |-|-|

@@ -182,7 +182,8 @@ fn Desk.change_lines(self) -> List<Text> {
   lines.push("Who pays: {@who_pays()}")
   for rank in changed.sorted_by(each => -@delay(each)) {
     (job, start, delay) = (@jobs[rank], @start(rank), @delay(rank))
-    lines.push("{job.name} {job.owner} {date(start - delay)} → {date(start)} {signed(delay)}")
+    starts = "{date(start - delay)} → {date(start)}"
+    lines.push("{rank + 1} {job.name} {job.owner} {starts} {signed(delay)}")
   }
 
   lines

@@ -288,12 +288,14 @@ fn who_pays(app: App) {
   ui.label(" Who pays: {if costs.is_empty() { "nobody" } else { costs.join(", ") }}")
 }
 
+// The rank says which job it is, even if its name is cut to look like another's.
 fn change_row(app: App, change: Change, widths: Widths) {
   proved require are_true_changes(app.rehearsal, [change])
 
   job = app.rehearsal.current.jobs[change.rank]
   delay = delay_run(change.delay())
-  ui.row(gap: 1, padding: (1, 0), () => {
+  ui.row(gap: 1, () => {
+    ui.label("{change.rank + 1}", align: :right, width: :fixed(widths.rank))
     ui.label(shortened(job.name, widths.name), width: :fixed(widths.name))
     ui.label(job.owner, width: :fixed(widths.owner))
     ui.label(app.calendar.date_text(change.old_start), style: muted)

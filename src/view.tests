@@ -62,10 +62,10 @@ test "t rushes a job, and the screen says who pays" {
   expect screen_after(down + "t").contains("Changed starts: 2 later, 2 sooner")
   expect screen_after(down + "t").contains(squeezed("""
     Who pays: ann +8h
-    quick ann Mon 11 Jan 08:00 → Mon 11 Jan 13:00 +5h
-    first ann Mon 11 Jan 08:00 → Mon 11 Jan 11:00 +3h
-    wide  bob Mon 11 Jan 10:00 → Mon 11 Jan 08:00 -2h
-    long  cat Mon 11 Jan 13:00 → Mon 11 Jan 11:00 -2h
+    4 quick ann Mon 11 Jan 08:00 → Mon 11 Jan 13:00 +5h
+    2 first ann Mon 11 Jan 08:00 → Mon 11 Jan 11:00 +3h
+    1 wide  bob Mon 11 Jan 10:00 → Mon 11 Jan 08:00 -2h
+    3 long  cat Mon 11 Jan 13:00 → Mon 11 Jan 11:00 -2h
     """))
 }
 
@@ -95,9 +95,9 @@ test "the example goes as README.md tells it" {
   expect screen_after("/cata\rt", queue).contains("Changed starts: 8 later")
   expect screen_after("/cata\rtu1", queue).contains(squeezed("""
     Who pays: lindqvist +18h, alvarez +3h
-    glacier  lindqvist Tue 12 Jan 01:00 → Tue 12 Jan 19:00 +18h
-    render   alvarez   Tue 12 Jan 19:00 → Tue 12 Jan 22:00  +3h
-    catalyst okafor    Tue 12 Jan 22:00 → Tue 12 Jan 01:00 -21h
+    10 glacier  lindqvist Tue 12 Jan 01:00 → Tue 12 Jan 19:00 +18h
+    11 render   alvarez   Tue 12 Jan 19:00 → Tue 12 Jan 22:00  +3h
+    7  catalyst okafor    Tue 12 Jan 22:00 → Tue 12 Jan 01:00 -21h
     """))
 }
 
