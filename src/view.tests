@@ -69,6 +69,19 @@ test "t rushes a job, and the screen says who pays" {
     """))
 }
 
+test "an owner whose total doesn't fit on the line of who pays is still given" {
+  queue = """
+    machines 4
+    now 2027-01-11 08:00
+    job a lindqvist 1 1h
+    job b alvarez 1 1h
+    job c tanaka 1 1h
+    job d moreau 1 1h
+    job urgent okafor 4 1d11h45m
+    """
+  expect screen_after(end + "t\t" + end, queue).contains("moreau +1d11h45m")
+}
+
 // The text on the screen that has this color, from the top down.
 fn text_in(frame: Frame, color: tui.Color) -> List<Text> {
   frame.runs()
