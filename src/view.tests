@@ -82,6 +82,24 @@ test "an owner whose total doesn't fit on the line of who pays is still given" {
   expect screen_after(end + "t\t" + end, queue).contains("moreau +1d11h45m")
 }
 
+type NameLength = Int where 0 <= it <= 25
+type NameLengths = List<NameLength> where 1 <= it.size <= 12
+type Columns = Int where 80 <= it <= 130
+
+test "every owner who pays is given once, with their whole total" (
+  lengths: NameLengths,
+  columns: Columns,
+) {
+  owners = List.filled_by(lengths.size, at => "o{at}{"宽".repeat(lengths[at])}")
+  var queue = "machines 12\nnow 2027-01-11 08:00\n"
+  for at, owner in owners { queue.add("job j{at} {owner} 1 1h\n") }
+  queue.add("job urgent okafor 12 1d11h45m")
+
+  // The screen is tall enough that nothing has to be scrolled.
+  screen = frame_after(end + "t", queue, columns, rows: 120).text()
+  for owner in owners { expect screen.count("{owner} +1d11h45m") == 1 }
+}
+
 // The text on the screen that has this color, from the top down.
 fn text_in(frame: Frame, color: tui.Color) -> List<Text> {
   frame.runs()
