@@ -22,7 +22,7 @@
 - Shutdowns may overlap, and may have begun or ended before `now`.
 - A file is refused, with the reason and exit code 1, if it has no jobs, two jobs with one name, or a job that needs more machines than exist. So is one whose jobs would pass the year 9999 if they ran one at a time after the last shutdown.
 - Changed starts are always measured from the loaded queue, and not from the last edit. The longest delay comes first, and the list scrolls back to its top after each edit.
-- "Who pays" adds up each owner's delays, the largest total first. An owner's gains don't cancel them.
+- "Who pays" adds up each owner's delays, the largest total first. An owner's gains don't cancel them. Totals that don't fit whole on that line are listed after the changed starts.
 - Equal delays are listed in order of rank, and equal totals in the order of each owner's highest delayed job.
 - Red means later, and green sooner. On the chart the selection's blue comes before those, and they come before a gap's amber.
 - Each suggested limit is the longest that gets its start, and the smallest cut comes first. Two are shown, or three on a screen of 30 rows, and taking one brings up the rest.

@@ -4,7 +4,7 @@ import extra/tui { Run, Style }
 import ./app { App, Search }
 import ./chart_view
 import ./cluster { Job, Offer }
-import ./rehearsal { Change, are_true_changes }
+import ./rehearsal { Change, Cost, are_true_changes }
 import ./times
 
 const muted = Style { dim: true }
@@ -13,8 +13,10 @@ const bold = Style { bold: true }
 // A narrower screen leaves out the queue's last column.
 const wide_screen = 100
 
+const scroll_bar_width = 2
+
 // What a row of the queue takes for its start, its "Gap", its scroll bar and the spaces between.
-const fixed_width = 28
+const fixed_width = 26 + scroll_bar_width
 
 // On a screen that's too narrow even for this, the columns on the right are cut off.
 const least_room_for_names = 12
@@ -100,7 +102,7 @@ pub fn show(edit app: App) {
     chart(app, columns)
     queue_table(edit app, widths, columns >= wide_screen)
     offer_list(edit app, if rows < 30 { 2 } else { offer_keys.size })
-    change_list(app, widths)
+    change_list(app, widths, columns)
     keys(edit app, columns)
     ui.key_help()
     search_dialog(edit app)
@@ -256,7 +258,7 @@ fn offer_row(app: App, key: Char, offer: Offer) {
   )
 }
 
-fn change_list(app: App, widths: Widths) {
+fn change_list(app: App, widths: Widths, columns: Size) {
   changes = app.report.changes
   if changes.is_empty() {
     heading("Changed starts")
@@ -277,15 +279,39 @@ fn change_list(app: App, widths: Widths) {
   }
 
   heading("Changed starts: {later} later, {changes.size - later} sooner", has_focus, [hint])
+  costs = app.report.costs
+  on_line = costs_that_fit(costs, columns)
+  other_costs = costs[on_line..]
   ui.column(height: :weighted(2), () => {
-    who_pays(app)
-    ui.scroll_list("changes", changes.size, at => change_row(app, changes[at], widths))
+    ui.label(who_pays(costs, on_line))
+    ui.scroll_list("changes", changes.size + other_costs.size, at => {
+      if at < changes.size {
+        change_row(app, changes[at], widths)
+      } else {
+        cost_row(other_costs[at - changes.size], columns)
+      }
+    })
   })
 }
 
-fn who_pays(app: App) {
-  costs = app.report.costs.map(cost => "{cost.owner} +{times.length_text(cost.delay)}")
-  ui.label(" Who pays: {if costs.is_empty() { "nobody" } else { costs.join(", ") }}")
+// The line that gives the first `count` owners' totals.
+fn who_pays(costs: [Cost], count: Size) -> Text {
+  var parts = costs[..count].map(cost => "{cost.owner} +{times.length_text(cost.delay)}")
+  if count < costs.size { parts.push("{costs.size - count} more below") }
+  " Who pays: {if parts.is_empty() { "nobody" } else { parts.join(", ") }}"
+}
+
+// A total that's cut looks smaller than it is, so the line has only whole ones.
+fn costs_that_fit(costs: [Cost], columns: Size) -> Size {
+  var count = min(costs.size, columns / "a +1m, ".size)
+  while count > 0 and tui.display_width(who_pays(costs, count)) > columns { count -= 1 }
+  count
+}
+
+fn cost_row(cost: Cost, columns: Size) {
+  (title, total) = (" Also pays: ", " +{times.length_text(cost.delay)}")
+  room = columns - title.size - total.size - scroll_bar_width
+  ui.label("{title}{shortened(cost.owner, room)}{total}")
 }
 
 // The rank says which job it is, even if its name is cut to look like another's.
