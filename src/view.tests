@@ -222,6 +222,12 @@ test "a digit that the screen doesn't name does nothing" {
   }
 }
 
+test "the heading says that there are more limits, however long the job's name is" {
+  name = "gaussian_{"x".repeat(each(0..80))}_0042"
+  expect screen_after("", four_gaps.replace("slow", name))
+    .contains("0042 (2 of 4: take one to see more)")
+}
+
 test "the heading promises no more limits once they all fit" {
   expect screen_after("1", four_gaps, rows: 30).contains("Shorter limits for slow ─")
 }
