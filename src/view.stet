@@ -101,7 +101,7 @@ pub fn show(edit app: App) {
     widths = widths_for(app, columns)
     chart(app, columns)
     queue_table(edit app, widths, columns >= wide_screen)
-    offer_list(edit app, if rows < 30 { 2 } else { offer_keys.size })
+    offer_list(edit app, columns, if rows < 30 { 2 } else { offer_keys.size })
     change_list(app, widths, columns)
     keys(edit app, columns)
     ui.key_help()
@@ -218,11 +218,12 @@ fn delay_run(delay: Int) -> Run {
 const offer_keys: [Char; 3] = ['1', '2', '3']
 
 // Taking the last offer that's shown brings up the deeper cuts, so all of them can be reached.
-fn offer_list(edit app: App, rows: Size) {
+fn offer_list(edit app: App, columns: Size, rows: Size) {
   name = app.rehearsal.current.jobs[app.selected].name
   offers = app.offers()
   more = if offers.size > rows { " ({rows} of {offers.size}: take one to see more)" } else { "" }
-  heading("Shorter limits for {name}{more}")
+  room = columns - tui.display_width("─ Shorter limits for {more}")
+  heading("Shorter limits for {shortened(name, room)}{more}")
   ui.column(height: :fixed(rows), padding: (1, 0), () => {
     if offers.is_empty() { ui.label(why_no_offers(app), style: muted) }
     for choice, offer in offers.first_items(rows) { offer_row(app, offer_keys[choice], offer) }
