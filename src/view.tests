@@ -251,6 +251,17 @@ test "a search ignores case and spaces at its ends, and can come round to the se
   expect screen_after("/first\r") == screen_after("")
 }
 
+test "a search finds a name however its accents are stored, and whatever its capitals are" {
+  (owner, typed) = each(
+    ("Jose\u{301}", "Jos\u{e9}"),
+    ("Jos\u{e9}", "Jose\u{301}"),
+    ("Κωστας", "ΚΩΣ"),
+    ("Weiß", "WEISS"),
+  )
+  expect screen_after("/{typed}\r", "{small_queue}\njob fold {owner} 1 1h")
+    .contains("limits for fold")
+}
+
 test "there's no search while a job is carried" { expect screen_after(" /") == screen_after(" ") }
 
 test "picking a job up gives the arrows back to the queue" {
