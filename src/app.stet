@@ -123,12 +123,12 @@ pub fn App.go_to(edit self, rank: Size) {
 // Selects the next job whose name or owner contains the text, in any case, going round from the
 // bottom to the top. Returns false if there's none.
 pub fn App.find_next(edit self, text: Str) -> Bool {
-  wanted = unicode.lower(text)
+  wanted = unicode.name_key(text)
   count = @rehearsal.current.jobs.size
   for step in 1..=count {
     rank = (@selected + step) % count
     job = @rehearsal.current.jobs[rank]
-    if unicode.lower(job.name).contains(wanted) or unicode.lower(job.owner).contains(wanted) {
+    if unicode.name_key(job.name).contains(wanted) or unicode.name_key(job.owner).contains(wanted) {
       @selected = rank
       return true
     }
