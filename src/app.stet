@@ -69,6 +69,11 @@ pub type App {
       or @history == old @history + [Earlier { rehearsal: old @rehearsal, selected: old @selected }]
       or (old @grip is :moved and @history == old @history)
   }
+  // Only an undo drops a way back, and nothing records more than one.
+  claim every method except [undo] {
+    @history == old @history
+      or @history == old @history + [Earlier { rehearsal: old @rehearsal, selected: old @selected }]
+  }
   // No job is off the end of the chart.
   claim every booking in @rehearsal.current.bookings { booking.end <= @report.end }
   // However the jobs are rearranged, they end on a date that can be written.
@@ -83,6 +88,11 @@ pub type App {
   }
   claim every earlier in @history { earlier.rehearsal.loaded == @rehearsal.loaded }
 
+// The history, once the queue that's shown has been recorded in it.
+spec fn history_with(app: App) -> List<Earlier> {
+  app.history + [Earlier { rehearsal: app.rehearsal, selected: app.selected }]
+}
+
 pub fn App.new(queue: Queue) -> App {
   require not queue.jobs.is_empty()
   proved require can_all_run(queue.cluster, queue.jobs, queue.calendar.last_minute())
@@ -91,6 +101,7 @@ pub fn App.new(queue: Queue) -> App {
   claim result.rehearsal.loaded.cluster == queue.cluster
   claim result.rehearsal.loaded.jobs == queue.jobs and result.calendar == queue.calendar
   claim result.rehearsal.current == result.rehearsal.loaded
+  claim result.grip is :empty and result.history.is_empty()
 
   rehearsal = Rehearsal.new(Frozen.of(Schedule.new(queue.cluster, queue.jobs)))
   App { calendar: queue.calendar, report: report_on(rehearsal), rehearsal: Frozen.of(rehearsal) }
@@ -99,12 +110,24 @@ pub fn App.new(queue: Queue) -> App {
 pub fn App.is_carrying(self) -> Bool { @grip is not :empty }
 
 pub fn App.pick_up_or_put_down(edit self) {
+  claim if old @grip is :empty { @grip is :lifted } else { @grip is :empty }
+  claim @rehearsal == old @rehearsal and @history == old @history
+
   @grip = if @is_carrying() { :empty } else { :lifted }
 }
 
 // Whether the job at `from` has gone to `to`, with the rest unaltered and in their order.
 spec fn has_moved(before: [Job], from: Int, after: [Job], to: Int) -> Bool {
   after[to] == before[from] and after.without(to) == before.without(from)
+}
+
+// Whether a move was recorded just if it was the first of its carry, or no part of one.
+spec fn is_recorded_once(before: App, after: App) -> Bool {
+  match before.grip {
+    :empty => after.grip is :empty and after.history == history_with(before)
+    :lifted => after.grip is :moved and after.history == history_with(before)
+    :moved => after.grip is :moved and after.history == before.history
+  }
 }
 
 // Selects a rank. A job that's being carried goes there too.
@@ -117,12 +140,20 @@ pub fn App.go_to(edit self, rank: Size) {
     @rehearsal == old @rehearsal
   }
 
+  claim if old @grip is :empty or rank == old @selected {
+    @grip == old @grip and @history == old @history
+  } else {
+    is_recorded_once(old self, self)
+  }
+
   if @is_carrying() { @move_to(rank) } else { @selected = rank }
 }
 
 // Selects the next job whose name or owner contains the text, in any case, going round from the
 // bottom to the top. Returns false if there's none.
 pub fn App.find_next(edit self, text: Str) -> Bool {
+  claim identical(self, App { ..old self, selected: @selected })
+
   wanted = unicode.name_key(text)
   count = @rehearsal.current.jobs.size
   for step in 1..=count {
@@ -141,6 +172,11 @@ pub fn App.rush(edit self) {
   claim @selected == 0
     and has_moved(old @rehearsal.current.jobs, old @selected, @rehearsal.current.jobs, 0)
   claim @rehearsal.current.bookings[0].start <= old @rehearsal.current.bookings[@selected].start
+  claim if old @selected == 0 {
+    @grip == old @grip and @history == old @history
+  } else {
+    is_recorded_once(old self, self)
+  }
 
   @move_to(0)
 }
@@ -168,6 +204,9 @@ pub fn App.take_offer(edit self, choice: Size) {
   claim @selected == old @selected
   claim @rehearsal.current.jobs[@selected].limit == (old self).offers()[choice].limit
   claim @rehearsal.current.bookings[@selected].start == (old self).offers()[choice].start
+  claim @rehearsal.current.jobs.without(@selected)
+    == (old @rehearsal.current.jobs).without(@selected)
+  claim @grip is :empty and @history == history_with(old self)
 
   @grip = :empty
   @remember()
@@ -176,6 +215,7 @@ pub fn App.take_offer(edit self, choice: Size) {
 }
 
 pub fn App.undo(edit self) {
+  claim @grip is :empty
   claim if old @grip is not :lifted and (old @history).last() is some(last) {
     @rehearsal == last.rehearsal
       and @selected == last.selected
@@ -194,6 +234,8 @@ pub fn App.undo(edit self) {
 pub fn App.reset(edit self) {
   claim @rehearsal.current.jobs == @rehearsal.loaded.jobs
   claim @rehearsal.current.jobs[@selected].name == old @rehearsal.current.jobs[@selected].name
+  claim @grip is :empty
+  claim @history == if @rehearsal == old @rehearsal { old @history } else { history_with(old self) }
 
   @grip = :empty
   if not @rehearsal.is_edited() { return }
@@ -201,9 +243,15 @@ pub fn App.reset(edit self) {
   @show(Frozen.of(Rehearsal.new(@rehearsal.loaded)), @rehearsal.loaded_ranks[@selected])
 }
 
-pub fn App.zoom_in(edit self) { @zoom += 1 }
+pub fn App.zoom_in(edit self) {
+  claim identical(self, App { ..old self, zoom: @zoom })
+
+  @zoom += 1
+}
 
 pub fn App.zoom_out(edit self) {
+  claim identical(self, App { ..old self, zoom: @zoom })
+
   if @zoom > 0 { @zoom -= 1 }
 }
 
