@@ -1,3 +1,4 @@
+import ./cluster { Cluster, Job }
 import ./model { Sample }
 import ./schedule { Schedule }
 
@@ -32,4 +33,31 @@ test "each job gets its machines, and no machine runs two jobs at once" (sample:
   }
 
   expect given == bookings.map(booking => Int(booking.machines))
+}
+
+test "a large cluster's machines are shared out too, however they're split up" (
+  requests: List<(u8, u8)>,
+) {
+  scale = each(1, Int.max_value() / 600)
+  jobs = requests.map(((machines, limit)) => Job {
+    name: "job",
+    owner: "ann",
+    machines: (Int(machines) + 1) * scale,
+    limit: Int(limit) + 1,
+  })
+
+  bookings = Schedule.new(Cluster { machines: 600 * scale }, jobs).bookings
+  blocks = pack(600 * scale, bookings)
+  var given = List.filled(bookings.size, 0)
+  for at, block in blocks {
+    (band, booking) = (block.band, bookings[block.rank])
+    expect 0 <= band.low < band.high <= 600 * scale
+    given[block.rank] += band.high - band.low
+    for other in blocks[..at] {
+      if other.band.high <= band.low or band.high <= other.band.low { continue }
+      expect bookings[other.rank].end <= booking.start or booking.end <= bookings[other.rank].start
+    }
+  }
+
+  expect given == jobs.map(job => Int(job.machines))
 }

@@ -88,3 +88,41 @@ test "a shutdown is blamed only if it runs past the last minute" {
 test "a byte-order mark at the start is ignored" {
   expect mistake_in("\u{feff}" + heading + "job a ann 1 1h") == "none"
 }
+
+// The months of 2027 and of 2028, which is a leap year.
+const days_in_months = [
+  31, 28, 31, 30, 31, 30, 31, 31, 30, 31, 30, 31, 31, 29, 31, 30, 31, 30, 31, 31, 30, 31, 30, 31,
+]
+
+type MinuteInTwoYears = Int where 0 <= it < 731 * 1440
+
+// Writes a minute since 2027 began, without the program's calendar.
+fn written(minute: MinuteInTwoYears) -> Text {
+  var day = minute / 1440, month = 0
+  while day >= days_in_months[month] {
+    day -= days_in_months[month]
+    month += 1
+  }
+
+  date = "{2027 + month / 12}-{(month % 12 + 1).zero_pad(2)}-{(day + 1).zero_pad(2)}"
+  "{date} {(minute / 60 % 24).zero_pad(2)}:{(minute % 60).zero_pad(2)}"
+}
+
+test "a shutdown on any date, and a length in any units, are read to the minute" (
+  now: MinuteInTwoYears,
+  start: MinuteInTwoYears,
+  days: u16,
+  hours: u8,
+  minutes: u8,
+) {
+  length = "{days}d{hours}h{Int(minutes) + 1}m"
+  total = Int(days) * 1440 + Int(hours) * 60 + Int(minutes) + 1
+  queue = parse("""
+    machines 8
+    now {written(now)}
+    shutdown {written(start)} {length}
+    job a ann 3 {length}
+    """)
+  expect queue.cluster.shutdowns == [Shutdown { start: start - now, end: start - now + total }]
+  expect queue.jobs == [Job { name: "a", owner: "ann", machines: 3, limit: total }]
+}
