@@ -5,6 +5,8 @@
 - **Can a shutdown take only some of the machines?** Here it takes them all.
 - **Should clock changes count?** All times are on one clock with no daylight saving. A queue that spans a clock change should be written in UTC.
 - **May a suggested limit delay others?** Here it may, but only jobs ranked below, and they're listed once it's tried.
+- **How large can a queue be?** SPEC.md gives no size, so none is refused, and undo has no limit. README.md gives the time and memory that this takes. Past some 10,000 jobs, a carry could wait for the drop to redraw, and undo could keep just the order and work the schedule out again.
+- **Are `Okafor` and `okafor` one owner?** Here names are compared exactly, so they're two, each with a total of their own.
 
 ## Rules that must always hold
 1. Jobs never use more machines than exist.
@@ -29,6 +31,7 @@
 - A screen of 100 columns also gives each job's smallest cut in the queue, under "Sooner with".
 - A limit that has been cut stays cut when its job is moved.
 - A column of numbers widens to hold the largest that it could have, and the names get less room. Once they're down to 12 columns, the right of the row is cut off.
+- A search ignores case, but not accents.
 - One undo takes back a whole carry, from picking up to dropping. A reset can be undone too.
 - A date in a later year than `now` shows the year in place of the weekday.
 - The chart rounds to whole cells, so it may leave out a very small job, but never the selected one or a shutdown. Which machines it draws a job on is only for the picture.

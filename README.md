@@ -43,7 +43,7 @@ The chart has time running across and the machines stacked up. In the queue, "Ga
 | `1` `2` `3` | Try a suggested time limit |
 | `u` `r` | Undo, or reset to the loaded queue |
 | `+` `-` | Zoom the chart in on the selected job, or out |
-| Tab | Switch between the queue and the changed starts, to scroll them |
+| Tab | Switch between the queue and the changed starts, to scroll them and any owners' totals that follow |
 | `q` | Quit |
 
 ## The queue file
@@ -78,7 +78,7 @@ These hold from the moment that a file is accepted, whatever keys are pressed:
   - "Who pays" has just the owners of delayed jobs, each once with the sum of their delays, the largest first.
   - A job is counted as filling a gap exactly when it starts before a job above it.
 - For the chart, a job other than the selected one is classed as "later" or "sooner" exactly when its start is. The color that each class is drawn in is only tested.
-- Each edit records the queue before it, and an undo brings back the last one recorded. A carry is recorded once. A reset brings back the loaded jobs, with the same one selected.
+- Each edit records the queue before it, and an undo brings back the last one recorded. A carry is recorded once, at its first move. Selecting, finding and zooming change neither the queue nor what's recorded. A reset brings back the loaded jobs, with the same one selected.
 
 The proofs stop at those numbers and lists, before they're turned into text or cells.
 
@@ -86,7 +86,7 @@ The proofs stop at those numbers and lists, before they're turned into text or c
 
 - That a valid file is accepted, the reasons for refusing one, and turning minutes into dates.
 - Which key does what, including that each digit takes the limit that it's shown beside, and finding a job.
-- Everything that's drawn, including where the chart puts each job, and that laying out and drawing don't crash.
+- Everything that's drawn, including where the chart puts each job, and that adding up the delays, laying out and drawing don't crash.
 
 A slow scheduler that tries every minute is the reference for these. On small generated files, the text below the chart is compared with it after each generated key, and so are the chart's colors, minute by minute, after a move. A script drives the built program on 20,000 jobs.
 
@@ -94,4 +94,4 @@ A slow scheduler that tries every minute is the reference for these. On small ge
 
 The limits in package.stet let the program read the file that it's given, and write none. Indexes, sums and dates that aren't proved to be in range are checked where they're used. If such a check fails while a key is handled, that key is taken back and the last row says so.
 
-A move takes about 0.01 s with 2,000 jobs, 0.1 s with 10,000 and 4 s with 50,000.
+A move takes about 0.01 s with 2,000 jobs, 0.1 s with 10,000 and 4 s with 50,000, and so does each step of a carry. Each edit is kept for undo, which takes about 1 MB with 2,000 jobs and 12 MB with 20,000. It's far more if thousands of jobs each have thousands of suggested limits: 800 MB in a queue of 20,000 that was built for that.
