@@ -79,6 +79,8 @@ pub type App {
   // However the jobs are rearranged, they end on a date that can be written.
   claim latest_end(@rehearsal.loaded.cluster, @rehearsal.loaded.jobs) <= @calendar.last_minute()
   claim every booking in @rehearsal.current.bookings { booking.end <= @calendar.last_minute() }
+  // A running job is never carried.
+  claim @grip is :empty or @selected >= @rehearsal.current.running_count
   // The selection is always a job, and so is each one that an undo can bring back.
   claim @selected < @rehearsal.current.jobs.size
   claim every earlier in @history { earlier.selected < earlier.rehearsal.current.jobs.size }
@@ -94,7 +96,7 @@ spec fn history_with(app: App) -> List<Earlier> {
 }
 
 pub fn App.new(queue: Queue) -> App {
-  require not queue.jobs.is_empty()
+  require queue.jobs.any(job => not job.is_running())
   proved require can_all_run(queue.cluster, queue.jobs, queue.calendar.last_minute())
 
   // The first schedule is that of the whole queue, just as it was given.
@@ -102,18 +104,31 @@ pub fn App.new(queue: Queue) -> App {
   claim result.rehearsal.loaded.jobs == queue.jobs and result.calendar == queue.calendar
   claim result.rehearsal.current == result.rehearsal.loaded
   claim result.grip is :empty and result.history.is_empty()
+  claim result.selected == result.rehearsal.current.running_count
 
   rehearsal = Rehearsal.new(Frozen.of(Schedule.new(queue.cluster, queue.jobs)))
-  App { calendar: queue.calendar, report: report_on(rehearsal), rehearsal: Frozen.of(rehearsal) }
+  App {
+    calendar: queue.calendar,
+    selected: rehearsal.current.running_count,
+    report: report_on(rehearsal),
+    rehearsal: Frozen.of(rehearsal),
+  }
 }
 
 pub fn App.is_carrying(self) -> Bool { @grip is not :empty }
 
+pub fn App.is_on_running_job(self) -> Bool { @selected < @rehearsal.current.running_count }
+
 pub fn App.pick_up_or_put_down(edit self) {
-  claim if old @grip is :empty { @grip is :lifted } else { @grip is :empty }
+  claim if old @grip is :empty and not @is_on_running_job() {
+    @grip is :lifted
+  } else {
+    @grip is :empty
+  }
+
   claim @rehearsal == old @rehearsal and @history == old @history
 
-  @grip = if @is_carrying() { :empty } else { :lifted }
+  @grip = if @is_carrying() or @is_on_running_job() { :empty } else { :lifted }
 }
 
 // Whether the job at `from` has gone to `to`, with the rest unaltered and in their order.
@@ -130,28 +145,34 @@ spec fn is_recorded_once(before: App, after: App) -> Bool {
   }
 }
 
-// Selects a rank. A job that's being carried goes there too.
+// Selects a rank. A job that's being carried goes there too, but stays below those that are
+// running.
 pub fn App.go_to(edit self, rank: Size) {
   require rank < @rehearsal.current.jobs.size
-  claim @selected == rank
   claim if (old self).is_carrying() {
-    has_moved(old @rehearsal.current.jobs, old @selected, @rehearsal.current.jobs, rank)
+    @selected == max(rank, old @rehearsal.current.running_count)
+      and has_moved(old @rehearsal.current.jobs, old @selected, @rehearsal.current.jobs, @selected)
   } else {
-    @rehearsal == old @rehearsal
+    @selected == rank and @rehearsal == old @rehearsal
   }
 
-  claim if old @grip is :empty or rank == old @selected {
+  claim if old @grip is :empty or @selected == old @selected {
     @grip == old @grip and @history == old @history
   } else {
     is_recorded_once(old self, self)
   }
 
-  if @is_carrying() { @move_to(rank) } else { @selected = rank }
+  if @is_carrying() {
+    @move_to(max(rank, @rehearsal.current.running_count))
+  } else {
+    @selected = rank
+  }
 }
 
 // Selects the next job whose name or owner contains the text, in any case, going round from the
 // bottom to the top. Returns false if there's none.
 pub fn App.find_next(edit self, text: Str) -> Bool {
+  require not @is_carrying()
   claim identical(self, App { ..old self, selected: @selected })
 
   wanted = unicode.name_key(text)
@@ -168,17 +189,19 @@ pub fn App.find_next(edit self, text: Str) -> Bool {
   false
 }
 
+// Moves a waiting job above all of the others that wait.
 pub fn App.rush(edit self) {
-  claim @selected == 0
-    and has_moved(old @rehearsal.current.jobs, old @selected, @rehearsal.current.jobs, 0)
-  claim @rehearsal.current.bookings[0].start <= old @rehearsal.current.bookings[@selected].start
-  claim if old @selected == 0 {
-    @grip == old @grip and @history == old @history
+  claim @selected == min(old @selected, old @rehearsal.current.running_count)
+    and has_moved(old @rehearsal.current.jobs, old @selected, @rehearsal.current.jobs, @selected)
+  claim @rehearsal.current.bookings[@selected].start
+    <= old @rehearsal.current.bookings[@selected].start
+  claim if @selected == old @selected {
+    @grip == old @grip and @history == old @history and @rehearsal == old @rehearsal
   } else {
     is_recorded_once(old self, self)
   }
 
-  @move_to(0)
+  if not @is_on_running_job() { @move_to(@rehearsal.current.running_count) }
 }
 
 fn App.move_to(edit self, rank: Size) {

@@ -26,7 +26,7 @@ fn role_of(app: App, rank: Size) -> Role {
   require rank < app.rehearsal.current.jobs.size
 
   // No job is marked as paying unless it's delayed, and none that's delayed is marked as gaining.
-  spec now = app.rehearsal.current.bookings[rank].start
+  spec now = app.rehearsal.current.start_of(rank)
   spec was = rehearsal.loaded_start(app.rehearsal, rank)
   claim (result is :selected) == (rank == app.selected)
   claim (result is :later) == (rank != app.selected and now > was)
@@ -34,6 +34,7 @@ fn role_of(app: App, rank: Size) -> Role {
   claim (result is :in_gap)
     == (rank != app.selected
       and now == was
+      and rank >= app.rehearsal.current.running_count
       and any above in app.rehearsal.current.bookings[..rank] { above.start > now })
 
   delay = app.rehearsal.change_at(rank).delay()

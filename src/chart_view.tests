@@ -52,6 +52,8 @@ fn expected_looks(sample: Sample, jobs: [cluster.Job], selected: Size, minute: I
     if minute < start or minute >= start + job.limit { continue }
     look = if rank == selected {
       "blue"
+    } else if job.started is not none {
+      "gray"
     } else if start != loaded[job.name] {
       if start > loaded[job.name] { "red" } else { "green" }
     } else {
@@ -73,9 +75,9 @@ test "with a cell for each machine and minute, the chart shows just what the mod
   if sample.requests.is_empty() { return }
 
   var app = App.new(sample.queue())
-  app.go_to(rushed % sample.requests.size)
+  app.go_to(rushed % sample.jobs().size)
   app.rush()
-  app.go_to(selected % sample.requests.size)
+  app.go_to(selected % sample.jobs().size)
   for _ in 0..10 { app.zoom_in() }
 
   // The scale of machines takes three columns, and that of time the last row.

@@ -13,9 +13,19 @@ pub data Shutdown { start: Int, end: Int }
 
 pub data Cluster { machines: Machines, shutdowns: List<Shutdown> = [] }
 
-pub data Job { name: Text, owner: Text, machines: Machines, limit: Limit }
+pub data Job {
+  name: Text,
+  owner: Text,
+  machines: Machines,
+  limit: Limit,
+  // When it started, which is at 0 or before, if it's running. It's none for a job that's waiting.
+  started: Int? = none,
+}
 
-// The machines that are set aside for a job, for the whole of its time limit.
+pub fn Job.is_running(self) -> Bool { @started is not none }
+
+// The machines that are set aside for a job, until it reaches its time limit. A running job's
+// booking starts at 0, since the past can't be scheduled.
 pub data Booking { start: Int, end: Int, machines: Machines }
 
 // A shorter time limit for a job, and the start that the job would get with it.
@@ -115,7 +125,33 @@ pub spec fn latest_end(cluster: Cluster, jobs: [Job]) -> Int {
   last_reopening(cluster.shutdowns) + jobs.sum(job => job.limit)
 }
 
-// Whether every job is sure to get its machines and to end by the deadline, in any order.
+// Whether the job is waiting, or else is under way at 0 and will end before any shutdown to come.
+pub spec fn can_carry_on(cluster: Cluster, job: Job) -> Bool {
+  start = job.started else return true
+  start <= 0 < start + job.limit and every shutdown in cluster.shutdowns {
+    shutdown.end <= 0 or shutdown.start >= start + job.limit
+  }
+}
+
+pub spec fn machines_running(jobs: [Job]) -> Int {
+  jobs.sum(job => if job.is_running() { job.machines } else { 0 })
+}
+
+pub spec fn are_running_first(jobs: [Job]) -> Bool {
+  every rank, job in jobs {
+    if job.is_running() {
+      every above in jobs[..rank] { above.is_running() }
+    }
+  }
+}
+
+// Whether every job is sure to get or keep its machines and to end by the deadline, whatever the
+// order of those that wait, and whichever of the others are stopped.
 pub spec fn can_all_run(cluster: Cluster, jobs: [Job], deadline: Int) -> Bool {
-  (every job in jobs { job.machines <= cluster.machines }) and latest_end(cluster, jobs) <= deadline
+  (every job in jobs {
+    job.machines <= cluster.machines and can_carry_on(cluster, job)
+  })
+    and are_running_first(jobs)
+    and machines_running(jobs) <= cluster.machines
+    and latest_end(cluster, jobs) <= deadline
 }

@@ -7,14 +7,40 @@ pub type Count = Int where 1 <= it <= 5
 pub type Length = Int where 1 <= it <= 12
 pub type Time = Int where -5 <= it <= 60
 
-pub data Sample { requests: List<(Count, Length)>, shutdowns: List<(Time, Length)> }
+pub type TimeRun = Int where 0 <= it <= 60
+
+// A running job's machines, how long it has run and how long it has left.
+pub type UnderWay = (Count, TimeRun, Length)
+
+pub data Sample {
+  requests: List<(Count, Length)>,
+  shutdowns: List<(Time, Length)>,
+  under_way: List<UnderWay> = [],
+}
 
 pub fn Sample.cluster(self) -> Cluster {
   shutdowns = @shutdowns.map(((start, length)) => Shutdown { start, end: start + length })
   Cluster { machines: 5, shutdowns }
 }
 
+// These are in the file's order. A job that a file would be refused for is left out.
+pub fn Sample.running_jobs(self) -> List<Job> {
+  var jobs = List<Job>()
+  for at, (machines, time_run, time_left) in @under_way {
+    if jobs.sum(job => job.machines) + machines > 5 { continue }
+    if @shutdowns.any(((start, length)) => start < time_left and start + length > 0) { continue }
+    limit = time_run + time_left
+    jobs.push(Job { name: "run{at}", owner: "owner{at % 3}", machines, limit, started: -time_run })
+  }
+
+  jobs
+}
+
 pub fn Sample.jobs(self) -> List<Job> {
+  @running_jobs().sorted_by(job => job.limit + (job.started else 0)) + @waiting_jobs()
+}
+
+pub fn Sample.waiting_jobs(self) -> List<Job> {
   List.filled_by(@requests.size, at => {
     (machines, limit) = @requests[at]
     Job { name: "job{at}", owner: "owner{at % 3}", machines, limit }
@@ -39,8 +65,18 @@ pub fn starts(cluster: Cluster, jobs: [Job]) -> List<Int> {
     for minute in max(shutdown.start, 0)..shutdown.end { free[minute] = 0 }
   }
 
+  for job in jobs {
+    started = job.started else continue
+    for minute in 0..started + job.limit { free[minute] -= job.machines }
+  }
+
   var found = List<Int>()
   for job in jobs {
+    if job.started is some(started) {
+      found.push(started)
+      continue
+    }
+
     var start = 0
     while free[start..start + job.limit].any(count => count < job.machines) { start += 1 }
     for minute in start..start + job.limit { free[minute] -= job.machines }

@@ -29,9 +29,10 @@ pub type Rehearsal {
   claim every rank, job in @current.jobs { is_same_job(job, @loaded.jobs[@loaded_ranks[rank]]) }
   claim latest_end(@current.cluster, @current.jobs) <= latest_end(@loaded.cluster, @loaded.jobs)
 
-// When the job that's now at this rank starts in the loaded queue.
+// When the job that's now at this rank starts in the loaded queue, or started if it's running
+// there.
 pub spec fn loaded_start(rehearsal: Rehearsal, rank: Int) -> Int {
-  rehearsal.loaded.bookings[rehearsal.loaded_ranks[rank]].start
+  rehearsal.loaded.start_of(rehearsal.loaded_ranks[rank])
 }
 
 pub fn Rehearsal.new(loaded: Frozen<Schedule>) -> Rehearsal {
@@ -46,10 +47,10 @@ pub fn Rehearsal.new(loaded: Frozen<Schedule>) -> Rehearsal {
 
 pub fn Rehearsal.is_edited(self) -> Bool { @current.jobs != @loaded.jobs }
 
-// Moves the job at one rank to another, and leaves the rest in their order.
+// Moves a waiting job from one rank to another, and leaves the rest in their order.
 pub fn Rehearsal.with_job_moved(self, from: Size, to: Size) -> Rehearsal {
-  require from < @current.jobs.size and to < @current.jobs.size
-  claim result.loaded == @loaded
+  require @current.running_count <= min(from, to) and max(from, to) < @current.jobs.size
+  claim result.loaded == @loaded and result.current.running_count == @current.running_count
   claim result.current.jobs[to] == @current.jobs[from]
   claim result.current.jobs.without(to) == @current.jobs.without(from)
 
@@ -96,21 +97,21 @@ pub fn Rehearsal.with_offer_taken(self, rank: Size, choice: Size) -> Rehearsal {
 
 pub fn Rehearsal.change_at(self, rank: Size) -> Change {
   require rank < @current.jobs.size
-  claim result.rank == rank and result.new_start == @current.bookings[rank].start
+  claim result.rank == rank and result.new_start == @current.start_of(rank)
   claim result.old_start == loaded_start(self, rank)
 
   Change {
     rank,
-    old_start: @loaded.bookings[@loaded_ranks[rank]].start,
-    new_start: @current.bookings[rank].start,
+    old_start: @loaded.start_of(@loaded_ranks[rank]),
+    new_start: @current.start_of(rank),
   }
 }
 
 // Whether each job is listed once if its start has changed, and otherwise not at all.
 pub spec fn lists_each_change(rehearsal: Rehearsal, changes: [Change]) -> Bool {
-  every rank, booking in rehearsal.current.bookings {
+  every rank in 0..rehearsal.current.jobs.size {
     changes.count(change => change.rank == rank)
-      == if booking.start != loaded_start(rehearsal, rank) { 1 } else { 0 }
+      == if rehearsal.current.start_of(rank) != loaded_start(rehearsal, rank) { 1 } else { 0 }
   }
 }
 
@@ -119,7 +120,7 @@ pub spec fn are_true_changes(rehearsal: Rehearsal, changes: [Change]) -> Bool {
   every change in changes {
     change.rank < rehearsal.current.jobs.size
       and change.old_start == loaded_start(rehearsal, change.rank)
-      and change.new_start == rehearsal.current.bookings[change.rank].start
+      and change.new_start == rehearsal.current.start_of(change.rank)
   }
 }
 
@@ -138,9 +139,9 @@ pub fn Rehearsal.changes(self) -> List<Change> {
 
   var changes = List<Change>()
   for at in 0..@current.jobs.size {
-    invariant every rank, booking in @current.bookings {
+    invariant every rank in 0..@current.jobs.size {
       changes.count(change => change.rank == rank)
-        == if rank < at and booking.start != loaded_start(self, rank) { 1 } else { 0 }
+        == if rank < at and @current.start_of(rank) != loaded_start(self, rank) { 1 } else { 0 }
     }
 
     change = @change_at(at)
@@ -154,7 +155,7 @@ pub fn Rehearsal.changes(self) -> List<Change> {
 // Adds up one owner's delays among the first `count` ranks. Their gains don't cancel these.
 spec fn total_delay(rehearsal: Rehearsal, owner: Text, count: Int) -> Int {
   range_list(0, count).sum(rank => if rehearsal.current.jobs[rank].owner == owner {
-    max(rehearsal.current.bookings[rank].start - loaded_start(rehearsal, rank), 0)
+    max(rehearsal.current.start_of(rank) - loaded_start(rehearsal, rank), 0)
   } else {
     0
   })

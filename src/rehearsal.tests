@@ -46,12 +46,13 @@ test "a job that takes an offer can push back a job below it" {
 
 test "the changes are those that the model finds by name" (sample: Sample, moves: List<(u8, u8)>) {
   var jobs = sample.jobs()
-  if jobs.is_empty() { return }
+  (top, count) = (sample.running_jobs().size, sample.requests.size)
+  if count == 0 { return }
 
   before = starts_by_name(sample.cluster(), jobs)
   var rehearsal = Rehearsal.new(Frozen.of(Schedule.new(sample.cluster(), jobs)))
   for (first, second) in moves {
-    (from, to) = (first % jobs.size, second % jobs.size)
+    (from, to) = (top + first % count, top + second % count)
     rehearsal = rehearsal.with_job_moved(from, to)
     job = jobs.remove(from)
     jobs.insert(to, job)

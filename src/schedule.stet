@@ -1,13 +1,24 @@
 // Gives each job, in order of rank, the first time at which it fits around the shutdowns and the
 // jobs above it. This is known as conservative backfilling.
+//
+// Running jobs take the first ranks, so the rest fit around them as around any job above. The rank
+// that the screen calls 1 is the one after those.
 import ./cluster {
   Booking, Cluster, Job, Offer, are_true_offers, can_all_run, fits, last_reopening, latest_end,
   is_first_fit, is_shortest_first, machines_free, machines_in_use, misses_no_gap,
 }
 import ./timeline { Timeline, forever }
 
-// Whether the job gets all that it asked for, as soon as the bookings above it allow.
+// Whether the job gets all that it asked for, as soon as the bookings above it allow. A running job
+// has to hold its machines from 0 until its start plus its limit.
 spec fn is_booked_right(cluster: Cluster, above: [Booking], job: Job, booking: Booking) -> Bool {
+  if job.started is some(start) {
+    return booking.machines == job.machines
+      and booking.start == 0
+      and booking.end == start + job.limit
+      and fits(cluster, above, job.machines, 0, booking.end)
+  }
+
   booking.machines == job.machines
     and booking.end == booking.start + job.limit
     and is_first_fit(cluster, above, job.machines, job.limit, booking.start)
@@ -20,6 +31,7 @@ spec fn are_right_offers(
   start: Int,
   offers: [Offer],
 ) -> Bool {
+  if job.is_running() { return offers.is_empty() }
   are_true_offers(cluster, above, job.machines, job.limit, start, offers)
     and misses_no_gap(cluster, above, job.machines, start, offers)
     and is_shortest_first(offers)
@@ -29,12 +41,16 @@ spec fn are_right_offers(
 pub type Schedule {
   pub readonly cluster: Cluster,
   pub readonly jobs: List<Job>,
+  // How many jobs are running, which is also the rank of the first that's waiting.
+  pub readonly running_count: Size,
   pub readonly bookings: List<Booking>,
   // The shorter limits that would let each job start sooner, with the smallest cut last.
   pub readonly offers: List<List<Offer>>,
 }
   claim @bookings.size == @jobs.size and @offers.size == @jobs.size
   claim can_all_run(@cluster, @jobs, forever)
+  claim @running_count <= @jobs.size
+  claim every rank, job in @jobs { job.is_running() == (rank < @running_count) }
   claim every booking in @bookings { booking.end <= latest_end(@cluster, @jobs) }
   // No job waits when there's a gap that it could have used.
   claim every rank, job in @jobs {
@@ -57,6 +73,12 @@ pub fn Schedule.new(cluster: Cluster, take jobs: List<Job>) -> Schedule {
   for at, job in jobs {
     invariant every booking in timeline.bookings { booking.end <= latest_end(cluster, jobs[..at]) }
 
+    if job.started is some(start) {
+      offers.push([])
+      timeline.book(Booking { start: 0, end: start + job.limit, machines: job.machines })
+      continue
+    }
+
     // At worst, the job waits until the shutdowns and all of the jobs above it are over.
     spec idle_from = latest_end(cluster, jobs[..at])
     prove fits(cluster, timeline.bookings, job.machines, idle_from, idle_from + job.limit)
@@ -66,7 +88,20 @@ pub fn Schedule.new(cluster: Cluster, take jobs: List<Job>) -> Schedule {
     timeline.book(Booking { start, end: start + job.limit, machines: job.machines })
   }
 
-  Schedule { cluster, jobs, bookings: timeline.bookings, offers }
+  running_count = jobs.find_where(job => not job.is_running()) else jobs.size
+  Schedule { cluster, jobs, running_count, bookings: timeline.bookings, offers }
+}
+
+// When a job will start, or when it really did if it's running.
+pub fn Schedule.start_of(self, rank: Size) -> Int {
+  require rank < @jobs.size
+  claim if rank < @running_count {
+    @jobs[rank].started == result
+  } else {
+    result == @bookings[rank].start
+  }
+
+  @jobs[rank].started else @bookings[rank].start
 }
 
 // Whether the list says for each rank if its job starts ahead of its turn, before some job that's
@@ -93,7 +128,7 @@ pub fn Schedule.gap_fillers(self) -> List<Bool> {
   fillers
 }
 
-// Jobs never use more machines than exist.
+// Running and waiting jobs together never use more machines than exist.
 pub proof fn never_overbooks(schedule: Schedule, minute: Int) {
   claim machines_in_use(schedule.bookings, minute) <= schedule.cluster.machines
 
@@ -111,7 +146,7 @@ proof fn top_never_overbooks(schedule: Schedule, count: Int, minute: Int) {
 // No job runs into a shutdown, even if it takes the whole of its time limit.
 pub proof fn avoids_shutdowns(schedule: Schedule, rank: Int, minute: Int) {
   require 0 <= rank < schedule.jobs.size
-  require 0 <= minute - schedule.bookings[rank].start < schedule.jobs[rank].limit
+  require minute >= 0 and 0 <= minute - schedule.start_of(rank) < schedule.jobs[rank].limit
   claim every shutdown in schedule.cluster.shutdowns {
     minute < shutdown.start or minute >= shutdown.end
   }

@@ -42,7 +42,7 @@ test "a job fills a gap if it starts before any job above it, and not just along
 
 test "the schedule is the one that trying every minute gives" (sample: Sample) {
   schedule = Schedule.new(sample.cluster(), sample.jobs())
-  expect schedule.bookings.map(booking => booking.start)
+  expect List.filled_by(schedule.jobs.size, rank => schedule.start_of(rank))
     == model.starts(sample.cluster(), sample.jobs())
 }
 
@@ -63,4 +63,19 @@ test "the offers are those that trying every shorter limit gives" (sample: Sampl
   rank = pick % jobs.size
   expect Schedule.new(sample.cluster(), jobs).offers[rank]
     == model.offers(sample.cluster(), jobs, rank).reversed()
+}
+
+test "waiting jobs, their gaps and their offers fit around the jobs that are running" {
+  schedule = Schedule.new(Cluster { machines: 4 }, [
+    Job { name: "late", owner: "ann", machines: 1, limit: 30, started: -10 },
+    Job { name: "early", owner: "ann", machines: 2, limit: 90, started: -30 },
+    Job { name: "wide", owner: "bob", machines: 4, limit: 10 },
+    Job { name: "short", owner: "bob", machines: 1, limit: 20 },
+    Job { name: "long", owner: "bob", machines: 2, limit: 41 },
+  ])
+
+  expect schedule.running_count == 2
+  expect List.filled_by(5, rank => schedule.start_of(rank)) == [-10, -30, 60, 0, 70]
+  expect schedule.gap_fillers() == [false, false, false, true, false]
+  expect schedule.offers == [[], [], [], [], [Offer { limit: 40, start: 20 }]]
 }
