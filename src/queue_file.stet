@@ -1,10 +1,12 @@
 // Reads a queue file. README.md describes the format.
 import ./cluster {
-  Cluster, Job, Limit, Machines, Shutdown, can_all_run, last_reopening, latest_end,
+  Cluster, Job, Limit, Machines, Shutdown, can_all_run, can_carry_on, last_reopening, latest_end,
+  machines_running,
 }
 import ./times { Calendar }
 
-// The jobs are in order of rank, the highest first.
+// The jobs are in order of rank: those that are running, the soonest to end first, and then those
+// that wait, the highest first.
 pub data Queue { calendar: Calendar, cluster: Cluster, jobs: List<Job> }
 
 // `line` is none for a mistake in the file as a whole.
@@ -22,21 +24,30 @@ spec fn has_distinct_names(jobs: [Job]) -> Bool {
   }
 }
 
+spec fn names_on(lines: [Line], keyword: Str) -> [Str] {
+  lines.filter(line => line.words[0] == keyword).map(line => line.words.get(1) else "")
+}
+
 pub fn parse(text: Str) -> Queue {
   claim if succeeds {
-    not result.jobs.is_empty() and has_distinct_names(result.jobs)
+    result.jobs.any(job => not job.is_running()) and has_distinct_names(result.jobs)
   }
 
   claim if succeeds {
     can_all_run(result.cluster, result.jobs, result.calendar.last_minute())
   }
 
-  // No job or shutdown in the file is left out, and the jobs keep their order.
+  // No job or shutdown in the file is left out, and the waiting jobs keep their order.
   claim if succeeds {
-    result.jobs.map(job => job.name)
-      == significant_lines(text)
-        .filter(line => line.words[0] == "job")
-        .map(line => line.words.get(1) else "")
+    result.jobs.filter(job => not job.is_running()).map(job => job.name)
+      == names_on(significant_lines(text), "job")
+  }
+
+  claim if succeeds {
+    is_permutation(
+      result.jobs.filter(job => job.is_running()).map(job => job.name),
+      names_on(significant_lines(text), "running"),
+    )
   }
 
   claim if succeeds {
@@ -46,20 +57,25 @@ pub fn parse(text: Str) -> Queue {
 
   lines = significant_lines(text)
   for line in lines {
-    if line.words[0] is not ("machines" | "now" | "shutdown" | "job") {
-      fail line.mistake("`{line.words[0]}` isn't `machines`, `now`, `shutdown` or `job`")
+    if line.words[0] is not ("machines" | "now" | "shutdown" | "running" | "job") {
+      fail line.mistake("`{line.words[0]}` isn't `machines`, `now`, `shutdown`, `running` or `job`")
     }
   }
 
   machines = parse_machines(only_line(lines, "machines"))
   calendar = parse_now(only_line(lines, "now"))
   cluster = Cluster { machines, shutdowns: parse_shutdowns(lines, calendar) }
-  queue = Queue { calendar, cluster, jobs: parse_jobs(lines, cluster) }
+  (running, waiting) = parse_jobs(lines, cluster, calendar)
+  queue = Queue { calendar, cluster, jobs: running.sorted_by(end_of) + waiting }
   if not queue.ends_in_calendar() {
     fail Mistake { line: none, reason: "these jobs might run past the year 9999" }
   }
 
   queue
+}
+
+fn end_of(running: Job) -> Int {
+  (running.started else panic("it's from a `running` line")) + running.limit
 }
 
 // In any order, the jobs end no later than if they ran one at a time after the last shutdown.
@@ -150,42 +166,88 @@ fn parse_length(line: Line, word: Str) -> Limit {
   fail line.mistake("expected a length of time such as 45m, 4h or 1d12h, but found `{word}`")
 }
 
-fn parse_jobs(lines: [Line], cluster: Cluster) -> List<Job> {
-  claim if succeeds { not result.is_empty() and has_distinct_names(result) }
+// Returns the running jobs and the waiting ones, each in the file's order.
+fn parse_jobs(lines: [Line], cluster: Cluster, calendar: Calendar) -> (List<Job>, List<Job>) {
   claim if succeeds {
-    every job in result { job.machines <= cluster.machines }
+    not result.1.is_empty() and has_distinct_names(result.0 + result.1)
   }
 
   claim if succeeds {
-    result.map(job => job.name)
-      == lines.filter(line => line.words[0] == "job").map(line => line.words.get(1) else "")
+    machines_running(result.0) <= cluster.machines and every job in result.0 {
+      job.is_running() and job.machines <= cluster.machines and can_carry_on(cluster, job)
+    }
   }
 
-  var jobs = List<Job>(), line_of_name = Map<Text, Int>()
+  claim if succeeds {
+    every job in result.1 { not job.is_running() and job.machines <= cluster.machines }
+  }
+
+  claim if succeeds {
+    result.0.map(job => job.name) == names_on(lines, "running")
+      and result.1.map(job => job.name) == names_on(lines, "job")
+  }
+
+  var running = List<Job>(), waiting = List<Job>(), line_of_name = Map<Text, Int>()
+  var free = Int(cluster.machines)
   for line in lines {
-    if line.words[0] != "job" { continue }
-    [_, name, owner, machines, limit] =
-      line.words else fail line.mistake("expected `job NAME OWNER MACHINES LIMIT`")
-    job = Job {
-      name,
-      owner,
-      machines: parse_count(line, machines),
-      limit: parse_length(line, limit),
+    job = match line.words[0] {
+      "running" => parse_running_job(line, cluster, calendar, free)
+      "job" => parse_waiting_job(line, cluster)
+      else => continue
     }
 
-    if job.machines > cluster.machines {
-      fail line.mistake(
-        "{name} needs {job.machines} machines, but the cluster has {cluster.machines}"
-      )
+    if line_of_name.put(job.name, line.number) is some(earlier) {
+      fail line.mistake("there's already a job called {job.name}, on line {earlier}")
     }
 
-    if line_of_name.put(name, line.number) is some(earlier) {
-      fail line.mistake("there's already a job called {name}, on line {earlier}")
+    if job.is_running() {
+      free -= job.machines
+      running.push(job)
+    } else {
+      waiting.push(job)
     }
-
-    jobs.push(job)
   }
 
-  if jobs.is_empty() { fail Mistake { line: none, reason: "there's no `job` line" } }
-  jobs
+  if waiting.is_empty() { fail Mistake { line: none, reason: "there's no `job` line" } }
+  (running, waiting)
+}
+
+fn parse_waiting_job(line: Line, cluster: Cluster) -> Job {
+  [_, name, owner, machines, limit] =
+    line.words else fail line.mistake("expected `job NAME OWNER MACHINES LIMIT`")
+  job = Job { name, owner, machines: parse_count(line, machines), limit: parse_length(line, limit) }
+  if job.machines > cluster.machines {
+    fail line.mistake(
+      "{name} needs {job.machines} machines, but the cluster has {cluster.machines}"
+    )
+  }
+
+  job
+}
+
+// `free` is how many machines the running jobs on earlier lines have left.
+fn parse_running_job(line: Line, cluster: Cluster, calendar: Calendar, free: Int) -> Job {
+  claim if succeeds {
+    result.is_running() and result.machines <= free and can_carry_on(cluster, result)
+  }
+
+  [_, name, owner, count, length, date, clock] =
+    line.words else fail line.mistake("expected `running NAME OWNER MACHINES LIMIT DATE TIME`")
+  (machines, limit) = (parse_count(line, count), parse_length(line, length))
+  start = calendar.minute_of(parse_moment(line, date, clock))
+  if start > 0 { fail line.mistake("{name} started after `now`") }
+
+  end = start + limit
+  if end <= 0 { fail line.mistake("{name} has reached its limit by `now`") }
+  if cluster.shutdowns.any(shutdown => shutdown.end > 0 and shutdown.start < end) {
+    fail line.mistake("{name} would run into a shutdown")
+  }
+
+  if machines > free {
+    fail line.mistake(
+      "{name} is running on {machines} machines, but the cluster has {free} left of {cluster.machines}"
+    )
+  }
+
+  Job { name, owner, machines, limit, started: start }
 }

@@ -1,3 +1,5 @@
+import ./model { busy_file }
+
 const heading = "machines 8\nnow 2027-01-11 08:00\n"
 
 fn mistake_in(text: Str) -> Text {
@@ -41,7 +43,8 @@ test "a mistake in a job is reported with its line" {
 }
 
 test "a line of an unknown kind is refused, and so is an empty queue" {
-  expect mistake_in("jbo a ann 1 1h") == "1: `jbo` isn't `machines`, `now`, `shutdown` or `job`"
+  expect mistake_in("jbo a ann 1 1h")
+    == "1: `jbo` isn't `machines`, `now`, `shutdown`, `running` or `job`"
   expect mistake_in(heading) == "0: there's no `job` line"
 }
 
@@ -125,4 +128,71 @@ test "a shutdown on any date, and a length in any units, are read to the minute"
     """)
   expect queue.cluster.shutdowns == [Shutdown { start: start - now, end: start - now + total }]
   expect queue.jobs == [Job { name: "a", owner: "ann", machines: 3, limit: total }]
+}
+
+test "running jobs come first wherever their lines are, the soonest to end first, and ties in order" {
+  queue = parse("""
+    running c ann 1 3h 2027-01-11 07:00
+    job w bob 8 1h
+    running b cat 2 2h 2027-01-11 08:00
+    {heading}
+    running d dan 3 1d 2027-01-10 08:01
+    running a eve 2 4h 2027-01-11 06:00
+    """)
+  expect queue.jobs == [
+    Job { name: "d", owner: "dan", machines: 3, limit: 1440, started: -1439 },
+    Job { name: "c", owner: "ann", machines: 1, limit: 180, started: -60 },
+    Job { name: "b", owner: "cat", machines: 2, limit: 120, started: 0 },
+    Job { name: "a", owner: "eve", machines: 2, limit: 240, started: -120 },
+    Job { name: "w", owner: "bob", machines: 8, limit: 60 },
+  ]
+}
+
+test "a running job has started, hasn't ended, and ends before the next shutdown" {
+  (times, expected) = each(
+    ("3h1m 2027-01-11 05:00", "none"),
+    ("1d1h 2027-01-11 05:00", "none"),
+    ("8h 2027-01-11 08:00", "none"),
+    ("3h 2027-01-11 05:00", "4: ocean has reached its limit by `now`"),
+    ("1d1h1m 2027-01-11 05:00", "4: ocean would run into a shutdown"),
+    ("8h 2027-01-11 08:01", "4: ocean started after `now`"),
+  )
+  expect mistake_in(busy_file.replace("8h 2027-01-11 05:00", times)) == expected
+}
+
+test "a shutdown counts against a running job only from now on" {
+  file = busy_file + "\nshutdown 2027-01-11 07:00 "
+  expect mistake_in(file + "1h") == "none"
+  expect mistake_in(file + "1h1m") == "4: ocean would run into a shutdown"
+}
+
+test "the running jobs' machines are added up in the file's order" {
+  expect mistake_in(busy_file.replace("genome tanaka 16", "genome tanaka 24")) == "none"
+  expect mistake_in(busy_file.replace("genome tanaka 16", "genome tanaka 25"))
+    == "5: genome is running on 25 machines, but the cluster has 24 left of 64"
+  expect mistake_in(busy_file.replace("tanaka 16", "tanaka {Int.max_value()}")).starts_with("5: ")
+}
+
+test "a name that a running job shares is refused at the later line" {
+  expect mistake_in(busy_file.replace("mesh", "ocean"))
+    == "9: there's already a job called ocean, on line 4"
+  expect mistake_in(busy_file.replace("genome", "ocean"))
+    == "5: there's already a job called ocean, on line 4"
+  expect mistake_in(busy_file + "\nrunning mesh ann 1 1h 2027-01-11 08:00")
+    == "10: there's already a job called mesh, on line 9"
+}
+
+test "a running job needs its start, and isn't a queue by itself" {
+  expect mistake_in(heading + "running a ann 1 1h")
+    == "3: expected `running NAME OWNER MACHINES LIMIT DATE TIME`"
+  expect mistake_in(heading + "running a ann 1 1h 2027-01-11 8")
+    == "3: expected a time such as 2027-01-11 08:00, but found `2027-01-11 8`"
+  expect mistake_in(heading + "running a ann 1 1h 2027-01-11 08:00") == "0: there's no `job` line"
+}
+
+test "the calendar has to hold a running job's whole limit, and not just what's left of it" {
+  too_long = "0: these jobs might run past the year 9999"
+  file = "machines 8\nnow 9999-12-31 22:00\njob a ann 1 19m\nrunning b bob 1 "
+  expect mistake_in(file + "100m 9999-12-31 21:00") == "none"
+  expect mistake_in(file + each("101m", "9223372036854775807m") + " 9999-12-31 21:00") == too_long
 }

@@ -63,9 +63,9 @@ pub fn Calendar.tick_text(self, minute: Int) -> Text {
   if clock is some(hours) and hours != "00:00" { hours } else { date }
 }
 
-// Every date takes 16 columns. One in a later year gives the year in place of the weekday.
+// Every date takes 16 columns. One in another year gives the year in place of the weekday.
 pub fn Calendar.date_text(self, minute: Int) -> Text {
-  require 0 <= minute <= @last_minute()
+  require minute <= @last_minute()
 
   moment = @beginning + 1m * minute
   is_this_year = time.date(moment).year == time.date(@beginning).year

@@ -35,6 +35,14 @@ test "a minute is shown as a date, with its year if that's a later one" {
   expect calendar.date_text(calendar.last_minute()) == "9999-12-31 23:59"
 }
 
+test "a minute in the past is shown as a date too, with its year if that's an earlier one" {
+  calendar = calendar_from("2027-01-01", "00:30")
+  expect calendar.date_text(-30) == "Fri 01 Jan 00:00"
+  expect calendar.date_text(-31) == "2026-12-31 23:59"
+  expect calendar.date_text(calendar_from("0000-01-01", "00:00").minute_of(calendar.beginning) * -1)
+    == "0000-01-01 00:00"
+}
+
 test "a date or a time that doesn't exist isn't read" {
   expect parse_moment(each("2027-02-29", "11/01/2027", ""), "08:00") is none
   expect parse_moment("2027-01-11", each("24:00", "08:60", "08", "08:00:30", "")) is none
