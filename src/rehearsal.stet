@@ -1,6 +1,7 @@
 // A queue as the user has rearranged it, beside the queue as it was loaded.
 import ./cluster { Job, latest_end }
 import ./schedule { Schedule }
+import ./times { hour }
 
 // A job that no longer starts when it did in the loaded queue. `rank` is its current rank.
 pub data Change { rank: Size, old_start: Int, new_start: Int }
@@ -196,4 +197,23 @@ pub fn Rehearsal.costs(self) -> List<Cost> {
   }
 
   delays.map((owner, delay) => Cost { owner, delay }).sorted_by(cost => -cost.delay)
+}
+
+// The machine-minutes that a job has had so far.
+spec fn work_done(job: Job) -> Int { job.machines * -(job.started else 0) }
+
+spec fn is_rounded_up(hours: Int, minutes: Int) -> Bool { (hours - 1) * 60 < minutes <= hours * 60 }
+
+// The work that stopping these running jobs loses, in machine-hours. It's rounded up once, at the
+// end. On a very large cluster it doesn't fit in an Int.
+pub fn work_lost_by(jobs: [Job]) -> i128 {
+  claim is_rounded_up(result, jobs.sum(job => work_done(job)))
+
+  var minutes: i128 = 0
+  for job in jobs {
+    start = job.started else panic("only a running job is stopped")
+    minutes -= i128(job.machines) * start
+  }
+
+  (minutes + hour - 1).floor_div(hour)
 }

@@ -3,7 +3,7 @@
 import extra/term_ui as ui
 import ./app { App }
 import ./cluster { Cluster, Job }
-import ./model { Count, Length, Sample, Time }
+import ./model { Count, Length, Sample, Time, UnderWay }
 import ./queue_file
 import ./view
 
@@ -27,7 +27,7 @@ type Desk {
   cluster: Cluster,
   loaded: List<Job>,
   jobs: List<Job>,
-  selected: Size = 0,
+  selected: Size,
   is_carrying: Bool = false,
   has_carried: Bool = false,
   earlier: List<(List<Job>, Size)> = [],
@@ -39,7 +39,7 @@ fn Desk.press(edit self, key: Key) {
     :down => @go_to(min(@selected + 1, @jobs.size - 1))
     :home => @go_to(0)
     :end => @go_to(@jobs.size - 1)
-    :space => if @is_carrying { @put_down() } else { @is_carrying = true }
+    :space => if @is_carrying { @put_down() } else { @is_carrying = not @is_running(@selected) }
     :escape => if @is_carrying { @undo() }
     :rush => @move_to(0)
     :undo => @undo()
@@ -50,13 +50,23 @@ fn Desk.press(edit self, key: Key) {
   }
 }
 
+fn Desk.is_running(self, rank: Size) -> Bool { @jobs[rank].started is not none }
+
+fn Desk.rank_text(self, rank: Size) -> Text {
+  if @is_running(rank) { return "run" }
+  "{@jobs[..rank + 1].count(job => job.started is none)}"
+}
+
 fn Desk.put_down(edit self) { (@is_carrying, @has_carried) = (false, false) }
 
 fn Desk.go_to(edit self, rank: Size) {
   if @is_carrying { @move_to(rank) } else { @selected = rank }
 }
 
-fn Desk.move_to(edit self, rank: Size) {
+fn Desk.move_to(edit self, wanted: Size) {
+  if @is_running(@selected) { return }
+  var rank = wanted
+  while @is_running(rank) { rank += 1 }
   if rank == @selected { return }
   if not @has_carried { @earlier.push((@jobs, @selected)) }
   job = @jobs.remove(@selected)
@@ -98,10 +108,23 @@ fn Desk.delay(self, rank: Size) -> Int {
   @start(rank) - model.starts(@cluster, @loaded)[@loaded_rank(rank)]
 }
 
-// These queues begin at midnight, and end on the same day.
-fn clock(minute: Int) -> Text { "{(minute / 60).zero_pad(2)}:{(minute % 60).zero_pad(2)}" }
+// These queues begin at midnight, and end on the same day. Their past is the evening before.
+fn clock(minute: Int) -> Text {
+  if minute < 0 { return clock(24 * 60 + minute) }
+  "{(minute / 60).zero_pad(2)}:{(minute % 60).zero_pad(2)}"
+}
 
-fn date(minute: Int) -> Text { "Mon 11 Jan {clock(minute)}" }
+fn date(minute: Int) -> Text {
+  "{if minute < 0 { "Sun 10" } else { "Mon 11" }} Jan {clock(minute)}"
+}
+
+fn file_date(minute: Int) -> Text { "2027-01-{if minute < 0 { 10 } else { 11 }} {clock(minute)}" }
+
+fn machine_hours(minutes: Int) -> Text {
+  var hours = 0
+  while hours * 60 < minutes { hours += 1 }
+  hours.with_noun("machine-hour")
+}
 
 fn length(minutes: Int) -> Text {
   if minutes < 60 { return "{minutes}m" }
@@ -116,18 +139,28 @@ fn Desk.queue_line(self, rank: Size) -> Text {
   job = @jobs[rank]
   grip = if @is_carrying and rank == @selected { "↕" } else { "" }
   star = if job.limit < @loaded[@loaded_rank(rank)].limit { "*" } else { "" }
-  is_in_gap = model.starts(@cluster, @jobs)[..rank].any(above => above > @start(rank))
+  is_in_gap = not @is_running(rank)
+    and model.starts(@cluster, @jobs)[..rank].any(above => above > @start(rank))
   cut = if model.offers(@cluster, @jobs, rank).first() is some(offer) {
     length(offer.limit)
   } else {
     ""
   }
 
-  "{rank + 1} {grip} {job.name} {job.owner} {job.machines} {star}{length(job.limit)} "
+  "{@rank_text(rank)} {grip} {job.name} {job.owner} {job.machines} {star}{length(job.limit)} "
     + "{date(@start(rank))} {if is_in_gap { "yes" } else { "" }} {signed(@delay(rank))} {cut}"
 }
 
 fn Desk.offer_lines(self) -> List<Text> {
+  job = @jobs[@selected]
+  if job.started is some(started) {
+    return [
+      "Running: {job.name}",
+      "It ends {date(started + job.limit)}.",
+      "Stopping it would lose {machine_hours(job.machines * -started)}.",
+    ]
+  }
+
   offers = model.offers(@cluster, @jobs, @selected)
   start = @start(@selected)
   more = if offers.size > 3 { "(3 of {offers.size}: take one to see more)" } else { "" }
@@ -183,7 +216,7 @@ fn Desk.change_lines(self) -> List<Text> {
   for rank in changed.sorted_by(each => -@delay(each)) {
     (job, start, delay) = (@jobs[rank], @start(rank), @delay(rank))
     starts = "{date(start - delay)} → {date(start)}"
-    lines.push("{rank + 1} {job.name} {job.owner} {starts} {signed(delay)}")
+    lines.push("{@rank_text(rank)} {job.name} {job.owner} {starts} {signed(delay)}")
   }
 
   lines
@@ -191,18 +224,16 @@ fn Desk.change_lines(self) -> List<Text> {
 
 fn file_of(sample: Sample) -> Text {
   var text = "machines 5\nnow 2027-01-11 00:00\n"
-  for (start, minutes) in sample.shutdowns {
-    moment = if start < 0 {
-      "2027-01-10 {clock(24 * 60 + start)}"
-    } else {
-      "2027-01-11 {clock(start)}"
-    }
-
-    text.add("shutdown {moment} {minutes}m\n")
-  }
-
-  for job in sample.jobs() {
-    text.add("job {job.name} {job.owner} {job.machines} {job.limit}m\n")
+  for (start, minutes) in sample.shutdowns { text.add("shutdown {file_date(start)} {minutes}m\n") }
+  for job in sample.waiting_jobs() + sample.running_jobs() {
+    words = "{job.name} {job.owner} {job.machines} {job.limit}m"
+    text.add(
+      if job.started is some(start) {
+        "running {words} {file_date(start)}\n"
+      } else {
+        "job {words}\n"
+      }
+    )
   }
 
   text
@@ -214,8 +245,14 @@ fn plain(lines: [Text]) -> List<Text> {
 }
 
 fn check_session(sample: Sample, keys: [Key]) {
-  var app = App.new(queue_file.parse(file_of(sample))), session = ui.Session.new((100, 60))
-  var desk = Desk { cluster: sample.cluster(), loaded: sample.jobs(), jobs: sample.jobs() }
+  var app = App.new(queue_file.parse(file_of(sample))), session = ui.Session.new((100, 90))
+  var desk = Desk {
+    cluster: sample.cluster(),
+    loaded: sample.jobs(),
+    jobs: sample.jobs(),
+    selected: sample.running_jobs().size,
+  }
+
   for pressed in 0..=keys.size {
     if pressed > 0 {
       session.send_keys(keys[pressed - 1].bytes, uses_alt: false)
@@ -234,16 +271,18 @@ fn check_session(sample: Sample, keys: [Key]) {
   }
 }
 
-// Twelve jobs and their changes fit on the screen with no scrolling.
+// Twelve waiting jobs, five running ones and their changes fit on the screen with no scrolling.
 type Requests = List<(Count, Length)> where 1 <= it.size <= 12
 type Keys = List<Key> where it.size <= 30
 
 test "after any keys on any small file, the screen says what the model does" (
   requests: Requests,
   shutdowns: List<(Time, Length)>,
+  under_way: List<UnderWay>,
   keys: Keys,
 ) {
   check_session(Sample { requests, shutdowns }, keys)
+  check_session(Sample { requests, shutdowns, under_way }, keys)
 }
 
 // Generated queues seldom have so many gaps, nor generated keys each of these sequences.

@@ -101,7 +101,13 @@ pub fn show(edit app: App) {
     widths = widths_for(app, columns)
     chart(app, columns)
     queue_table(edit app, widths, columns >= wide_screen)
-    offer_list(edit app, columns, if rows < 30 { 2 } else { offer_keys.size })
+    offer_rows = if rows < 30 { 2 } else { offer_keys.size }
+    if app.is_on_running_job() {
+      running_job(app, columns, offer_rows)
+    } else {
+      offer_list(edit app, columns, offer_rows)
+    }
+
     change_list(app, widths, columns)
     keys(edit app, columns)
     ui.key_help()
@@ -113,13 +119,15 @@ pub fn show(edit app: App) {
 }
 
 fn keys(edit app: App, columns: Size) {
-  if ui.is_pressed(:char(' '), help: if app.is_carrying() { "drop" } else { "pick up" }) {
+  can_move = not app.is_on_running_job()
+  if can_move
+      and ui.is_pressed(:char(' '), help: if app.is_carrying() { "drop" } else { "pick up" }) {
     app.pick_up_or_put_down()
     ui.focus("queue")
   }
 
   if app.is_carrying() and ui.is_pressed(:escape, help: "cancel") { app.undo() }
-  if ui.is_pressed(:char('t'), help: "to top") { app.rush() }
+  if can_move and ui.is_pressed(:char('t'), help: "to top") { app.rush() }
   if not app.is_carrying() and ui.is_pressed(:char('/'), help: "find") { app.search = Search {} }
   if ui.is_pressed(:char('u'), help: "undo") { app.undo() }
   if ui.is_pressed(:char('r'), help: "reset") { app.reset() }
@@ -188,7 +196,7 @@ fn queue_cell(app: App, rank: Size, column: Size, widths: Widths) -> Run {
   is_cut = job.limit < app.rehearsal.loaded.jobs[app.rehearsal.loaded_ranks[rank]].limit
   is_carried = app.is_carrying() and rank == app.selected
   match column {
-    0 => Run { text: "{rank + 1}" }
+    0 => Run { text: rank_text(app, rank) }
     1 if is_carried => Run { text: shortened("↕ {job.name}", widths.name), style: bold }
     1 => Run { text: shortened(job.name, widths.name) }
     2 => Run { text: job.owner }
@@ -205,6 +213,11 @@ fn queue_cell(app: App, rank: Size, column: Size, widths: Widths) -> Run {
   }
 }
 
+fn rank_text(app: App, rank: Size) -> Text {
+  top = app.rehearsal.current.running_count
+  if rank < top { "run" } else { "{rank - top + 1}" }
+}
+
 fn delay_run(delay: Int) -> Run {
   if delay == 0 { return Run { text: "" } }
   length = times.length_text(delay.abs())
@@ -213,6 +226,20 @@ fn delay_run(delay: Int) -> Run {
   } else {
     Run { text: "-{length}", style: Style { color: :green } }
   }
+}
+
+fn running_job(app: App, columns: Size, rows: Size) {
+  job = app.rehearsal.current.jobs[app.selected]
+  end = app.rehearsal.current.bookings[app.selected].end
+  heading("Running: {shortened(job.name, columns - tui.display_width("─ Running: "))}")
+  ui.column(height: :fixed(rows), padding: (1, 0), () => {
+    ui.label("It ends {app.calendar.date_text(end)}.")
+    ui.label("Stopping it would lose {machine_hours_text(rehearsal.work_lost_by([job]))}.")
+  })
+}
+
+fn machine_hours_text(count: i128) -> Text {
+  if count == 1 { "1 machine-hour" } else { "{count} machine-hours" }
 }
 
 const offer_keys: [Char; 3] = ['1', '2', '3']
@@ -322,7 +349,7 @@ fn change_row(app: App, change: Change, widths: Widths) {
   job = app.rehearsal.current.jobs[change.rank]
   delay = delay_run(change.delay())
   ui.row(gap: 1, () => {
-    ui.label("{change.rank + 1}", align: :right, width: :fixed(widths.rank))
+    ui.label(rank_text(app, change.rank), align: :right, width: :fixed(widths.rank))
     ui.label(shortened(job.name, widths.name), width: :fixed(widths.name))
     ui.label(job.owner, width: :fixed(widths.owner))
     ui.label(app.calendar.date_text(change.old_start), style: muted)

@@ -1,9 +1,11 @@
 // A Session runs the view with no terminal.
 import extra/tui { Frame }
+import ./model { busy_file }
 import ./queue_file
 
 const up = "\x1b[A"
 const down = "\x1b[B"
+const home = "\x1b[H"
 const end = "\x1b[F"
 const escape = "\x1b"
 
@@ -30,7 +32,9 @@ fn screen_after(keys: Str, queue: Str = small_queue, rows: Int = 24) -> Text {
   squeezed(frame_after(keys, queue, rows: rows).text())
 }
 
-fn selection_after(keys: Str) -> Text { squeezed(ui.highlighted_text(frame_after(keys))) }
+fn selection_after(keys: Str, queue: Str = small_queue) -> Text {
+  squeezed(ui.highlighted_text(frame_after(keys, queue)))
+}
 
 test "the queue is listed in order of rank, with each start and whether it's in a gap" {
   expect screen_after("").contains(squeezed("""
@@ -467,4 +471,65 @@ test "after any keys, undoing everything gives the loaded queue" (choices: List<
 
   for _ in 0..=choices.size { app.undo() }
   expect app.rehearsal.current.jobs == app.rehearsal.loaded.jobs and app.report.changes.is_empty()
+}
+
+// The screen is tall enough for all of the changed starts.
+fn busy_after(keys: Str) -> Text { screen_after(keys, busy_file, rows: 40) }
+
+test "running jobs are listed above rank 1, which is selected, and the rest fit around them" {
+  expect screen_after("", busy_file).contains(squeezed("""
+    run genome   tanaka    16  5h Mon 11 Jan 06:20
+    run ocean    lindqvist 40  8h Mon 11 Jan 05:00
+      1 galaxy   moreau    56 10h Mon 11 Jan 13:00
+      2 protein  tanaka     8  4h Mon 11 Jan 08:00 yes
+      3 catalyst okafor    48 12h Tue 12 Jan 12:00
+      4 mesh     singh     16  3h Mon 11 Jan 23:00 yes
+    """))
+  expect selection_after("", busy_file).starts_with("1 galaxy")
+  expect busy_after(end).contains("Press 1: with a limit of 1h40m it starts Mon 11 Jan 11:20")
+  expect busy_after(end).count("Press") == 1
+  expect selection_after(end + "1", busy_file)
+    .starts_with("4 mesh singh 16 *1h40m Mon 11 Jan 11:20")
+}
+
+test "a job that's rushed or carried to the top stays below the running jobs, and waits for them" {
+  keys = "/catalyst\r" + each("t", " {home} ", " {up.repeat(5)} ")
+  expect busy_after(keys).contains("05:00 1 catalyst okafor 48 12h Mon 11 Jan 13:00 -23h")
+  expect busy_after(keys).contains(squeezed("""
+    Who pays: moreau +23h
+    2 galaxy   moreau Mon 11 Jan 13:00 → Tue 12 Jan 12:00    +23h
+    4 mesh     singh  Mon 11 Jan 23:00 → Mon 11 Jan 11:20 -11h40m
+    1 catalyst okafor Tue 12 Jan 12:00 → Mon 11 Jan 13:00    -23h
+    space pick up
+    """))
+  expect busy_after(keys + "u") == busy_after("/catalyst\r")
+}
+
+test "a running job says when it ends, and what stopping it would lose" {
+  (name, ends, hours) = each(("ocean", "13:00", 120), ("genome", "11:20", 27))
+  screen = screen_after("/{name}\r", busy_file)
+  expect screen.contains("It ends Mon 11 Jan {ends}. Stopping it would lose {hours} machine-hours.")
+  expect screen.contains("Running: {name}") and not screen.contains("Shorter limits")
+}
+
+test "a running job can't be picked up, rushed or cut, and trying leaves nothing to undo" {
+  rushed = "/catalyst\rt/ocean\r"
+  key = each(" ", "t", "1")
+  expect busy_after(rushed + key) == busy_after(rushed)
+  expect busy_after(rushed + key + down) == busy_after(rushed + down)
+  expect busy_after(rushed + key + "u") == busy_after("/catalyst\r")
+}
+
+test "a job that started in an earlier year shows that year" {
+  queue = "machines 2\nnow 2027-01-01 00:30\nrunning a ann 1 2h 2026-12-31 23:30\njob b bob 1 1h"
+  expect screen_after("", queue).contains("run a ann 1 2h 2026-12-31 23:30")
+  expect screen_after(up, queue).contains("would lose 1 machine-hour.")
+}
+
+test "rank 1 stays in sight below more running jobs than the screen holds" {
+  var queue = "machines 40\nnow 2027-01-11 08:00\njob a ann 40 1h\njob b bob 40 1h\n"
+  for at in 0..40 { queue.add("running r{at} cat 1 2h 2027-01-11 07:00\n") }
+  expect selection_after("", queue).starts_with("1 a ann")
+  expect selection_after(down + " " + each(home, home + home, up + up, "\x1b[5~"), queue)
+    .starts_with("1 ↕ b bob")
 }
