@@ -26,7 +26,10 @@ fn report_on(rehearsal: Rehearsal) -> Frozen<Report> {
     changes: rehearsal.changes(),
     costs: rehearsal.costs(),
     gap_fillers: rehearsal.current.gap_fillers(),
-    blocks: packing.pack(rehearsal.current.cluster.machines, rehearsal.current.bookings),
+    blocks: packing.pack(
+      rehearsal.current.cluster.machines, rehearsal.current.bookings,
+      rehearsal.current.running_count,
+    ),
     end: max(end_of(rehearsal.current), end_of(rehearsal.loaded)),
   })
 }

@@ -9,12 +9,13 @@ const muted = Style { dim: true }
 
 // Neighbors often have the same role, so each role has two shades to tell them apart. The
 // numbers are from the terminal's 256 colors.
-table Role | label: Str | ink: u8 | shades: (u8, u8) {
-  selected | "selected" | 231     | (26, 26)
-  in_gap   | "gap"      | 16      | (222, 179)
-  later    | "later"    | 16      | (210, 174)
-  sooner   | "sooner"   | 16      | (114, 151)
-  usual    | ""         | 16      | (250, 146)
+table Role | label: Str  | edge: Str | ink: u8 | shades: (u8, u8) {
+  selected | "selected"  | "▶"       | 231     | (26, 26)
+  running  | "» running" | "»"       | 16      | (183, 176)
+  in_gap   | "gap"       | "▏"       | 16      | (222, 179)
+  later    | "later"     | "▏"       | 16      | (210, 174)
+  sooner   | "sooner"    | "▏"       | 16      | (114, 151)
+  usual    | ""          | "▏"       | 16      | (250, 146)
 }
 
 fn Role.style(self, is_second_shade: Bool = false) -> Style {
@@ -29,6 +30,8 @@ fn role_of(app: App, rank: Size) -> Role {
   spec now = app.rehearsal.current.start_of(rank)
   spec was = rehearsal.loaded_start(app.rehearsal, rank)
   claim (result is :selected) == (rank == app.selected)
+  claim (result is :running)
+    == (rank != app.selected and app.rehearsal.current.jobs[rank].is_running())
   claim (result is :later) == (rank != app.selected and now > was)
   claim (result is :sooner) == (rank != app.selected and now < was)
   claim (result is :in_gap)
@@ -39,14 +42,15 @@ fn role_of(app: App, rank: Size) -> Role {
 
   delay = app.rehearsal.change_at(rank).delay()
   if rank == app.selected { return :selected }
+  if rank < app.rehearsal.current.running_count { return :running }
   if delay > 0 { return :later }
   if delay < 0 { return :sooner }
   if app.report.gap_fillers[rank] { :in_gap } else { :usual }
 }
 
-pub fn legend() -> List<Run> {
+pub fn legend(has_running_jobs: Bool) -> List<Run> {
   Role.all
-      .filter(role => role is not :usual)
+      .filter(role => role is not :usual and (has_running_jobs or role is not :running))
       .map(role => Run { text: " {role.label} ", style: role.style() })
     + [Run { text: " ░ shutdown ", style: muted }]
 }
@@ -122,7 +126,7 @@ fn strip_run(app: App, strip: Strip, has_name: Bool) -> Run {
     :job(rank) => {
       role = role_of(app, rank)
       name = if has_name and strip.width > 2 { app.rehearsal.current.jobs[rank].name } else { "" }
-      text = tui.truncate("{if role is :selected { "▶" } else { "▏" }}{name}", strip.width)
+      text = tui.truncate("{role.edge}{name}", strip.width)
       style = role.style(is_second_shade: app.rehearsal.loaded_ranks[rank] % 2 == 1)
       Run {
         text: text + " ".repeat(strip.width - tui.display_width(text)),

@@ -11,6 +11,7 @@ fn hue(color: Color) -> Text {
   if red > green and green == blue { return "red" }
   if green > red and red == blue { return "green" }
   if red > green and green > blue { return "amber" }
+  if min(red, blue) > green { return "violet" }
   if blue > red + 1 { "blue" } else { "gray" }
 }
 
@@ -28,12 +29,17 @@ fn looks_of(frame: Frame) -> List<List<Text>> {
 }
 
 test "the legend gives later in red, sooner in green, a gap in amber and the selection in blue" {
-  expect legend().map(run => "{run.text.trim()}: {hue(run.style.background)}")
+  expect legend(false).map(run => "{run.text.trim()}: {hue(run.style.background)}")
     == ["selected: blue", "gap: amber", "later: red", "sooner: green", "░ shutdown: none"]
 }
 
+test "the legend gives running jobs in violet, if the file has any" {
+  expect legend(true).map(run => "{run.text.trim()}: {hue(run.style.background)}")[1]
+    == "» running: violet"
+}
+
 test "a role's second shade is another of the same hue" {
-  role = each(Role.in_gap, :later, :sooner, :usual)
+  role = each(Role.running, :in_gap, :later, :sooner, :usual)
   (first, second) = (role.style().background, role.style(is_second_shade: true).background)
   expect first != second and hue(first) == hue(second)
 }
@@ -53,7 +59,7 @@ fn expected_looks(sample: Sample, jobs: [cluster.Job], selected: Size, minute: I
     look = if rank == selected {
       "blue"
     } else if job.started is not none {
-      "gray"
+      "violet"
     } else if start != loaded[job.name] {
       if start > loaded[job.name] { "red" } else { "green" }
     } else {

@@ -8,12 +8,13 @@ pub data Band { low: Int, high: Int }
 // A booking has several blocks if the free machines weren't next to each other.
 pub data Block { rank: Size, band: Band }
 
-// The bookings must never need more machines at once than there are.
-pub fn pack(machines: Machines, bookings: [Booking]) -> List<Block> {
+// The bookings must never need more machines at once than there are. The first
+// `running_count` are placed before the rest, so that rearranging the queue doesn't shift them.
+pub fn pack(machines: Machines, bookings: [Booking], running_count: Size = 0) -> List<Block> {
   // Of those that start together, the longest go lowest, which leaves the free machines in one
   // piece.
   var ranks: List<Size> = List.filled_by(bookings.size, rank => rank)
-  ranks.sort_by(rank => (bookings[rank].start, -bookings[rank].end))
+  ranks.sort_by(rank => (bookings[rank].start, rank >= running_count, -bookings[rank].end))
 
   var free: List<Band> = [Band { low: 0, high: machines }]
   var blocks = List<Block>(), running = Heap<(Int, Band)>()

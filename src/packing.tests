@@ -61,3 +61,11 @@ test "a large cluster's machines are shared out too, however they're split up" (
 
   expect given == jobs.map(job => Int(job.machines))
 }
+
+test "a running job keeps its place when a longer one starts beside it" {
+  bookings: List<Booking> = [
+    Booking { start: 0, end: 5, machines: 1 },
+    Booking { start: 0, end: each(4, 9), machines: 2 },
+  ]
+  expect pack(4, bookings, running_count: 1)[0] == Block { rank: 0, band: Band { low: 0, high: 1 } }
+}

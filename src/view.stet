@@ -168,7 +168,12 @@ fn heading(title: Str, has_focus: Bool = false, legend: [Run] = []) {
 
 fn chart(app: App, columns: Size) {
   window = chart_view.window_for(app, columns) else return
-  heading("Machines from {app.calendar.date_text(window.start)}", legend: chart_view.legend())
+  date = app.calendar.date_text(window.start)
+  has_running_jobs = app.rehearsal.loaded.running_count > 0
+
+  // At 80 columns, the legend only has room to name running jobs beside a shorter title.
+  title = if has_running_jobs and columns < wide_screen { "From" } else { "Machines from" }
+  heading("{title} {date}", legend: chart_view.legend(has_running_jobs))
   ui.canvas(height: :weighted(3), (edit frame) => chart_view.draw(edit frame, app))
 }
 

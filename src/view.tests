@@ -533,3 +533,18 @@ test "rank 1 stays in sight below more running jobs than the screen holds" {
   expect selection_after(down + " " + each(home, home + home, up + up, "\x1b[5~"), queue)
     .starts_with("1 ↕ b bob")
 }
+
+test "the chart draws running jobs from now, in a look that the legend names at any width" {
+  frame = frame_after("", busy_file, columns: each(80, 99, 100))
+  expect frame.text().lines()[0].contains("selected  » running  gap  later  sooner  ░ shutdown")
+  expect frame.text().lines()[0].contains("rom Mon 11 Jan 08:00")
+
+  // The scale of machines takes four columns.
+  for name in ["»ocean", "»geno"] {
+    expect frame.text().lines().any(line => line[4..].starts_with(name))
+  }
+}
+
+test "the legend has no running jobs unless the file does" {
+  expect not screen_after("").contains("running")
+}
