@@ -77,6 +77,10 @@ pub type App {
     @history == old @history
       or @history == old @history + [Earlier { rehearsal: old @rehearsal, selected: old @selected }]
   }
+  // Only a stop takes a job off its machines, and only going back puts one on them again.
+  claim every method except [stop, undo, reset, show] {
+    running_jobs(@rehearsal.current) == running_jobs(old @rehearsal.current)
+  }
   // No job is off the end of the chart.
   claim every booking in @rehearsal.current.bookings { booking.end <= @report.end }
   // However the jobs are rearranged, they end on a date that can be written.
@@ -92,6 +96,8 @@ pub type App {
     @rehearsal.loaded == old @rehearsal.loaded and @calendar == old @calendar
   }
   claim every earlier in @history { earlier.rehearsal.loaded == @rehearsal.loaded }
+
+spec fn running_jobs(schedule: Schedule) -> [Job] { schedule.jobs[..schedule.running_count] }
 
 // The history, once the queue that's shown has been recorded in it.
 spec fn history_with(app: App) -> List<Earlier> {
@@ -214,6 +220,23 @@ fn App.move_to(edit self, rank: Size) {
   if @grip is not :moved { @remember() }
   if @grip is :lifted { @grip = :moved }
   @show(Frozen.of(@rehearsal.with_job_moved(@selected, rank)), rank)
+}
+
+// Stops the selected job, if it's running.
+pub fn App.stop(edit self) {
+  claim if (old self).is_on_running_job() {
+    @rehearsal.current.jobs
+        == (old @rehearsal.current.jobs).without(old @selected)
+          + [Job { ..old @rehearsal.current.jobs[@selected], started: none }]
+      and @selected == @rehearsal.current.jobs.size - 1
+      and @history == history_with(old self)
+  } else {
+    identical(self, old self)
+  }
+
+  if not @is_on_running_job() { return }
+  @remember()
+  @show(Frozen.of(@rehearsal.with_job_stopped(@selected)), @rehearsal.current.jobs.size - 1)
 }
 
 // The selected job's offers, with the smallest cut first.

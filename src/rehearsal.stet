@@ -13,7 +13,8 @@ pub fn Change.delay(self) -> Int { @new_start - @old_start }
 pub data Cost { owner: Text, delay: Int }
 
 spec fn is_same_job(job: Job, loaded: Job) -> Bool {
-  job == Job { ..loaded, limit: job.limit } and job.limit <= loaded.limit
+  if job.is_running() { return job == loaded }
+  job == Job { ..loaded, limit: job.limit, started: none } and job.limit <= loaded.limit
 }
 
 pub type Rehearsal {
@@ -24,7 +25,8 @@ pub type Rehearsal {
 }
   claim @current.cluster == @loaded.cluster
   claim @current.jobs.size == @loaded.jobs.size and @loaded_ranks.size == @loaded.jobs.size
-  // No job is lost or repeated, and all that can change in one is that its limit is cut.
+  // No job is lost or repeated. One that's running is just as it was loaded, and all that can have
+  // changed in another is that it was stopped, or its limit was cut.
   claim every rank in @loaded_ranks { rank < @loaded.jobs.size }
   claim every rank in 0..@loaded.jobs.size { @loaded_ranks.count(each => each == rank) == 1 }
   claim every rank, job in @current.jobs { is_same_job(job, @loaded.jobs[@loaded_ranks[rank]]) }
@@ -74,6 +76,31 @@ pub fn Rehearsal.with_job_moved(self, from: Size, to: Size) -> Rehearsal {
   }
 
   Rehearsal { loaded: @loaded, current: Frozen.of(moved), loaded_ranks }
+}
+
+// Frees a running job's machines, and puts it at the bottom of the queue to begin again.
+pub fn Rehearsal.with_job_stopped(self, rank: Size) -> Rehearsal {
+  require rank < @current.running_count
+  claim result.loaded == @loaded and result.current.running_count == @current.running_count - 1
+  claim result.current.jobs
+    == @current.jobs.without(rank) + [Job { ..@current.jobs[rank], started: none }]
+  claim result.is_stopped(@current.jobs.size - 1)
+
+  var jobs = copy @current.jobs, loaded_ranks = copy @loaded_ranks
+  job = jobs.remove(rank)
+  jobs.push(Job { ..job, started: none })
+  loaded_rank = loaded_ranks.remove(rank)
+  loaded_ranks.push(loaded_rank)
+  stopped = Schedule.new(@current.cluster, jobs)
+  Rehearsal { loaded: @loaded, current: Frozen.of(stopped), loaded_ranks }
+}
+
+pub fn Rehearsal.is_stopped(self, rank: Size) -> Bool {
+  require rank < @current.jobs.size
+  claim result
+    == (@loaded.jobs[@loaded_ranks[rank]].is_running() and not @current.jobs[rank].is_running())
+
+  rank >= @current.running_count and @loaded_ranks[rank] < @loaded.running_count
 }
 
 // Gives a job the time limit of one of its offers, and schedules the whole queue again.

@@ -15,6 +15,7 @@ table Key | bytes: Str {
   space   | " "
   escape  | "\x1b"
   rush    | "t"
+  stop    | "x"
   undo    | "u"
   reset   | "r"
   one     | "1"
@@ -42,6 +43,7 @@ fn Desk.press(edit self, key: Key) {
     :space => if @is_carrying { @put_down() } else { @is_carrying = not @is_running(@selected) }
     :escape => if @is_carrying { @undo() }
     :rush => @move_to(0)
+    :stop => @stop()
     :undo => @undo()
     :reset => @reset()
     :one => @cut(0)
@@ -52,9 +54,13 @@ fn Desk.press(edit self, key: Key) {
 
 fn Desk.is_running(self, rank: Size) -> Bool { @jobs[rank].started is not none }
 
+fn Desk.is_stopped(self, rank: Size) -> Bool {
+  not @is_running(rank) and @loaded[@loaded_rank(rank)].started is not none
+}
+
 fn Desk.rank_text(self, rank: Size) -> Text {
   if @is_running(rank) { return "run" }
-  "{@jobs[..rank + 1].count(job => job.started is none)}"
+  "{if @is_stopped(rank) { "✗" } else { "" }} {@jobs[..rank + 1].count(job => job.started is none)}"
 }
 
 fn Desk.put_down(edit self) { (@is_carrying, @has_carried) = (false, false) }
@@ -72,6 +78,14 @@ fn Desk.move_to(edit self, wanted: Size) {
   job = @jobs.remove(@selected)
   @jobs.insert(rank, job)
   (@selected, @has_carried) = (rank, @is_carrying)
+}
+
+fn Desk.stop(edit self) {
+  if not @is_running(@selected) { return }
+  @earlier.push((@jobs, @selected))
+  Job { name, owner, machines, limit, .. } = @jobs.remove(@selected)
+  @jobs.push(Job { name, owner, machines, limit })
+  @selected = @jobs.size - 1
 }
 
 fn Desk.undo(edit self) {
@@ -293,4 +307,16 @@ test "after any three keys on a queue with many gaps, the screen says what the m
   }
 
   check_session(sample, [:down, each(Key.all), each(Key.all), each(Key.all), :up, :undo, :undo])
+}
+
+// Generated keys seldom reach a running job, or do much with one that they've stopped.
+test "after any two keys on a running or a stopped job, the screen says what the model does" {
+  sample = Sample {
+    requests: [(5, 6), (2, 12), (1, 2)],
+    shutdowns: [(-4, 4), (14, 1)],
+    under_way: [(2, 40, 9), (1, 0, 3), (1, 25, 3)],
+  }
+
+  first: List<Key> = each([:up], [:up, :stop], [:home, :stop, :home, :stop])
+  check_session(sample, first + [each(Key.all), each(Key.all), :home, :stop, :undo, :undo, :reset])
 }

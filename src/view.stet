@@ -13,6 +13,9 @@ const bold = Style { bold: true }
 // A narrower screen leaves out the queue's last column.
 const wide_screen = 100
 
+// This goes before the rank of a job that has been stopped.
+const stopped_mark = "✗ "
+
 const scroll_bar_width = 2
 
 // What a row of the queue takes for its start, its "Gap", its scroll bar and the spaces between.
@@ -43,7 +46,8 @@ fn widths_for(app: App, columns: Size) -> Widths {
     longest_limit = max(longest_limit, job.limit)
   }
 
-  rank = max("{loaded.jobs.size}".size, " Rank".size)
+  mark = if loaded.running_count > 0 { stopped_mark.char_count() } else { 0 }
+  rank = max(mark + "{loaded.jobs.size}".size, " Rank".size)
   machines = max("{loaded.cluster.machines}".size, "Machines".size)
   limit = "*".size + length_width(longest_limit)
   offer = max(length_width(longest_limit), "Sooner with".size)
@@ -128,6 +132,7 @@ fn keys(edit app: App, columns: Size) {
 
   if app.is_carrying() and ui.is_pressed(:escape, help: "cancel") { app.undo() }
   if can_move and ui.is_pressed(:char('t'), help: "to top") { app.rush() }
+  if app.is_on_running_job() and ui.is_pressed(:char('x'), help: "stop") { app.stop() }
   if not app.is_carrying() and ui.is_pressed(:char('/'), help: "find") { app.search = Search {} }
   if ui.is_pressed(:char('u'), help: "undo") { app.undo() }
   if ui.is_pressed(:char('r'), help: "reset") { app.reset() }
@@ -220,7 +225,8 @@ fn queue_cell(app: App, rank: Size, column: Size, widths: Widths) -> Run {
 
 fn rank_text(app: App, rank: Size) -> Text {
   top = app.rehearsal.current.running_count
-  if rank < top { "run" } else { "{rank - top + 1}" }
+  if rank < top { return "run" }
+  "{if app.rehearsal.is_stopped(rank) { stopped_mark } else { "" }}{rank - top + 1}"
 }
 
 fn delay_run(delay: Int) -> Run {

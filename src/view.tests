@@ -548,3 +548,56 @@ test "the chart draws running jobs from now, in a look that the legend names at 
 test "the legend has no running jobs unless the file does" {
   expect not screen_after("").contains("running")
 }
+
+const ocean_stopped = "/catalyst\rt/ocean\rx"
+
+test "x stops a running job, which joins the bottom of the queue and pays from its real start" {
+  expect busy_after(ocean_stopped).contains(squeezed("""
+    Change
+    run genome   tanaka    16  5h Mon 11 Jan 06:20
+      1 catalyst okafor    48 12h Mon 11 Jan 08:00  -1d4h
+      2 galaxy   moreau    56 10h Mon 11 Jan 20:00    +7h
+      3 protein  tanaka     8  4h Mon 11 Jan 11:20 yes +3h20m
+      4 mesh     singh     16  3h Mon 11 Jan 15:20 yes -7h40m
+    ✗ 5 ocean    lindqvist 40  8h Tue 12 Jan 12:00  +1d7h
+    """))
+  expect busy_after(ocean_stopped).contains(squeezed("""
+    Who pays: lindqvist +1d7h, moreau +7h, tanaka +3h20m
+    ✗ 5 ocean lindqvist Mon 11 Jan 05:00 → Tue 12 Jan 12:00 +1d7h
+    """))
+  expect selection_after(ocean_stopped, busy_file).starts_with("✗ 5 ocean")
+}
+
+test "a stopped job can fill a gap, one undo takes back one stop, and a reset takes back all" {
+  both = ocean_stopped + "/genome\rx"
+  expect selection_after(both, busy_file) == "✗ 6 genome tanaka 16 5h Mon 11 Jan 15:00 yes +8h40m"
+  expect busy_after(both).contains(squeezed("""
+    3 protein tanaka  8 4h Mon 11 Jan 08:00 yes
+    4 mesh    singh  16 3h Mon 11 Jan 12:00 yes -11h
+    """))
+  expect busy_after(both + "u") == busy_after(ocean_stopped + "/genome\r")
+  expect busy_after(both + each("ur", "r")) == busy_after("/genome\r")
+}
+
+test "a stopped job that's rushed begins again, with its whole limit" {
+  expect busy_after(ocean_stopped + "t").contains(squeezed("""
+    ✗ 1 ocean    lindqvist 40  8h Mon 11 Jan 08:00  +3h
+      2 catalyst okafor    48 12h Mon 11 Jan 16:00 -20h
+      3 galaxy   moreau    56 10h Tue 12 Jan 12:00 +23h
+    """))
+}
+
+test "x is named only on a running job, and does nothing on another" {
+  expect busy_after(up).ends_with("x stop / find u undo r reset + zoom q quit")
+  keys = each("", " ", ocean_stopped)
+  expect not busy_after(keys).contains("x stop")
+  expect busy_after(keys + "x") == busy_after(keys)
+  expect busy_after(keys + "xu") == busy_after(keys + "u")
+}
+
+test "a stopped job's change and its rank are shown whole, however large" {
+  var queue = "machines 1000\nnow 2027-01-11 08:00\nrunning old ann 1 9863d 2000-01-11 08:01\n"
+  for at in 0..999 { queue.add("job j{at} bob 1 1h\n") }
+  expect selection_after(up + "x", queue).starts_with("✗ 1000 old ann 1 9863d Mon 11 Jan 08:00")
+  expect selection_after(up + "x", queue).contains("+9861d23h59m")
+}
