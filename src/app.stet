@@ -5,7 +5,7 @@ import ./packing { Block }
 import ./queue_file { Queue }
 import ./rehearsal {
   Change, Cost, Rehearsal, are_ranked_costs, are_true_changes, are_true_costs, is_longest_first,
-  lists_each_change,
+  is_true_loss, lists_each_change,
 }
 import ./schedule { Schedule, are_gap_fillers }
 import ./times { Calendar }
@@ -14,6 +14,8 @@ import ./times { Calendar }
 pub data Report {
   changes: List<Change>,
   costs: List<Cost>,
+  // In machine-hours. It's none unless a job is stopped.
+  work_lost: i128?,
   gap_fillers: List<Bool>,
   blocks: List<Block>,
   // Where the chart ends. It's never before the loaded schedule does, so that the scale holds
@@ -25,6 +27,7 @@ fn report_on(rehearsal: Rehearsal) -> Frozen<Report> {
   Frozen.of(Report {
     changes: rehearsal.changes(),
     costs: rehearsal.costs(),
+    work_lost: rehearsal.work_lost(),
     gap_fillers: rehearsal.current.gap_fillers(),
     blocks: packing.pack(
       rehearsal.current.cluster.machines, rehearsal.current.bookings,
@@ -64,6 +67,7 @@ pub type App {
   claim lists_each_change(@rehearsal, @report.changes)
   claim are_true_changes(@rehearsal, @report.changes) and is_longest_first(@report.changes)
   claim are_true_costs(@rehearsal, @report.costs) and are_ranked_costs(@report.costs)
+  claim is_true_loss(@rehearsal, @report.work_lost)
   claim are_gap_fillers(@rehearsal.current.bookings, @report.gap_fillers)
   // Whatever changes the queue leaves a way back to it, unless it's a part of the same carry.
   // `show` is only the last step of the other methods.

@@ -231,16 +231,55 @@ spec fn work_done(job: Job) -> Int { job.machines * -(job.started else 0) }
 
 spec fn is_rounded_up(hours: Int, minutes: Int) -> Bool { (hours - 1) * 60 < minutes <= hours * 60 }
 
-// The work that stopping these running jobs loses, in machine-hours. It's rounded up once, at the
-// end. On a very large cluster it doesn't fit in an Int.
-pub fn work_lost_by(jobs: [Job]) -> i128 {
-  claim is_rounded_up(result, jobs.sum(job => work_done(job)))
+// On a very large cluster, an amount of work doesn't fit in an Int.
+fn machine_minutes(running: Job) -> i128 {
+  claim result == work_done(running)
 
-  var minutes: i128 = 0
-  for job in jobs {
-    start = job.started else panic("only a running job is stopped")
-    minutes -= i128(job.machines) * start
-  }
+  i128(running.machines) * -(running.started else panic("only a running job has done work"))
+}
+
+fn whole_hours(minutes: i128) -> i128 {
+  claim is_rounded_up(result, minutes)
 
   (minutes + hour - 1).floor_div(hour)
+}
+
+// The machine-hours that stopping a running job would lose.
+pub fn Rehearsal.work_at_stake(self, rank: Size) -> i128 {
+  require rank < @current.running_count
+  claim is_rounded_up(result, work_done(@current.jobs[rank]))
+
+  whole_hours(machine_minutes(@current.jobs[rank]))
+}
+
+// Adds up the work of the stopped jobs among the first `count` ranks.
+spec fn minutes_lost(rehearsal: Rehearsal, count: Int) -> Int {
+  range_list(0, count).sum(rank => if rehearsal.current.jobs[rank].is_running() {
+    0
+  } else {
+    work_done(rehearsal.loaded.jobs[rehearsal.loaded_ranks[rank]])
+  })
+}
+
+// Whether there's a total just if a job is stopped, and it's the exact one rounded up.
+pub spec fn is_true_loss(rehearsal: Rehearsal, lost: i128?) -> Bool {
+  count = rehearsal.current.jobs.size
+  (lost is not none) == (any rank in 0..count { rehearsal.is_stopped(rank) })
+    and if lost is some(hours) { is_rounded_up(hours, minutes_lost(rehearsal, count)) }
+}
+
+// The machine-hours that the stopped jobs have lost, or none if no job is stopped.
+pub fn Rehearsal.work_lost(self) -> i128? {
+  claim is_true_loss(self, result)
+
+  var minutes: i128 = 0, is_any_stopped = false
+  for rank in 0..@current.jobs.size {
+    invariant minutes == minutes_lost(self, rank)
+
+    if not @is_stopped(rank) { continue }
+    minutes += machine_minutes(@loaded.jobs[@loaded_ranks[rank]])
+    is_any_stopped = true
+  }
+
+  if is_any_stopped { whole_hours(minutes) } else { none }
 }

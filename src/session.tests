@@ -210,6 +210,13 @@ fn Desk.who_pays(self) -> Text {
     .join(", ")
 }
 
+fn Desk.work_lost(self) -> Text {
+  stopped = @loaded.filter(job => job.started is not none and not @jobs.has(job))
+  if stopped.is_empty() { return "" }
+  minutes = stopped.sum(job => job.machines * -(job.started else panic("it was running")))
+  "Work lost: {machine_hours(minutes)} (✗ marks a stopped job)"
+}
+
 fn Desk.change_lines(self) -> List<Text> {
   changed = List.filled_by(@jobs.size, rank => rank).filter(rank => @delay(rank) != 0)
   if @jobs == @loaded {
@@ -220,12 +227,13 @@ fn Desk.change_lines(self) -> List<Text> {
   }
 
   if changed.is_empty() {
-    return ["Changed starts", "None. Every job starts when it did before."]
+    return ["Changed starts", @work_lost(), "None. Every job starts when it did before."]
   }
 
   later = changed.count(rank => @delay(rank) > 0)
   sooner = changed.count(rank => @delay(rank) < 0)
   var lines: List<Text> = ["Changed starts: {later} later, {sooner} sooner tab to scroll"]
+  lines.push(@work_lost())
   lines.push("Who pays: {@who_pays()}")
   for rank in changed.sorted_by(each => -@delay(each)) {
     (job, start, delay) = (@jobs[rank], @start(rank), @delay(rank))

@@ -245,7 +245,9 @@ fn running_job(app: App, columns: Size, rows: Size) {
   heading("Running: {shortened(job.name, columns - tui.display_width("─ Running: "))}")
   ui.column(height: :fixed(rows), padding: (1, 0), () => {
     ui.label("It ends {app.calendar.date_text(end)}.")
-    ui.label("Stopping it would lose {machine_hours_text(rehearsal.work_lost_by([job]))}.")
+    ui.label(
+      "Stopping it would lose {machine_hours_text(app.rehearsal.work_at_stake(app.selected))}."
+    )
   })
 }
 
@@ -307,7 +309,10 @@ fn change_list(app: App, widths: Widths, columns: Size) {
       "None so far. Select a job and press t to rush it, or Space to pick it up."
     }
 
-    return ui.column(height: :weighted(2), padding: (1, 0), () => ui.label(note, style: muted))
+    return ui.column(height: :weighted(2), () => {
+      work_lost(app)
+      ui.column(padding: (1, 0), () => ui.label(note, style: muted))
+    })
   }
 
   later = changes.count(change => change.delay() > 0)
@@ -322,6 +327,7 @@ fn change_list(app: App, widths: Widths, columns: Size) {
   on_line = costs_that_fit(costs, columns)
   other_costs = costs[on_line..]
   ui.column(height: :weighted(2), () => {
+    work_lost(app)
     ui.label(who_pays(costs, on_line))
     ui.scroll_list("changes", changes.size + other_costs.size, at => {
       if at < changes.size {
@@ -331,6 +337,11 @@ fn change_list(app: App, widths: Widths, columns: Size) {
       }
     })
   })
+}
+
+fn work_lost(app: App) {
+  hours = app.report.work_lost else return
+  ui.label(" Work lost: {machine_hours_text(hours)} ({stopped_mark}marks a stopped job)")
 }
 
 // The line that gives the first `count` owners' totals.

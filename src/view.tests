@@ -601,3 +601,42 @@ test "a stopped job's change and its rank are shown whole, however large" {
   expect selection_after(up + "x", queue).starts_with("✗ 1000 old ann 1 9863d Mon 11 Jan 08:00")
   expect selection_after(up + "x", queue).contains("+9861d23h59m")
 }
+
+test "the work lost is given while any job is stopped" {
+  (keys, hours) = each(("", 120), ("t", 120), ("/genome\rx", 147), ("/genome\rxu", 120))
+  expect screen_after(ocean_stopped + keys, busy_file).contains("Work lost: {hours} machine-hours")
+  expect not screen_after(each("", ocean_stopped + "u", ocean_stopped + "r"), busy_file)
+    .contains("Work lost")
+}
+
+test "the work lost is given even if no start has changed" {
+  queue = "machines 2\nnow 2027-01-11 08:00\nrunning a ann 1 1h 2027-01-11 08:00\njob b bob 1 1h"
+  expect screen_after(up + "x", queue).contains("Work lost: 0 machine-hours")
+  expect screen_after(up + "x", queue).contains("None. Every job starts when it did before.")
+}
+
+test "the work lost is added up before it's rounded" {
+  var queue = "machines 3\nnow 2027-01-11 08:00\njob w bob 1 1h\n"
+  for at, start in ["07:59", "07:01", "07:59"] {
+    queue.add("running r{at} ann 1 2h 2027-01-11 {start}\n")
+  }
+
+  (keys, total) = each(
+    ("/r0\rx", "1 machine-hour "),
+    ("/r0\rx/r1\rx", "1 machine-hour "),
+    ("/r0\rx/r1\rx/r2\rx", "2 machine-hours"),
+  )
+  expect screen_after(keys, queue).contains("Work lost: {total}")
+}
+
+test "the most work that could be lost is given exactly" {
+  queue = """
+    machines 9223372036854775807
+    now 4000-01-01 00:00
+    running a ann 9223372036854775807 1460970d1m 0000-01-01 00:00
+    job b bob 1 1m
+    """
+  hours = "{i128(Int.max_value()) * 1460970 * 24} machine-hours"
+  expect screen_after(up, queue).contains("would lose {hours}.")
+  expect screen_after(up + "x", queue).contains("Work lost: {hours}")
+}
