@@ -1,6 +1,6 @@
 # Batch Queue Rehearsal
 
-A full-screen terminal program for a cluster's support desk. It loads a queue of computing jobs and shows when each would start, which small ones slip into the gaps, who pays when one is moved ahead, and which shorter time limit would let a job start sooner. It only rehearses, and never changes the file.
+A full-screen terminal program for a cluster's support desk. It loads a queue of computing jobs and shows when each would start around those that are already running, which small ones slip into the gaps, who pays when one is moved ahead or stopped, and which shorter time limit would let a job start sooner. It only rehearses, and never changes the file.
 
     stet build
     tmp/main examples/monday.queue
@@ -34,13 +34,49 @@ A chemist wants `catalyst` rushed. Type `/cata` and Enter to find it, and `t` to
 
 The chart has time running across and the machines stacked up. In the queue, "Gap" marks a job that starts before one ranked above it, and `*` a limit that has been cut. Each changed start begins with its job's rank. The screen is made for 80 by 24 or more.
 
+## A busy cluster
+
+    tmp/main examples/busy.queue
+
+Here two jobs are already running, so rushing `catalyst` with `/cata`, Enter and `t` only starts it at 13:00. Type `/ocean` and Enter to see why: `ocean` ends at 13:00, and stopping it would lose 120 machine-hours. Press `x` to try that. Now `catalyst` starts at once, and `ocean` has to begin again on Tuesday.
+
+    ─ From Mon 11 Jan 08:00 ── selected  » running  gap  later  sooner  ░ shutdown──
+     64 ▏catalyst              ··················░░░░░░░░░░░░·······················
+        ▏                      ▏galaxy           ░░░░░░░░░░░░·······················
+        ▏                      ▏                 ░░░░░░░░░░░░▶ocean         ········
+        ▏                      ▏                 ░░░░░░░░░░░░▶              ········
+      0 »geno…▏protein▏mesh····▏                 ░░░░░░░░░░░░▶              ········
+        ▏08:00         ▏16:00         ▏Tue 12 Jan    ▏08:00         ▏16:00
+     Rank Job        Owner     Machines     Limit Starts           Gap      Change
+      run genome     tanaka          16        5h Mon 11 Jan 06:20
+        1 catalyst   okafor          48       12h Mon 11 Jan 08:00           -1d4h
+        2 galaxy     moreau          56       10h Mon 11 Jan 20:00             +7h
+        3 protein    tanaka           8        4h Mon 11 Jan 11:20 yes      +3h20m
+        4 mesh       singh           16        3h Mon 11 Jan 15:20 yes      -7h40m
+      ✗ 5 ocean      lindqvist       40        8h Tue 12 Jan 12:00           +1d7h
+    ─ Shorter limits for ocean ─────────────────────────────────────────────────────
+     None would help. Enough machines aren't free any sooner.
+
+    ─ Changed starts: 3 later, 2 sooner ──────────────────────────── tab to scroll──
+     Work lost: 120 machine-hours (✗ marks a stopped job)
+     Who pays: lindqvist +1d7h, moreau +7h, tanaka +3h20m
+      ✗ 5 ocean      lindqvist Mon 11 Jan 05:00 → Tue 12 Jan 12:00       +1d7h     ┃
+        2 galaxy     moreau    Mon 11 Jan 13:00 → Mon 11 Jan 20:00         +7h
+        3 protein    tanaka    Mon 11 Jan 08:00 → Mon 11 Jan 11:20      +3h20m
+    space pick up  t to top  / find  u undo  r reset  + zoom  q quit
+
+Running jobs are listed above rank 1, with `run` for a rank and their real start. They can't be moved or cut. `✗` marks one that has been stopped, which waits like any other job from then on.
+
+## Keys
+
 | Key | What it does |
 |-|-|
 | ↑ ↓ PgUp PgDn Home End | Select a job |
 | `/` | Find the next job by a part of its name or owner |
-| `t` | Move the job to the top |
-| Space | Pick the job up, so that the keys for selecting move it. Space drops it, and Esc puts it back |
+| `t` | Move a waiting job to rank 1 |
+| Space | Pick a waiting job up, so that the keys for selecting move it. Space drops it, and Esc puts it back |
 | `1` `2` `3` | Try a suggested time limit |
+| `x` | Stop a running job, and put it at the bottom of the queue with its whole limit |
 | `u` `r` | Undo, or reset to the loaded queue |
 | `+` `-` | Zoom the chart in on the selected job, or out |
 | Tab | Switch between the queue and the changed starts, to scroll them and any owners' totals that follow |
@@ -56,7 +92,10 @@ The chart has time running across and the machines stacked up. In the queue, "Ga
     job ocean     lindqvist 40        8h
     job catalyst  okafor    48        1d2h30m
 
-`machines` and `now` are given once, and there may be any number of shutdowns. The first job ranks highest. A job's name and its owner are one word each. A word that begins with `#` starts a comment.
+    #       name    owner   machines  limit  started
+    running genome  tanaka  16        5h     2027-01-11 06:20
+
+`machines` and `now` are given once, and there may be any number of shutdowns and running jobs, on any lines. There has to be a `job` line, and the first ranks highest. The running jobs have to be under way at `now`, fit on the machines together, and end by the next shutdown. A job's name and its owner are one word each. A word that begins with `#` starts a comment.
 
 ## What's proved
 

@@ -136,6 +136,12 @@ test "the example goes as README.md tells it" {
     """))
 }
 
+const busy: [u8] = embed "../examples/busy.queue"
+
+test "the busy example is the file that the tests of running jobs use" {
+  expect queue_file.parse(busy.utf8() else panic("it's text")) == queue_file.parse(busy_file)
+}
+
 test "a move that changes no start says so" {
   expect screen_after("").contains("None so far.")
   expect screen_after(end + "t").contains("None. Every job starts when it did before.")

@@ -82,3 +82,16 @@ rehearse(
         ("u", "None so far"),
     ],
 )
+
+# The same queue behind 4,096 running jobs, which have had an hour on a machine each.
+lines += [f"running old{number} owner{number % 60} 1 {61 + number}m 2027-01-11 07:00" for number in range(4096)]
+rehearse(
+    "\n".join(lines),
+    [
+        ("", "limits for run0"),
+        ("/old4095\r", "Stopping it would lose 1 machine-hour."),
+        ("x", "✗ 20001 old4095"),
+        ("\x1b[Hx", "Work lost: 2 machine-hours"),
+        ("r", "Running: old0"),
+    ],
+)
