@@ -101,22 +101,26 @@ Running jobs are listed above rank 1, with `run` for a rank and their real start
 
 These hold for every schedule that the program works out:
 
-- Jobs never use more machines than exist, and none runs into a shutdown.
+- Running and waiting jobs together never use more machines than exist, and none runs into a shutdown from `now` on.
+- A running job holds its machines from `now` until its start plus its limit, is above every waiting job, and has no suggested limits.
 - A job delays nothing ranked above it: the top of the queue gets the same starts whatever is below.
-- Each job starts at the first minute when it fits around the shutdowns and the jobs above it. So moving a job up never makes it start later.
+- Each waiting job starts at the first minute when it fits around the shutdowns, the running jobs and the jobs above it. So moving a job up never makes it start later.
 - A suggested limit, once taken, gives exactly the suggested start. No earlier gap is overlooked, and no longer limit would get that start. The smallest cut comes first.
 - Moving a job or cutting its limit loses and repeats no job, and alters nothing else about any job.
+- Stopping a job puts it at the bottom of the queue with its whole limit, and leaves the other jobs unaltered and in their order.
 
 These hold from the moment that a file is accepted, whatever keys are pressed:
 
-- Every `job` line gives a job, in the file's order and with a name of its own, and every `shutdown` line gives a shutdown. Splitting the file into lines and words, and reading the values in them, is only tested.
+- Every `job` line gives a waiting job, in the file's order, every `running` line a running job, and every `shutdown` line a shutdown. No two jobs share a name. Splitting the file into lines and words, reading the values in them, and the order of the running jobs are only tested.
+- Every loaded job is there exactly once, running or waiting. One that's running has the start, the limit and the machines that it was loaded with. Only a stop, an undo or a reset changes which jobs are running.
 - The first schedule is that of just the queue that was read, and changes are always measured from it.
 - The queue gets a schedule however it's rearranged: unless memory runs out, the scheduler neither crashes nor runs forever.
 - The report that the screen reads is always that of the queue that's shown. In it:
-  - A job is among the changed starts exactly when its start differs from the loaded queue's, with both starts right, and the longest delay comes first.
+  - A job is among the changed starts exactly when its start differs from the loaded queue's, with both starts right, and the longest delay comes first. A stopped job's old start is its real one.
   - "Who pays" has just the owners of delayed jobs, each once with the sum of their delays, the largest first.
-  - A job is counted as filling a gap exactly when it starts before a job above it.
-- For the chart, a job other than the selected one is classed as "later" or "sooner" exactly when its start is. The color that each class is drawn in is only tested.
+  - A waiting job is counted as filling a gap exactly when it starts before a job above it.
+  - There's a total of work lost exactly when a job is stopped. It's the exact sum of their machines times the time that they had run, rounded up to machine-hours. What stopping one job would lose is right in the same way.
+- For the chart, a job other than the selected one is classed as "running" exactly when it is, and as "later" or "sooner" exactly when its start is. The color that each class is drawn in is only tested.
 - Each edit records the queue before it, and an undo brings back the last one recorded. A carry is recorded once, at its first move. Selecting, finding and zooming change neither the queue nor what's recorded. A reset brings back the loaded jobs, with the same one selected.
 
 The proofs stop at those numbers and lists, before they're turned into text or cells.
@@ -125,12 +129,12 @@ The proofs stop at those numbers and lists, before they're turned into text or c
 
 - That a valid file is accepted, the reasons for refusing one, and turning minutes into dates.
 - Which key does what, including that each digit takes the limit that it's shown beside, and finding a job.
-- Everything that's drawn, including where the chart puts each job, and that adding up the delays, laying out and drawing don't crash.
+- Everything that's drawn, including the ranks, the mark of a stopped job and where the chart puts each job, and that adding up the delays and the work lost, laying out and drawing don't crash.
 
-A slow scheduler that tries every minute is the reference for these. On small generated files, the text below the chart is compared with it after each generated key, and so are the chart's colors, minute by minute, after a move. A script drives the built program on 20,000 jobs.
+A slow scheduler that tries every minute is the reference for these. On small generated files, the text below the chart is compared with it after each generated key, and so are the chart's colors, minute by minute, after a move. A script drives the built program on 20,000 jobs, with and without 4,096 more that are running.
 
 ## What's checked as it runs
 
 The limits in package.stet let the program read the file that it's given, and write none. Indexes, sums and dates that aren't proved to be in range are checked where they're used. If such a check fails while a key is handled, that key is taken back and the last row says so.
 
-A move takes about 0.01 s with 2,000 jobs, 0.1 s with 10,000 and 4 s with 50,000, and so does each step of a carry. Each edit is kept for undo, which takes about 1 MB with 2,000 jobs and 12 MB with 20,000. It's far more if thousands of jobs each have thousands of suggested limits: 800 MB in a queue of 20,000 that was built for that.
+A move takes about 0.01 s with 2,000 jobs, 0.1 s with 10,000 and 4 s with 50,000, and so does a stop or each step of a carry. With 50,000 more running, it takes 9 s. Each edit is kept for undo, which takes about 1 MB with 2,000 jobs and 12 MB with 20,000. It's far more if thousands of jobs each have thousands of suggested limits: 800 MB in a queue of 20,000 that was built for that.

@@ -314,6 +314,7 @@ fn App.remember(edit self) {
 
 fn App.show(edit self, rehearsal: Frozen<Rehearsal>, selected: Size) {
   proved require rehearsal.loaded == @rehearsal.loaded and selected < rehearsal.current.jobs.size
+  proved require @grip is :empty or selected >= rehearsal.current.running_count
 
   @report = report_on(rehearsal)
   @rehearsal = rehearsal

@@ -66,7 +66,13 @@ pub fn parse(text: Str) -> Queue {
   calendar = parse_now(only_line(lines, "now"))
   cluster = Cluster { machines, shutdowns: parse_shutdowns(lines, calendar) }
   (running, waiting) = parse_jobs(lines, cluster, calendar)
-  queue = Queue { calendar, cluster, jobs: running.sorted_by(end_of) + waiting }
+  spec in_use = machines_running(running)
+  by_end = running.sorted_by(end_of)
+  prove machines_running(by_end) == in_use
+  prove machines_running(waiting) == 0
+  prove (by_end + waiting).filter(job => job.is_running()) == by_end
+  prove (by_end + waiting).filter(job => not job.is_running()) == waiting
+  queue = Queue { calendar, cluster, jobs: by_end + waiting }
   if not queue.ends_in_calendar() {
     fail Mistake { line: none, reason: "these jobs might run past the year 9999" }
   }
@@ -189,7 +195,18 @@ fn parse_jobs(lines: [Line], cluster: Cluster, calendar: Calendar) -> (List<Job>
 
   var running = List<Job>(), waiting = List<Job>(), line_of_name = Map<Text, Int>()
   var free = Int(cluster.machines)
-  for line in lines {
+  for at, line in lines {
+    invariant free >= 0 and free == cluster.machines - machines_running(running)
+    invariant has_distinct_names(running) and has_distinct_names(waiting)
+    invariant every one in running {
+      every other in waiting { one.name != other.name }
+    }
+
+    invariant every job in running { line_of_name.has(job.name) }
+    invariant every job in waiting { line_of_name.has(job.name) }
+    invariant running.map(job => job.name) == names_on(lines[..at], "running")
+    invariant waiting.map(job => job.name) == names_on(lines[..at], "job")
+
     job = match line.words[0] {
       "running" => parse_running_job(line, cluster, calendar, free)
       "job" => parse_waiting_job(line, cluster)

@@ -107,6 +107,8 @@ pub fn Rehearsal.is_stopped(self, rank: Size) -> Bool {
 pub fn Rehearsal.with_offer_taken(self, rank: Size, choice: Size) -> Rehearsal {
   require rank < @current.jobs.size and choice < @current.offers[rank].size
   claim result.loaded == @loaded and result.loaded_ranks == @loaded_ranks
+  claim rank >= @current.running_count and result.current.running_count == @current.running_count
+  claim result.current.jobs[..rank] == @current.jobs[..rank]
   claim result.current.jobs[rank].limit == @current.offers[rank][choice].limit
   claim result.current.jobs.without(rank) == @current.jobs.without(rank)
 

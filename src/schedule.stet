@@ -5,7 +5,7 @@
 // that the screen calls 1 is the one after those.
 import ./cluster {
   Booking, Cluster, Job, Offer, are_true_offers, can_all_run, fits, last_reopening, latest_end,
-  is_first_fit, is_shortest_first, machines_free, machines_in_use, misses_no_gap,
+  is_first_fit, is_shortest_first, machines_free, machines_in_use, machines_running, misses_no_gap,
 }
 import ./timeline { Timeline, forever }
 
@@ -72,8 +72,12 @@ pub fn Schedule.new(cluster: Cluster, take jobs: List<Job>) -> Schedule {
   var timeline = Timeline.new(cluster), offers = List<List<Offer>>()
   for at, job in jobs {
     invariant every booking in timeline.bookings { booking.end <= latest_end(cluster, jobs[..at]) }
+    invariant at == 0 or not jobs[at - 1].is_running() or every minute: Int {
+      machines_in_use(timeline.bookings, minute) <= machines_running(jobs[..at])
+    }
 
     if job.started is some(start) {
+      prove machines_running(jobs[..at]) + job.machines <= machines_running(jobs)
       offers.push([])
       timeline.book(Booking { start: 0, end: start + job.limit, machines: job.machines })
       continue
@@ -164,10 +168,10 @@ pub proof fn lower_ranks_delay_nothing(one: Schedule, other: Schedule, count: In
   if count > 0 { lower_ranks_delay_nothing(one, other, count - 1) }
 }
 
-// A job starts no later for having fewer of the same jobs above it.
+// A waiting job starts no later for having fewer of the same jobs above it.
 pub proof fn higher_rank_is_no_later(one: Schedule, high: Int, other: Schedule, low: Int) {
   require one.cluster == other.cluster
-  require 0 <= high < one.jobs.size and high <= low < other.jobs.size
+  require one.running_count <= high < one.jobs.size and high <= low < other.jobs.size
   require one.bookings[..high] == other.bookings[..high] and one.jobs[high] == other.jobs[low]
   claim one.bookings[high].start <= other.bookings[low].start
 
