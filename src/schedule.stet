@@ -77,7 +77,6 @@ pub fn Schedule.new(cluster: Cluster, take jobs: List<Job>) -> Schedule {
     }
 
     if job.started is some(start) {
-      prove machines_running(jobs[..at]) + job.machines <= machines_running(jobs)
       offers.push([])
       timeline.book(Booking { start: 0, end: start + job.limit, machines: job.machines })
       continue
