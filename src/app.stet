@@ -133,7 +133,7 @@ pub fn App.is_carrying(self) -> Bool { @grip is not :empty }
 pub fn App.is_on_running_job(self) -> Bool { @selected < @rehearsal.current.running_count }
 
 pub fn App.pick_up_or_put_down(edit self) {
-  claim if old @grip is :empty and not @is_on_running_job() {
+  claim if old @grip is :empty and not (old self).is_on_running_job() {
     @grip is :lifted
   } else {
     @grip is :empty
