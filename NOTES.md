@@ -33,6 +33,7 @@ None.
 - "Who pays" adds up each owner's delays, the largest total first. An owner's gains don't cancel them. Totals that don't fit whole on that line are listed after the changed starts.
 - Equal delays are listed in order of rank, and equal totals in the order of each owner's highest delayed job.
 - Red means later, and green sooner. On the chart the selection's blue comes before those, and they come before a gap's amber.
+- The chart draws running jobs from `now`, on the lowest machines, in violet with `»` for an edge unless they're selected. The legend names that look if the file has any, and under 100 columns the chart's title is then just "From" and the date.
 - Each suggested limit is the longest that gets its start, and the smallest cut comes first. Two are shown, or three on a screen of 30 rows, and taking one brings up the rest.
 - A suggested limit may delay jobs ranked below, which are listed once it's tried.
 - A screen of 100 columns also gives each job's smallest cut in the queue, under "Sooner with".
