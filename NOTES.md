@@ -1,7 +1,7 @@
 # Notes
 
 ## Open questions
-None.
+- What should `e` do when the extra hour would take a running job into a shutdown? The ticket says that the job ends an hour later, and rule 2 says that it can't. For now rule 2 wins: the job gets none of the hour, and the screen says why. It could be given the minutes that are left before the shutdown instead.
 
 ## Rules that must always hold
 1. Running and waiting jobs together never use more machines than exist.
@@ -12,8 +12,9 @@ None.
 6. Every job whose start has changed is listed, with its true old and new starts.
 7. Moving a job never loses, repeats or alters a job.
 8. All that the screen says, in words or in color, is about the queue that it shows, measured from the one that was loaded.
-9. A running job keeps its start, its limit and its machines, whatever is done to the queue, unless it's stopped.
+9. A running job keeps its start and its machines unless it's stopped. Only `e`, an undo or a reset changes its limit.
 10. Every loaded job is always there exactly once, either running or waiting.
+11. Giving a job more time changes that job's limit, and alters no other job's limit, machines or owner.
 
 ## Other rules
 - Time is counted in whole minutes, and every job is taken to run for its whole limit.
@@ -37,9 +38,12 @@ None.
 - Each suggested limit is the longest that gets its start, and the smallest cut comes first. Two are shown, or three on a screen of 30 rows, and taking one brings up the rest.
 - A suggested limit may delay jobs ranked below, which are listed once it's tried.
 - A screen of 100 columns also gives each job's smallest cut in the queue, under "Sooner with".
-- A limit that has been cut stays cut when its job is moved.
-- A column of numbers widens to hold the largest that it could have, and the names get less room. Once they're down to 12 columns, the right of the row is cut off.
+- `e` adds an hour to the limit that the selected job has at that moment, even one that was cut. The job stays selected. A waiting job keeps its rank, and one that's being carried is put down first. A running job ends an hour later, and is listed by its new end.
+- `e` is refused if a running job would then run into a shutdown, or if the jobs could then pass the year 9999, reckoned as for a file. The reason is shown until the next key, and there's nothing to undo. A carried job is still put down.
+- A limit that's longer than the loaded one has `+` before it, a shorter one has `*`, and an equal one has no mark.
+- A job keeps a cut or a longer limit when it's moved or stopped. A longer limit doesn't change the work that stopping it loses.
+- A column of numbers widens to hold the largest that it could have with the limits so far, and the names get less room. Once they're down to 12 columns, the right of the row is cut off.
 - A search ignores case, but not accents.
-- One undo takes back a whole carry, from picking up to dropping, or one stop. A reset has every stopped job running again, and can be undone too.
+- One undo takes back a whole carry, from picking up to dropping, or one stop, or one extra hour. A reset has every stopped job running again and every loaded limit back, and can be undone too.
 - A date in an earlier or a later year than `now` shows the year in place of the weekday.
 - The chart rounds to whole cells, so it may leave out a very small job, but never the selected one or a shutdown. Which machines it draws a job on is only for the picture.
