@@ -20,9 +20,16 @@ pub data Job {
   limit: Limit,
   // When it started, which is at 0 or before, if it's running. It's none for a job that's waiting.
   started: Int? = none,
+  // For a job that was loaded as running, how many `running` lines come before its own.
+  file_order: Size = 0,
 }
 
 pub fn Job.is_running(self) -> Bool { @started is not none }
+
+// Running jobs are listed by this: the soonest to end first, and ties in file order.
+pub fn Job.running_order(self) -> (Int, Size) {
+  ((@started else panic("only a running job has an end of its own")) + @limit, @file_order)
+}
 
 // The machines that are set aside for a job, until it reaches its time limit. A running job's
 // booking starts at 0, since the past can't be scheduled.

@@ -67,7 +67,7 @@ pub fn parse(text: Str) -> Queue {
   cluster = Cluster { machines, shutdowns: parse_shutdowns(lines, calendar) }
   (running, waiting) = parse_jobs(lines, cluster, calendar)
   spec in_use = machines_running(running)
-  by_end = running.sorted_by(end_of)
+  by_end = running.sorted_by(job => job.running_order())
   prove machines_running(by_end) == in_use
   prove machines_running(waiting) == 0
   prove (by_end + waiting).filter(job => job.is_running()) == by_end
@@ -78,10 +78,6 @@ pub fn parse(text: Str) -> Queue {
   }
 
   queue
-}
-
-fn end_of(running: Job) -> Int {
-  (running.started else panic("it's from a `running` line")) + running.limit
 }
 
 // In any order, the jobs end no later than if they ran one at a time after the last shutdown.
@@ -208,7 +204,10 @@ fn parse_jobs(lines: [Line], cluster: Cluster, calendar: Calendar) -> (List<Job>
     invariant waiting.map(job => job.name) == names_on(lines[..at], "job")
 
     job = match line.words[0] {
-      "running" => parse_running_job(line, cluster, calendar, free)
+      "running" => Job {
+        ..parse_running_job(line, cluster, calendar, free),
+        file_order: running.size,
+      }
       "job" => parse_waiting_job(line, cluster)
       else => continue
     }

@@ -140,10 +140,10 @@ test "running jobs come first wherever their lines are, the soonest to end first
     running a eve 2 4h 2027-01-11 06:00
     """)
   expect queue.jobs == [
-    Job { name: "d", owner: "dan", machines: 3, limit: 1440, started: -1439 },
-    Job { name: "c", owner: "ann", machines: 1, limit: 180, started: -60 },
-    Job { name: "b", owner: "cat", machines: 2, limit: 120, started: 0 },
-    Job { name: "a", owner: "eve", machines: 2, limit: 240, started: -120 },
+    Job { name: "d", owner: "dan", machines: 3, limit: 1440, started: -1439, file_order: 2 },
+    Job { name: "c", owner: "ann", machines: 1, limit: 180, started: -60, file_order: 0 },
+    Job { name: "b", owner: "cat", machines: 2, limit: 120, started: 0, file_order: 1 },
+    Job { name: "a", owner: "eve", machines: 2, limit: 240, started: -120, file_order: 3 },
     Job { name: "w", owner: "bob", machines: 8, limit: 60 },
   ]
 }
