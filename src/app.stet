@@ -5,10 +5,10 @@ import ./packing { Block }
 import ./queue_file { Queue }
 import ./rehearsal {
   Change, Cost, Rehearsal, are_ranked_costs, are_true_changes, are_true_costs, is_longest_first,
-  is_true_loss, lists_each_change,
+  is_true_loss, lists_each_change, worst_end,
 }
 import ./schedule { Schedule, are_gap_fillers }
-import ./times { Calendar }
+import ./times { Calendar, hour }
 
 // What the screen says about a rehearsal, worked out once for each edit and not for each frame.
 pub data Report {
@@ -46,6 +46,9 @@ type Grip = empty | lifted | moved
 
 pub data Search { text: Text = "", has_failed: Bool = false }
 
+// Why a job can't have another hour.
+pub type Obstacle = end_of_calendar
+
 type Earlier { rehearsal: Frozen<Rehearsal>, selected: Size }
 
 // The state is copied for every key, so whatever grows with the queue is Frozen.
@@ -59,6 +62,8 @@ pub type App {
   pub readonly zoom: Size = 0,
   // What's being typed after a /.
   pub search: Search? = none,
+  // Why the last key didn't give the selected job another hour, if it asked for one.
+  pub refusal: Obstacle? = none,
   grip: Grip = :empty,
   history: List<Earlier> = [],
 }
@@ -89,6 +94,8 @@ pub type App {
   claim every booking in @rehearsal.current.bookings { booking.end <= @report.end }
   // However the jobs are rearranged, they end on a date that can be written.
   claim latest_end(@rehearsal.loaded.cluster, @rehearsal.loaded.jobs) <= @calendar.last_minute()
+  claim worst_end(@rehearsal) <= @calendar.last_minute()
+  claim every earlier in @history { worst_end(earlier.rehearsal) <= @calendar.last_minute() }
   claim every booking in @rehearsal.current.bookings { booking.end <= @calendar.last_minute() }
   // A running job is never carried.
   claim @grip is :empty or @selected >= @rehearsal.current.running_count
@@ -265,6 +272,19 @@ pub fn App.take_offer(edit self, choice: Size) {
   @remember()
   shortened = @rehearsal.with_offer_taken(@selected, @offers().size - 1 - choice)
   @show(Frozen.of(shortened), @selected)
+}
+
+// Adds an hour to the selected job's limit, or else says what's in the way.
+pub fn App.extend(edit self) -> Obstacle? {
+  @grip = :empty
+  current = @rehearsal.current
+  if not current.cluster.is_sure_to_finish(current.jobs, @calendar.last_minute() - hour) {
+    return :end_of_calendar
+  }
+
+  @remember()
+  @show(Frozen.of(@rehearsal.with_extra_hour(@selected)), @selected)
+  none
 }
 
 pub fn App.undo(edit self) {

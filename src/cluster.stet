@@ -132,6 +132,21 @@ pub spec fn latest_end(cluster: Cluster, jobs: [Job]) -> Int {
   last_reopening(cluster.shutdowns) + jobs.sum(job => job.limit)
 }
 
+// In any order, the jobs end no later than if they ran one at a time after the last shutdown.
+pub fn Cluster.is_sure_to_finish(self, jobs: [Job], deadline: Int) -> Bool {
+  claim result == (latest_end(self, jobs) <= deadline)
+
+  var end = 0
+  for at, shutdown in @shutdowns {
+    invariant end == last_reopening(@shutdowns[..at])
+
+    end = max(end, shutdown.end)
+  }
+
+  for job in jobs { end = end.checked_add(job.limit) else return false }
+  end <= deadline
+}
+
 // Whether the job is waiting, or else is under way at 0 and will end before any shutdown to come.
 pub spec fn can_carry_on(cluster: Cluster, job: Job) -> Bool {
   start = job.started else return true

@@ -1,7 +1,6 @@
 // Reads a queue file. README.md describes the format.
 import ./cluster {
-  Cluster, Job, Limit, Machines, Shutdown, can_all_run, can_carry_on, last_reopening, latest_end,
-  machines_running,
+  Cluster, Job, Limit, Machines, Shutdown, can_all_run, can_carry_on, machines_running,
 }
 import ./times { Calendar }
 
@@ -73,26 +72,11 @@ pub fn parse(text: Str) -> Queue {
   prove (by_end + waiting).filter(job => job.is_running()) == by_end
   prove (by_end + waiting).filter(job => not job.is_running()) == waiting
   queue = Queue { calendar, cluster, jobs: by_end + waiting }
-  if not queue.ends_in_calendar() {
+  if not cluster.is_sure_to_finish(queue.jobs, calendar.last_minute()) {
     fail Mistake { line: none, reason: "these jobs might run past the year 9999" }
   }
 
   queue
-}
-
-// In any order, the jobs end no later than if they ran one at a time after the last shutdown.
-fn Queue.ends_in_calendar(self) -> Bool {
-  claim result == (latest_end(@cluster, @jobs) <= @calendar.last_minute())
-
-  var end = 0
-  for at, shutdown in @cluster.shutdowns {
-    invariant end == last_reopening(@cluster.shutdowns[..at])
-
-    end = max(end, shutdown.end)
-  }
-
-  for job in @jobs { end = end.checked_add(job.limit) else return false }
-  end <= @calendar.last_minute()
 }
 
 fn significant_lines(text: Str) -> List<Line> {

@@ -1,6 +1,7 @@
 // A queue as the user has rearranged it, beside the queue as it was loaded.
 import ./cluster { Job, latest_end }
 import ./schedule { Schedule }
+import ./timeline { forever }
 import ./times { hour }
 
 // A job that no longer starts when it did in the loaded queue. `rank` is its current rank.
@@ -14,7 +15,7 @@ pub data Cost { owner: Text, delay: Int }
 
 spec fn is_same_job(job: Job, loaded: Job) -> Bool {
   if job.is_running() { return job == loaded }
-  job == Job { ..loaded, limit: job.limit, started: none } and job.limit <= loaded.limit
+  job == Job { ..loaded, limit: job.limit, started: none }
 }
 
 pub type Rehearsal {
@@ -26,11 +27,15 @@ pub type Rehearsal {
   claim @current.cluster == @loaded.cluster
   claim @current.jobs.size == @loaded.jobs.size and @loaded_ranks.size == @loaded.jobs.size
   // No job is lost or repeated. One that's running is just as it was loaded, and all that can have
-  // changed in another is that it was stopped, or its limit was cut.
+  // changed in another is that it was stopped, or its limit.
   claim every rank in @loaded_ranks { rank < @loaded.jobs.size }
   claim every rank in 0..@loaded.jobs.size { @loaded_ranks.count(each => each == rank) == 1 }
   claim every rank, job in @current.jobs { is_same_job(job, @loaded.jobs[@loaded_ranks[rank]]) }
-  claim latest_end(@current.cluster, @current.jobs) <= latest_end(@loaded.cluster, @loaded.jobs)
+
+// When the jobs would end at the latest, with the limits that they have now.
+pub spec fn worst_end(rehearsal: Rehearsal) -> Int {
+  latest_end(rehearsal.current.cluster, rehearsal.current.jobs)
+}
 
 // When the job that's now at this rank starts in the loaded queue, or started if it's running
 // there.
@@ -123,6 +128,16 @@ pub fn Rehearsal.with_offer_taken(self, rank: Size, choice: Size) -> Rehearsal {
   shortened = Schedule.new(@current.cluster, jobs)
   proof schedule.offer_is_kept(@current, shortened, rank, offer)
   Rehearsal { ..self, current: Frozen.of(shortened) }
+}
+
+// Adds an hour to a waiting job's limit, and schedules the whole queue again.
+pub fn Rehearsal.with_extra_hour(self, rank: Size) -> Rehearsal {
+  require @current.running_count <= rank < @current.jobs.size
+  proved require worst_end(self) + hour <= forever
+
+  var jobs = copy @current.jobs
+  jobs[rank].limit += hour
+  Rehearsal { ..self, current: Frozen.of(Schedule.new(@current.cluster, jobs)) }
 }
 
 pub fn Rehearsal.change_at(self, rank: Size) -> Change {

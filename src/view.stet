@@ -46,6 +46,8 @@ fn widths_for(app: App, columns: Size) -> Widths {
     longest_limit = max(longest_limit, job.limit)
   }
 
+  for job in app.rehearsal.current.jobs { longest_limit = max(longest_limit, job.limit) }
+
   mark = if loaded.running_count > 0 { stopped_mark.char_count() } else { 0 }
   rank = max(mark + "{loaded.jobs.size}".size, " Rank".size)
   machines = max("{loaded.cluster.machines}".size, "Machines".size)
@@ -113,6 +115,7 @@ pub fn show(edit app: App) {
     }
 
     change_list(app, widths, columns)
+    refusal(edit app)
     keys(edit app, columns)
     ui.key_help()
     search_dialog(edit app)
@@ -131,8 +134,15 @@ fn keys(edit app: App, columns: Size) {
   }
 
   if app.is_carrying() and ui.is_pressed(:escape, help: "cancel") { app.undo() }
-  if can_move and ui.is_pressed(:char('t'), help: "to top") { app.rush() }
+
+  // A carry on a zoomed chart has the most keys, and 80 columns can't name them all in full.
+  is_crowded = app.is_carrying() and app.zoom > 0 and columns < wide_screen
+  if can_move and ui.is_pressed(:char('t'), help: if is_crowded { "top" } else { "to top" }) {
+    app.rush()
+  }
+
   if app.is_on_running_job() and ui.is_pressed(:char('x'), help: "stop") { app.stop() }
+  if can_move and ui.is_pressed(:char('e'), help: "+1h") { app.refusal = app.extend() }
   if not app.is_carrying() and ui.is_pressed(:char('/'), help: "find") { app.search = Search {} }
   if ui.is_pressed(:char('u'), help: "undo") { app.undo() }
   if ui.is_pressed(:char('r'), help: "reset") { app.reset() }
@@ -140,6 +150,20 @@ fn keys(edit app: App, columns: Size) {
   if can_zoom and ui.is_pressed(:char('+'), help: "zoom") { app.zoom_in() }
   if app.zoom > 0 and ui.is_pressed(:char('-'), help: "out") { app.zoom_out() }
   if ui.is_pressed(:char('q'), help: "quit") { ui.quit() }
+}
+
+// Says why `e` was refused, until the next key.
+fn refusal(edit app: App) {
+  obstacle = app.refusal else return
+  reason = match obstacle {
+    :end_of_calendar => "the jobs might run past the year 9999"
+  }
+
+  ui.label(" No extra hour: {reason}.", style: ui.theme().error)
+  ui.intercept_keys(_ => {
+    app.refusal = none
+    false
+  })
 }
 
 fn search_dialog(edit app: App) {
@@ -203,7 +227,6 @@ fn queue_table(edit app: App, widths: Widths, is_wide: Bool) {
 fn queue_cell(app: App, rank: Size, column: Size, widths: Widths) -> Run {
   job = app.rehearsal.current.jobs[rank]
   change = app.rehearsal.change_at(rank)
-  is_cut = job.limit < app.rehearsal.loaded.jobs[app.rehearsal.loaded_ranks[rank]].limit
   is_carried = app.is_carrying() and rank == app.selected
   match column {
     0 => Run { text: rank_text(app, rank) }
@@ -211,8 +234,7 @@ fn queue_cell(app: App, rank: Size, column: Size, widths: Widths) -> Run {
     1 => Run { text: shortened(job.name, widths.name) }
     2 => Run { text: job.owner }
     3 => Run { text: "{job.machines}" }
-    4 if is_cut => Run { text: "*{times.length_text(job.limit)}", style: Style { color: :yellow } }
-    4 => Run { text: times.length_text(job.limit) }
+    4 => limit_run(job.limit, app.rehearsal.loaded.jobs[app.rehearsal.loaded_ranks[rank]].limit)
     5 => Run { text: app.calendar.date_text(change.new_start) }
     6 => Run { text: if app.report.gap_fillers[rank] { "yes" } else { "" } }
     7 => delay_run(change.delay())
@@ -227,6 +249,15 @@ fn rank_text(app: App, rank: Size) -> Text {
   top = app.rehearsal.current.running_count
   if rank < top { return "run" }
   "{if app.rehearsal.is_stopped(rank) { stopped_mark } else { "" }}{rank - top + 1}"
+}
+
+fn limit_run(limit: Int, loaded_limit: Int) -> Run {
+  length = times.length_text(limit)
+  if limit == loaded_limit { return Run { text: length } }
+  Run {
+    text: "{if limit > loaded_limit { "+" } else { "*" }}{length}",
+    style: Style { color: :yellow },
+  }
 }
 
 fn delay_run(delay: Int) -> Run {

@@ -51,9 +51,16 @@ test "the columns have their titles" {
 }
 
 test "the screen says what each key would do now" {
-  expect screen_after("").ends_with("space pick up t to top / find u undo r reset + zoom q quit")
+  expect screen_after("")
+    .ends_with("space pick up t to top e +1h / find u undo r reset + zoom q quit")
+  expect screen_after("+")
+    .ends_with("space pick up t to top e +1h / find u undo r reset + zoom - out q quit")
+  expect screen_after(" ")
+    .ends_with("space drop escape cancel t to top e +1h u undo r reset + zoom q quit")
   expect screen_after("+ ")
-    .ends_with("space drop escape cancel t to top u undo r reset + zoom - out q quit")
+    .ends_with("space drop escape cancel t top e +1h u undo r reset + zoom - out q quit")
+  expect squeezed(frame_after("+ ", columns: 100).text())
+    .ends_with("space drop escape cancel t to top e +1h u undo r reset + zoom - out q quit")
   expect screen_after(down + "t\t").contains("tab for the queue")
 }
 
@@ -302,7 +309,7 @@ test "what any edit shows doesn't depend on how the last one's changes were scro
   queue = monday.utf8() else panic("it's text")
   earlier = "/cata\rt/airfoil\rt/quake\r"
   scroll = "\t" + each(down, end) + "\t"
-  keys = each("t", " " + up, " " + end, "1", "u", "ru", " " + up + escape)
+  keys = each("t", " " + up, " " + end, "1", "e", "u", "ru", " " + up + escape)
   expect screen_after(earlier + scroll, queue) != screen_after(earlier, queue)
   expect screen_after(earlier + scroll + keys, queue) == screen_after(earlier + keys, queue)
 }
@@ -645,4 +652,72 @@ test "the most work that could be lost is given exactly" {
   hours = "{i128(Int.max_value()) * 1460970 * 24} machine-hours"
   expect screen_after(up, queue).contains("would lose {hours}.")
   expect screen_after(up + "x", queue).contains("Work lost: {hours}")
+}
+
+fn busy_selection(keys: Str) -> Text { selection_after(keys, busy_file) }
+
+test "e puts a carried job down, and gives it an hour more at its rank" {
+  expect busy_selection(" e") == "1 galaxy moreau 56 +11h Mon 11 Jan 13:00"
+  expect busy_after(" e").contains(squeezed("""
+    Who pays: singh +1h
+    4 mesh singh Mon 11 Jan 23:00 → Tue 12 Jan 00:00 +1h
+    space pick up
+    """))
+  expect busy_selection(" e" + down).starts_with("2 protein")
+  expect busy_after(" e" + down) == busy_after("e" + down)
+}
+
+test "the hour is added to a limit that was cut" {
+  expect busy_selection(end + "1").starts_with("4 mesh singh 16 *1h40m Mon 11 Jan 11:20")
+  expect busy_selection(end + "1e") == "4 mesh singh 16 *2h40m Mon 11 Jan 23:00 yes"
+  expect busy_after(end + "1e").contains("Press 1: with a limit of 1h40m")
+  expect busy_selection(end + "1ee") == "4 mesh singh 16 +3h40m Mon 11 Jan 23:00 yes"
+}
+
+test "a limit that's back at the loaded one has no mark" {
+  expect busy_selection("/catalyst\r1").starts_with("3 catalyst okafor 48 *7h Mon 11 Jan 23:00")
+  expect busy_selection("/catalyst\r1eeeee") == "3 catalyst okafor 48 12h Tue 12 Jan 12:00"
+  expect busy_after("/catalyst\r1eeeee") == busy_after("/catalyst\r")
+}
+
+test "one undo takes back one hour, apart from the carry before it, and a reset takes back all" {
+  expect busy_after("eeu") == busy_after("e")
+  expect busy_after(" " + down + "eu") == busy_after(" " + down + " ")
+  expect busy_after(each(" eu", " " + down + "euu", "ee" + down + "e" + up + "r")) == busy_after("")
+}
+
+test "a job keeps its longer limit when it's moved" {
+  expect busy_selection(end + "e" + each("t", " {home} ")).starts_with("1 mesh singh 16 +4h")
+}
+
+test "a waiting job that no longer fits before a shutdown waits for it, and is offered its old limit" {
+  queue = "machines 1\nnow 2027-01-11 08:00\nshutdown 2027-01-11 10:00 1h\njob a ann 1 2h"
+  expect selection_after("e", queue) == "1 a ann 1 +3h Mon 11 Jan 11:00 +3h"
+  expect screen_after("e", queue).contains("Who pays: ann +3h")
+  expect screen_after("e1", queue) == screen_after("", queue)
+}
+
+test "a limit that outgrows its column is shown whole" {
+  queue = "machines 1\nnow 2027-01-11 08:00\njob a ann 1 9d23h59m"
+  expect selection_after("e".repeat(11), queue) == "1 a ann 1 +10d10h59m Mon 11 Jan 08:00"
+}
+
+test "an e that's typed into a search is only a letter" {
+  expect busy_after("/mesh\r") == busy_after(end)
+}
+
+// One after the other, these jobs end an hour before the last minute that can be written.
+const last_night = "machines 1\nnow 9999-12-31 22:00\njob a ann 1 29m\njob b bob 1 30m"
+
+test "e is refused if the jobs might then run past the year 9999" {
+  refusal = "No extra hour: the jobs might run past the year 9999."
+  expect screen_after("e", last_night).contains("2 b bob 1 30m Fri 31 Dec 23:29 +1h")
+  expect not screen_after("e", last_night).contains(refusal)
+  expect screen_after(each("ee", "eee", "e" + down + "e"), last_night).contains(refusal)
+  expect screen_after("e", last_night.replace("29m", "30m")).contains(refusal)
+}
+
+test "a refusal lasts until the next key, leaves nothing to undo, and puts a carried job down" {
+  key = each(down, up, "u", "r", "+", "/", "z")
+  expect screen_after(each("ee", "e e") + key, last_night) == screen_after("e" + key, last_night)
 }
