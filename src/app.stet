@@ -47,7 +47,7 @@ type Grip = empty | lifted | moved
 pub data Search { text: Text = "", has_failed: Bool = false }
 
 // Why a job can't have another hour.
-pub type Obstacle = end_of_calendar
+pub type Obstacle = shutdown | end_of_calendar
 
 type Earlier { rehearsal: Frozen<Rehearsal>, selected: Size }
 
@@ -86,8 +86,9 @@ pub type App {
     @history == old @history
       or @history == old @history + [Earlier { rehearsal: old @rehearsal, selected: old @selected }]
   }
-  // Only a stop takes a job off its machines, and only going back puts one on them again.
-  claim every method except [stop, undo, reset, show] {
+  // Only a stop takes a job off its machines, and only going back puts one on them again. Only an
+  // extra hour or going back changes a running job's limit.
+  claim every method except [stop, extend, undo, reset, show] {
     running_jobs(@rehearsal.current) == running_jobs(old @rehearsal.current)
   }
   // No job is off the end of the chart.
@@ -278,12 +279,18 @@ pub fn App.take_offer(edit self, choice: Size) {
 pub fn App.extend(edit self) -> Obstacle? {
   @grip = :empty
   current = @rehearsal.current
+  if @is_on_running_job()
+      and not current.cluster.is_up_until(current.bookings[@selected].end + hour) {
+    return :shutdown
+  }
+
   if not current.cluster.is_sure_to_finish(current.jobs, @calendar.last_minute() - hour) {
     return :end_of_calendar
   }
 
   @remember()
-  @show(Frozen.of(@rehearsal.with_extra_hour(@selected)), @selected)
+  (extended, rank) = @rehearsal.with_extra_hour(@selected)
+  @show(Frozen.of(extended), rank)
   none
 }
 

@@ -132,6 +132,11 @@ pub spec fn latest_end(cluster: Cluster, jobs: [Job]) -> Int {
   last_reopening(cluster.shutdowns) + jobs.sum(job => job.limit)
 }
 
+// Whether no shutdown takes any of the time from 0 until `end`.
+pub fn Cluster.is_up_until(self, end: Int) -> Bool {
+  @shutdowns.all(shutdown => shutdown.end <= 0 or shutdown.start >= end)
+}
+
 // In any order, the jobs end no later than if they ran one at a time after the last shutdown.
 pub fn Cluster.is_sure_to_finish(self, jobs: [Job], deadline: Int) -> Bool {
   claim result == (latest_end(self, jobs) <= deadline)

@@ -239,9 +239,7 @@ fn parse_running_job(line: Line, cluster: Cluster, calendar: Calendar, free: Int
 
   end = start + limit
   if end <= 0 { fail line.mistake("{name} has reached its limit by `now`") }
-  if cluster.shutdowns.any(shutdown => shutdown.end > 0 and shutdown.start < end) {
-    fail line.mistake("{name} would run into a shutdown")
-  }
+  if not cluster.is_up_until(end) { fail line.mistake("{name} would run into a shutdown") }
 
   if machines > free {
     fail line.mistake(

@@ -14,7 +14,10 @@ pub fn Change.delay(self) -> Int { @new_start - @old_start }
 pub data Cost { owner: Text, delay: Int }
 
 spec fn is_same_job(job: Job, loaded: Job) -> Bool {
-  if job.is_running() { return job == loaded }
+  if job.is_running() {
+    return job == Job { ..loaded, limit: job.limit } and job.limit >= loaded.limit
+  }
+
   job == Job { ..loaded, limit: job.limit, started: none }
 }
 
@@ -26,8 +29,8 @@ pub type Rehearsal {
 }
   claim @current.cluster == @loaded.cluster
   claim @current.jobs.size == @loaded.jobs.size and @loaded_ranks.size == @loaded.jobs.size
-  // No job is lost or repeated. One that's running is just as it was loaded, and all that can have
-  // changed in another is that it was stopped, or its limit.
+  // No job is lost or repeated. All that can have changed in one is its limit, and that it was
+  // stopped. A running job's limit is never cut.
   claim every rank in @loaded_ranks { rank < @loaded.jobs.size }
   claim every rank in 0..@loaded.jobs.size { @loaded_ranks.count(each => each == rank) == 1 }
   claim every rank, job in @current.jobs { is_same_job(job, @loaded.jobs[@loaded_ranks[rank]]) }
@@ -130,14 +133,27 @@ pub fn Rehearsal.with_offer_taken(self, rank: Size, choice: Size) -> Rehearsal {
   Rehearsal { ..self, current: Frozen.of(shortened) }
 }
 
-// Adds an hour to a waiting job's limit, and schedules the whole queue again.
-pub fn Rehearsal.with_extra_hour(self, rank: Size) -> Rehearsal {
-  require @current.running_count <= rank < @current.jobs.size
+// Adds an hour to a job's limit, and schedules the whole queue again. Also returns the job's new
+// rank, since one that's running is listed by its end.
+pub fn Rehearsal.with_extra_hour(self, rank: Size) -> (Rehearsal, Size) {
+  require rank < @current.jobs.size
   proved require worst_end(self) + hour <= forever
+  proved require rank >= @current.running_count
+    or @current.cluster.is_up_until(@current.bookings[rank].end + hour)
 
-  var jobs = copy @current.jobs
-  jobs[rank].limit += hour
-  Rehearsal { ..self, current: Frozen.of(Schedule.new(@current.cluster, jobs)) }
+  var jobs = copy @current.jobs, loaded_ranks = copy @loaded_ranks
+  var job = jobs.remove(rank), to = rank
+  job.limit += hour
+  if job.is_running() {
+    below = @current.jobs[rank + 1..@current.running_count]
+    to += below.count(other => other.running_order() < job.running_order())
+  }
+
+  jobs.insert(to, job)
+  loaded_rank = loaded_ranks.remove(rank)
+  loaded_ranks.insert(to, loaded_rank)
+  extended = Schedule.new(@current.cluster, jobs)
+  (Rehearsal { loaded: @loaded, current: Frozen.of(extended), loaded_ranks }, to)
 }
 
 pub fn Rehearsal.change_at(self, rank: Size) -> Change {

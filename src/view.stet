@@ -142,7 +142,7 @@ fn keys(edit app: App, columns: Size) {
   }
 
   if app.is_on_running_job() and ui.is_pressed(:char('x'), help: "stop") { app.stop() }
-  if can_move and ui.is_pressed(:char('e'), help: "+1h") { app.refusal = app.extend() }
+  if ui.is_pressed(:char('e'), help: "+1h") { app.refusal = app.extend() }
   if not app.is_carrying() and ui.is_pressed(:char('/'), help: "find") { app.search = Search {} }
   if ui.is_pressed(:char('u'), help: "undo") { app.undo() }
   if ui.is_pressed(:char('r'), help: "reset") { app.reset() }
@@ -156,6 +156,7 @@ fn keys(edit app: App, columns: Size) {
 fn refusal(edit app: App) {
   obstacle = app.refusal else return
   reason = match obstacle {
+    :shutdown => "the job would run into a shutdown"
     :end_of_calendar => "the jobs might run past the year 9999"
   }
 

@@ -601,7 +601,7 @@ test "a stopped job that's rushed begins again, with its whole limit" {
 }
 
 test "x is named only on a running job, and does nothing on another" {
-  expect busy_after(up).ends_with("x stop / find u undo r reset + zoom q quit")
+  expect busy_after(up).ends_with("x stop e +1h / find u undo r reset + zoom q quit")
   keys = each("", " ", ocean_stopped)
   expect not busy_after(keys).contains("x stop")
   expect busy_after(keys + "x") == busy_after(keys)
@@ -720,4 +720,97 @@ test "e is refused if the jobs might then run past the year 9999" {
 test "a refusal lasts until the next key, leaves nothing to undo, and puts a carried job down" {
   key = each(down, up, "u", "r", "+", "/", "z")
   expect screen_after(each("ee", "e e") + key, last_night) == screen_after("e" + key, last_night)
+}
+
+const ocean_extended = "/ocean\re"
+
+test "e gives a running job an hour more from the same start, and the screen says who pays" {
+  expect busy_selection(ocean_extended) == "run ocean lindqvist 40 +9h Mon 11 Jan 05:00"
+  expect busy_after(ocean_extended)
+    .contains("It ends Mon 11 Jan 14:00. Stopping it would lose 120 machine-hours.")
+  expect busy_after(ocean_extended).contains(squeezed("""
+    Who pays: moreau +1h, singh +1h
+    1 galaxy moreau Mon 11 Jan 13:00 → Mon 11 Jan 14:00 +1h
+    4 mesh   singh  Mon 11 Jan 23:00 → Tue 12 Jan 00:00 +1h
+    x stop
+    """))
+}
+
+test "a running job that now ends after another is listed below it, and stays selected" {
+  expect busy_selection(home + "e") == "run genome tanaka 16 +6h Mon 11 Jan 06:20"
+  expect busy_after(home + "e").contains("It ends Mon 11 Jan 12:20.")
+  expect busy_after(home + "e").contains("None. Every job starts when it did before.")
+  expect busy_selection(home + "ee") == "run genome tanaka 16 +7h Mon 11 Jan 06:20"
+  expect busy_after(home + "ee").contains("It ends Mon 11 Jan 13:20.")
+  expect busy_after(home + "ee").contains(squeezed("""
+    Change
+    run ocean  lindqvist 40  8h Mon 11 Jan 05:00
+    run genome tanaka    16 +7h Mon 11 Jan 06:20
+      1 galaxy moreau    56 10h Mon 11 Jan 13:20 +20m
+    """))
+  expect busy_after(home + "ee").contains("4 mesh singh 16 3h Mon 11 Jan 23:20 yes +20m")
+}
+
+test "an undo takes back one of a running job's hours, and a reset takes back both" {
+  expect busy_after(home + "eeu").contains("+6h Mon 11 Jan 06:20 run ocean")
+  expect busy_after(home + each("eeu", "eeuru")) == busy_after(home + "e")
+  expect busy_selection(home + each("eeu", "eeuru")).starts_with("run genome tanaka 16 +6h")
+  expect busy_after(home + each("eeur", "eer")) == busy_after(home)
+  expect busy_selection(home + each("eeur", "eer")).starts_with("run genome tanaka 16 5h")
+}
+
+test "a stopped job keeps its longer limit, and loses the same work" {
+  keys = ocean_extended + "x"
+  expect busy_selection(keys) == "✗ 5 ocean lindqvist 40 +9h Wed 13 Jan 00:00 +1d19h"
+  expect busy_after(keys).contains("1 galaxy moreau 56 10h Mon 11 Jan 11:20 -1h40m")
+  expect busy_after(keys).contains("4 mesh singh 16 3h Mon 11 Jan 08:00 yes -15h")
+  expect busy_after(keys).contains("Work lost: 120 machine-hours")
+  expect busy_after("/ocean\rxe") == busy_after(keys)
+}
+
+test "running jobs that come to end together are listed in file order, and not as they were loaded" {
+  queue = """
+    machines 3
+    now 2027-01-11 08:00
+    running a ann 1 2h 2027-01-11 08:00
+    running b bob 1 1h 2027-01-11 08:00
+    running c cat 1 2h 2027-01-11 08:00
+    job w dan 1 1h
+    """
+  (keys, order) =
+    each(("", "bac"), ("e", "abc"), ("ee", "acb"), ("ee/c\re", "abc"), ("ee/ann\re", "cab"))
+  rows =
+    frame_after(home + keys, queue).text().lines().filter(line => line.trim().starts_with("run "))
+  expect rows.map(row => "{row.words().list()[1]}").join("") == order
+}
+
+test "a running job may be given time up to a shutdown, and no further" {
+  refusal = "No extra hour: the job would run into a shutdown."
+  to_the_minute = "/ocean\r" + "e".repeat(17)
+  expect busy_after(to_the_minute).contains("It ends Tue 12 Jan 06:00.")
+  expect not busy_after(to_the_minute).contains(refusal)
+  expect screen_after(to_the_minute + "e", busy_file).contains(refusal)
+  key = each("z", "u", "x")
+  expect busy_after(to_the_minute + "e" + key) == busy_after(to_the_minute + key)
+
+  // Once it's stopped, it can wait for the shutdown to end.
+  expect busy_selection(to_the_minute + "exe").starts_with("✗ 5 ocean lindqvist 40 +1d2h")
+}
+
+test "a running job's hour is refused for a shutdown in any minute of it, and for no other" {
+  (shutdown, limit) = each(
+    ("07:00 1h", "+9h"),
+    ("13:00 1m", "8h"),
+    ("13:20 1m", "8h"),
+    ("13:59 1h", "8h"),
+    ("14:00 1h", "+9h"),
+  )
+  expect selection_after(ocean_extended, "{busy_file}\nshutdown 2027-01-11 {shutdown}")
+    == "run ocean lindqvist 40 {limit} Mon 11 Jan 05:00"
+}
+
+test "a running job's hour is refused too if the jobs might then run past the year 9999" {
+  queue = last_night.replace("job a ann 1 29m", "running a ann 1 29m 9999-12-31 22:00")
+  expect screen_after(up + "e", queue).contains("It ends Fri 31 Dec 23:29.")
+  expect screen_after(up + "ee", queue).contains("might run past the year 9999.")
 }
