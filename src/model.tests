@@ -60,7 +60,8 @@ pub fn starts_by_name(cluster: Cluster, jobs: [Job]) -> Map<Text, Int> {
 }
 
 pub fn starts(cluster: Cluster, jobs: [Job]) -> List<Int> {
-  var free = List.filled(100 + jobs.sum(job => job.limit), Int(cluster.machines))
+  reopening = cluster.shutdowns.sum(shutdown => max(shutdown.end, 0))
+  var free = List.filled(reopening + jobs.sum(job => job.limit), Int(cluster.machines))
   for shutdown in cluster.shutdowns {
     for minute in max(shutdown.start, 0)..shutdown.end { free[minute] = 0 }
   }

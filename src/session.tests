@@ -2,7 +2,7 @@
 // the chart has to be what a slow model says. The model uses none of the program's functions.
 import extra/term_ui as ui
 import ./app { App }
-import ./cluster { Cluster, Job }
+import ./cluster { Cluster, Job, Shutdown }
 import ./model { Count, Length, Sample, Time, UnderWay }
 import ./queue_file
 import ./view
@@ -16,6 +16,7 @@ table Key | bytes: Str {
   escape  | "\x1b"
   rush    | "t"
   stop    | "x"
+  extend  | "e"
   undo    | "u"
   reset   | "r"
   one     | "1"
@@ -26,15 +27,18 @@ table Key | bytes: Str {
 // What README.md and NOTES.md say that the keys do.
 type Desk {
   cluster: Cluster,
+  in_file: List<Job>,
   loaded: List<Job>,
   jobs: List<Job>,
   selected: Size,
   is_carrying: Bool = false,
   has_carried: Bool = false,
+  was_refused: Bool = false,
   earlier: List<(List<Job>, Size)> = [],
 }
 
 fn Desk.press(edit self, key: Key) {
+  @was_refused = false
   match key {
     :up => @go_to(max(@selected - 1, 0))
     :down => @go_to(min(@selected + 1, @jobs.size - 1))
@@ -44,6 +48,7 @@ fn Desk.press(edit self, key: Key) {
     :escape => if @is_carrying { @undo() }
     :rush => @move_to(0)
     :stop => @stop()
+    :extend => @extend()
     :undo => @undo()
     :reset => @reset()
     :one => @cut(0)
@@ -88,6 +93,34 @@ fn Desk.stop(edit self) {
   @selected = @jobs.size - 1
 }
 
+fn Desk.extend(edit self) {
+  @put_down()
+  job = Job { ..@jobs[@selected], limit: @jobs[@selected].limit + 60 }
+  if job.started is some(started) {
+    for minute in 0..started + job.limit {
+      if @cluster.shutdowns.any(down => down.start <= minute < down.end) { @was_refused = true }
+    }
+  }
+
+  if @was_refused { return }
+  @earlier.push((@jobs, @selected))
+  @jobs[@selected] = job
+  running = @in_file
+    .filter_map(line => @jobs.first_where(each => each.name == line.name))
+    .filter(each => each.started is not none)
+  @jobs = listed(running + @jobs.filter(each => each.started is none))
+  @selected = @jobs.find(job) else panic("no job is lost")
+}
+
+// Puts the running jobs first, the soonest to end at the top. Ties and the rest keep their order.
+fn listed(jobs: [Job]) -> List<Job> {
+  jobs.sorted_by(job => if job.started is some(start) {
+    start + job.limit
+  } else {
+    Int.max_value()
+  })
+}
+
 fn Desk.undo(edit self) {
   if @has_carried or not @is_carrying {
     if @earlier.pop() is some((jobs, selected)) { (@jobs, @selected) = (jobs, selected) }
@@ -122,15 +155,16 @@ fn Desk.delay(self, rank: Size) -> Int {
   @start(rank) - model.starts(@cluster, @loaded)[@loaded_rank(rank)]
 }
 
-// These queues begin at midnight, and end on the same day. Their past is the evening before.
-fn clock(minute: Int) -> Text {
-  if minute < 0 { return clock(24 * 60 + minute) }
+const day = 24 * 60
+const days: List<Text> = ["Sun 10", "Mon 11", "Tue 12", "Wed 13"]
+
+// These queues begin at midnight on Monday. Their past is the evening before.
+fn clock(since_monday: Int) -> Text {
+  minute = (since_monday + day) % day
   "{(minute / 60).zero_pad(2)}:{(minute % 60).zero_pad(2)}"
 }
 
-fn date(minute: Int) -> Text {
-  "{if minute < 0 { "Sun 10" } else { "Mon 11" }} Jan {clock(minute)}"
-}
+fn date(minute: Int) -> Text { "{days[(minute + day) / day]} Jan {clock(minute)}" }
 
 fn file_date(minute: Int) -> Text { "2027-01-{if minute < 0 { 10 } else { 11 }} {clock(minute)}" }
 
@@ -142,6 +176,10 @@ fn machine_hours(minutes: Int) -> Text {
 
 fn length(minutes: Int) -> Text {
   if minutes < 60 { return "{minutes}m" }
+  if minutes >= day {
+    return "{minutes / day}d{if minutes % day == 0 { "" } else { length(minutes % day) }}"
+  }
+
   if minutes % 60 == 0 { "{minutes / 60}h" } else { "{minutes / 60}h{minutes % 60}m" }
 }
 
@@ -152,7 +190,8 @@ fn signed(delay: Int) -> Text {
 fn Desk.queue_line(self, rank: Size) -> Text {
   job = @jobs[rank]
   grip = if @is_carrying and rank == @selected { "↕" } else { "" }
-  star = if job.limit < @loaded[@loaded_rank(rank)].limit { "*" } else { "" }
+  gain = job.limit - @loaded[@loaded_rank(rank)].limit
+  mark = if gain < 0 { "*" } else if gain > 0 { "+" } else { "" }
   is_in_gap = not @is_running(rank)
     and model.starts(@cluster, @jobs)[..rank].any(above => above > @start(rank))
   cut = if model.offers(@cluster, @jobs, rank).first() is some(offer) {
@@ -161,7 +200,7 @@ fn Desk.queue_line(self, rank: Size) -> Text {
     ""
   }
 
-  "{@rank_text(rank)} {grip} {job.name} {job.owner} {job.machines} {star}{length(job.limit)} "
+  "{@rank_text(rank)} {grip} {job.name} {job.owner} {job.machines} {mark}{length(job.limit)} "
     + "{date(@start(rank))} {if is_in_gap { "yes" } else { "" }} {signed(@delay(rank))} {cut}"
 }
 
@@ -211,7 +250,10 @@ fn Desk.who_pays(self) -> Text {
 }
 
 fn Desk.work_lost(self) -> Text {
-  stopped = @loaded.filter(job => job.started is not none and not @jobs.has(job))
+  stopped = @loaded.filter(
+    job => job.started is not none
+      and @jobs.any(now => now.name == job.name and now.started is none)
+  )
   if stopped.is_empty() { return "" }
   minutes = stopped.sum(job => job.machines * -(job.started else panic("it was running")))
   "Work lost: {machine_hours(minutes)} (✗ marks a stopped job)"
@@ -244,10 +286,17 @@ fn Desk.change_lines(self) -> List<Text> {
   lines
 }
 
-fn file_of(sample: Sample) -> Text {
+fn Desk.refusal(self) -> Text {
+  if @was_refused { "No extra hour: the job would run into a shutdown." } else { "" }
+}
+
+fn file_of(cluster: Cluster, jobs: [Job]) -> Text {
   var text = "machines 5\nnow 2027-01-11 00:00\n"
-  for (start, minutes) in sample.shutdowns { text.add("shutdown {file_date(start)} {minutes}m\n") }
-  for job in sample.waiting_jobs() + sample.running_jobs() {
+  for down in cluster.shutdowns {
+    text.add("shutdown {file_date(down.start)} {down.end - down.start}m\n")
+  }
+
+  for job in jobs {
     words = "{job.name} {job.owner} {job.machines} {job.limit}m"
     text.add(
       if job.started is some(start) {
@@ -267,12 +316,18 @@ fn plain(lines: [Text]) -> List<Text> {
 }
 
 fn check_session(sample: Sample, keys: [Key]) {
-  var app = App.new(queue_file.parse(file_of(sample))), session = ui.Session.new((100, 90))
+  check_file(sample.cluster(), sample.waiting_jobs() + sample.running_jobs(), keys)
+}
+
+fn check_file(cluster: Cluster, in_file: [Job], keys: [Key]) {
+  var app = App.new(queue_file.parse(file_of(cluster, in_file)))
+  var session = ui.Session.new((100, 90))
   var desk = Desk {
-    cluster: sample.cluster(),
-    loaded: sample.jobs(),
-    jobs: sample.jobs(),
-    selected: sample.running_jobs().size,
+    cluster,
+    in_file,
+    loaded: listed(in_file),
+    jobs: listed(in_file),
+    selected: in_file.count(job => job.started is not none),
   }
 
   for pressed in 0..=keys.size {
@@ -288,7 +343,7 @@ fn check_session(sample: Sample, keys: [Key]) {
 
     // The last line only names the keys.
     expect lines[header + 1..lines.size - 1]
-      == plain(queue + desk.offer_lines() + desk.change_lines())
+      == plain(queue + desk.offer_lines() + desk.change_lines() + [desk.refusal()])
     expect plain([ui.highlighted_text(frame)]) == plain([queue[desk.selected]])
   }
 }
@@ -327,4 +382,26 @@ test "after any two keys on a running or a stopped job, the screen says what the
 
   first: List<Key> = each([:up], [:up, :stop], [:home, :stop, :home, :stop])
   check_session(sample, first + [each(Key.all), each(Key.all), :home, :stop, :undo, :undo, :reset])
+}
+
+type HalfHours = Int where 1 <= it <= 4
+type RunningKey = Key where it is :up | :down | :extend | :stop | :undo | :reset
+type RunningKeys = List<RunningKey> where it.size <= 12
+
+// The running jobs above have only minutes left, so an hour never brings one level with another or
+// just up to a shutdown.
+test "after any keys on running jobs that end on the half hour, the screen says what the model does" (
+  times_left: [HalfHours; 3],
+  pause: HalfHours,
+  keys: RunningKeys,
+) {
+  var jobs: List<Job> = [Job { name: "wide", owner: "ann", machines: 4, limit: 5 }]
+  for at, left in times_left {
+    jobs.push(Job { name: "run{at}", owner: "bob", machines: 1, limit: 1 + 30 * left, started: -1 })
+  }
+
+  start = 90 + 30 * pause
+  cluster = Cluster { machines: 5, shutdowns: [Shutdown { start, end: start + 5 }] }
+  first: List<Key> = [:home, :extend]
+  check_file(cluster, jobs, first + keys.map(key => key))
 }
