@@ -80,6 +80,7 @@ rehearse(
         ("", "chemist     4096"),
         ("t", "Who pays: user"),
         ("u", "None so far"),
+        ("e", "4096     +1d1h"),
     ],
 )
 
@@ -93,5 +94,7 @@ rehearse(
         ("x", "✗ 20001 old4095"),
         ("\x1b[Hx", "Work lost: 2 machine-hours"),
         ("r", "Running: old0"),
+        ("e", "It ends Mon 11 Jan 09:01."),
+        ("\x1b[A", "Running: old59"),
     ],
 )
