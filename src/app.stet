@@ -4,8 +4,8 @@ import ./cluster { Job, Offer, can_all_run, latest_end }
 import ./packing { Block }
 import ./queue_file { Queue }
 import ./rehearsal {
-  Change, Cost, Rehearsal, are_ranked_costs, are_true_changes, are_true_costs, is_longest_first,
-  is_true_loss, lists_each_change, worst_end,
+  Change, Cost, Rehearsal, are_ranked_costs, are_true_changes, are_true_costs, has_extra_hour,
+  is_longest_first, is_true_loss, lists_each_change, worst_end,
 }
 import ./schedule { Schedule, are_gap_fillers }
 import ./times { Calendar, hour }
@@ -275,8 +275,35 @@ pub fn App.take_offer(edit self, choice: Size) {
   @show(Frozen.of(shortened), @selected)
 }
 
+// Whether the selected job is running, and the cluster goes down within an hour of its end.
+spec fn ends_near_shutdown(app: App) -> Bool {
+  schedule = app.rehearsal.current
+  job = schedule.jobs[app.selected]
+  start = job.started else return false
+  end = start + job.limit
+  any shutdown in schedule.cluster.shutdowns { end <= shutdown.start < end + 60 }
+}
+
 // Adds an hour to the selected job's limit, or else says what's in the way.
 pub fn App.extend(edit self) -> Obstacle? {
+  claim @grip is :empty
+  claim (result == :shutdown) == ends_near_shutdown(old self)
+  claim (result is none)
+    == (not ends_near_shutdown(old self)
+      and worst_end(old @rehearsal) + 60 <= @calendar.last_minute())
+  claim if result is none {
+    has_extra_hour(old @rehearsal.current.jobs, old @selected, @rehearsal.current.jobs, @selected)
+      and @history == history_with(old self)
+  } else {
+    identical(self, App { ..old self, grip: :empty })
+  }
+
+  // A waiting job keeps its rank, and no job above it pays.
+  claim if not (old self).is_on_running_job() {
+    @selected == old @selected
+      and @rehearsal.current.bookings[..@selected] == (old @rehearsal.current.bookings)[..@selected]
+  }
+
   @grip = :empty
   current = @rehearsal.current
   if @is_on_running_job()
@@ -341,6 +368,7 @@ fn App.remember(edit self) {
 
 fn App.show(edit self, rehearsal: Frozen<Rehearsal>, selected: Size) {
   proved require rehearsal.loaded == @rehearsal.loaded and selected < rehearsal.current.jobs.size
+  proved require worst_end(rehearsal) <= @calendar.last_minute()
   proved require @grip is :empty or selected >= rehearsal.current.running_count
 
   @report = report_on(rehearsal)

@@ -9,7 +9,7 @@ pub type Machines = Int where it >= 1
 pub type Limit = Int where it >= 1
 
 // Every machine is down. It may have begun before the rehearsal, and may overlap another.
-pub data Shutdown { start: Int, end: Int }
+pub data Shutdown { start: Int, end: Int } where start < end
 
 pub data Cluster { machines: Machines, shutdowns: List<Shutdown> = [] }
 

@@ -62,6 +62,7 @@ pub fn Rehearsal.is_edited(self) -> Bool { @current.jobs != @loaded.jobs }
 pub fn Rehearsal.with_job_moved(self, from: Size, to: Size) -> Rehearsal {
   require @current.running_count <= min(from, to) and max(from, to) < @current.jobs.size
   claim result.loaded == @loaded and result.current.running_count == @current.running_count
+  claim worst_end(result) == worst_end(self)
   claim result.current.jobs[to] == @current.jobs[from]
   claim result.current.jobs.without(to) == @current.jobs.without(from)
 
@@ -92,7 +93,7 @@ pub fn Rehearsal.with_job_stopped(self, rank: Size) -> Rehearsal {
   claim result.loaded == @loaded and result.current.running_count == @current.running_count - 1
   claim result.current.jobs
     == @current.jobs.without(rank) + [Job { ..@current.jobs[rank], started: none }]
-  claim result.is_stopped(@current.jobs.size - 1)
+  claim result.is_stopped(@current.jobs.size - 1) and worst_end(result) == worst_end(self)
 
   var jobs = copy @current.jobs, loaded_ranks = copy @loaded_ranks
   job = jobs.remove(rank)
@@ -116,6 +117,7 @@ pub fn Rehearsal.with_offer_taken(self, rank: Size, choice: Size) -> Rehearsal {
   require rank < @current.jobs.size and choice < @current.offers[rank].size
   claim result.loaded == @loaded and result.loaded_ranks == @loaded_ranks
   claim rank >= @current.running_count and result.current.running_count == @current.running_count
+  claim worst_end(result) <= worst_end(self)
   claim result.current.jobs[..rank] == @current.jobs[..rank]
   claim result.current.jobs[rank].limit == @current.offers[rank][choice].limit
   claim result.current.jobs.without(rank) == @current.jobs.without(rank)
@@ -133,6 +135,14 @@ pub fn Rehearsal.with_offer_taken(self, rank: Size, choice: Size) -> Rehearsal {
   Rehearsal { ..self, current: Frozen.of(shortened) }
 }
 
+// Whether the job at `from` is now at `to` with 60 minutes more, and nothing else about any job has
+// changed. The rest have to be in their order.
+pub spec fn has_extra_hour(before: [Job], from: Int, after: [Job], to: Int) -> Bool {
+  after[to].limit == before[from].limit + 60
+    and after[to] == Job { ..before[from], limit: after[to].limit }
+    and after.without(to) == before.without(from)
+}
+
 // Adds an hour to a job's limit, and schedules the whole queue again. Also returns the job's new
 // rank, since one that's running is listed by its end.
 pub fn Rehearsal.with_extra_hour(self, rank: Size) -> (Rehearsal, Size) {
@@ -140,6 +150,19 @@ pub fn Rehearsal.with_extra_hour(self, rank: Size) -> (Rehearsal, Size) {
   proved require worst_end(self) + hour <= forever
   proved require rank >= @current.running_count
     or @current.cluster.is_up_until(@current.bookings[rank].end + hour)
+
+  claim result.0.loaded == @loaded and result.0.current.running_count == @current.running_count
+  claim worst_end(result.0) == worst_end(self) + hour
+  claim if rank < @current.running_count {
+    result.1 < @current.running_count
+  } else {
+    result.1 == rank
+  }
+
+  claim has_extra_hour(@current.jobs, rank, result.0.current.jobs, result.1)
+  claim if rank >= @current.running_count {
+    result.0.current.bookings[..rank] == @current.bookings[..rank]
+  }
 
   var jobs = copy @current.jobs, loaded_ranks = copy @loaded_ranks
   var job = jobs.remove(rank), to = rank
@@ -153,6 +176,7 @@ pub fn Rehearsal.with_extra_hour(self, rank: Size) -> (Rehearsal, Size) {
   loaded_rank = loaded_ranks.remove(rank)
   loaded_ranks.insert(to, loaded_rank)
   extended = Schedule.new(@current.cluster, jobs)
+  proof schedule.lower_ranks_delay_nothing(extended, @current, rank)
   (Rehearsal { loaded: @loaded, current: Frozen.of(extended), loaded_ranks }, to)
 }
 
