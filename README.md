@@ -1,6 +1,6 @@
 # Batch Queue Rehearsal
 
-A full-screen terminal program for a cluster's support desk. It loads a queue of computing jobs and shows when each would start around those that are already running, which small ones slip into the gaps, who pays when one is moved ahead or stopped, and which shorter time limit would let a job start sooner. It only rehearses, and never changes the file.
+A full-screen terminal program for a cluster's support desk. It loads a queue of computing jobs and shows when each would start around those that are already running, which small ones slip into the gaps, who pays when one is moved ahead, stopped or given more time, and which shorter time limit would let a job start sooner. It only rehearses, and never changes the file.
 
     stet build
     tmp/main examples/monday.queue
@@ -30,9 +30,9 @@ A chemist wants `catalyst` rushed. Type `/cata` and Enter to find it, and `t` to
        11 render     alvarez   Tue 12 Jan 19:00 → Tue 12 Jan 22:00         +3h
         7 catalyst   okafor    Tue 12 Jan 22:00 → Tue 12 Jan 01:00        -21h
 
-    space pick up  t to top  / find  u undo  r reset  + zoom  q quit
+    space pick up  t to top  e +1h  / find  u undo  r reset  + zoom  q quit
 
-The chart has time running across and the machines stacked up. In the queue, "Gap" marks a job that starts before one ranked above it, and `*` a limit that has been cut. Each changed start begins with its job's rank. The screen is made for 80 by 24 or more.
+The chart has time running across and the machines stacked up. In the queue, "Gap" marks a job that starts before one ranked above it, `*` a limit that's shorter than the loaded one, and `+` one that's longer. Each changed start begins with its job's rank. The screen is made for 80 by 24 or more.
 
 ## A busy cluster
 
@@ -63,9 +63,11 @@ Here two jobs are already running, so rushing `catalyst` with `/cata`, Enter and
       ✗ 5 ocean      lindqvist Mon 11 Jan 05:00 → Tue 12 Jan 12:00       +1d7h     ┃
         2 galaxy     moreau    Mon 11 Jan 13:00 → Mon 11 Jan 20:00         +7h
         3 protein    tanaka    Mon 11 Jan 08:00 → Mon 11 Jan 11:20      +3h20m
-    space pick up  t to top  / find  u undo  r reset  + zoom  q quit
+    space pick up  t to top  e +1h  / find  u undo  r reset  + zoom  q quit
 
 Running jobs are listed above rank 1, with `run` for a rank and their real start. They can't be moved or cut. `✗` marks one that has been stopped, which waits like any other job from then on.
+
+If `ocean` is nearly out of time instead, press `r` to reset and `e` to give it an hour more. Its limit becomes `+9h`, and moreau and singh each pay an hour. A running job isn't given an hour that would take it into a shutdown, and no job is given one if the queue might then run past the year 9999. The screen says so when that happens.
 
 ## Keys
 
@@ -76,6 +78,7 @@ Running jobs are listed above rank 1, with `run` for a rank and their real start
 | `t` | Move a waiting job to rank 1 |
 | Space | Pick a waiting job up, so that the keys for selecting move it. Space drops it, and Esc puts it back |
 | `1` `2` `3` | Try a suggested time limit |
+| `e` | Add an hour to the limit of a running or a waiting job |
 | `x` | Stop a running job, and put it at the bottom of the queue with its whole limit |
 | `u` `r` | Undo, or reset to the loaded queue |
 | `+` `-` | Zoom the chart in on the selected job, or out |
@@ -108,11 +111,13 @@ These hold for every schedule that the program works out:
 - A suggested limit, once taken, gives exactly the suggested start. No earlier gap is overlooked, and no longer limit would get that start. The smallest cut comes first.
 - Moving a job or cutting its limit loses and repeats no job, and alters nothing else about any job.
 - Stopping a job puts it at the bottom of the queue with its whole limit, and leaves the other jobs unaltered and in their order.
+- An extra hour adds exactly 60 minutes to one job's limit, alters nothing else about any job, and leaves the others in their order. A waiting job keeps its rank, and no job above it starts at another time.
 
 These hold from the moment that a file is accepted, whatever keys are pressed:
 
 - Every `job` line gives a waiting job, in the file's order, every `running` line a running job, and every `shutdown` line a shutdown. No two jobs share a name. Splitting the file into lines and words, reading the values in them, and the order of the running jobs are only tested.
-- Every loaded job is there exactly once, running or waiting. One that's running has the start, the limit and the machines that it was loaded with. Only a stop, an undo or a reset changes which jobs are running.
+- Every loaded job is there exactly once, running or waiting. One that's running has the start and the machines that it was loaded with, and at least that limit. Only a stop, an undo or a reset changes which jobs are running, and only an extra hour, an undo or a reset changes a running job's limit.
+- An extra hour is refused exactly when it would take a running job into a shutdown, or the jobs would then pass the year 9999 if they ran one at a time after the last shutdown. A refusal changes nothing, except that a carried job is put down.
 - The first schedule is that of just the queue that was read, and changes are always measured from it.
 - The queue gets a schedule however it's rearranged: unless memory runs out, the scheduler neither crashes nor runs forever.
 - The report that the screen reads is always that of the queue that's shown. In it:
@@ -128,8 +133,8 @@ The proofs stop at those numbers and lists, before they're turned into text or c
 ## What's only tested
 
 - That a valid file is accepted, the reasons for refusing one, and turning minutes into dates.
-- Which key does what, including that each digit takes the limit that it's shown beside, and finding a job.
-- Everything that's drawn, including the ranks, the mark of a stopped job and where the chart puts each job, and that adding up the delays and the work lost, laying out and drawing don't crash.
+- Which key does what, including that each digit takes the limit that it's shown beside, finding a job, and where a running job is listed after an extra hour.
+- Everything that's drawn, including the ranks, the marks of a stopped job and a changed limit, and where the chart puts each job, and that adding up the delays and the work lost, laying out and drawing don't crash.
 
 A slow scheduler that tries every minute is the reference for these. On small generated files, the text below the chart is compared with it after each generated key, and so are the chart's colors, minute by minute, after a move. A script drives the built program on 20,000 jobs, with and without 4,096 more that are running.
 
@@ -137,4 +142,4 @@ A slow scheduler that tries every minute is the reference for these. On small ge
 
 The limits in package.stet let the program read the file that it's given, and write none. Indexes, sums and dates that aren't proved to be in range are checked where they're used. If such a check fails while a key is handled, that key is taken back and the last row says so.
 
-A move takes about 0.01 s with 2,000 jobs, 0.1 s with 10,000 and 4 s with 50,000, and so does a stop or each step of a carry. With 50,000 more running, it takes 9 s. Each edit is kept for undo, which takes about 1 MB with 2,000 jobs and 12 MB with 20,000. It's far more if thousands of jobs each have thousands of suggested limits: 800 MB in a queue of 20,000 that was built for that.
+A move takes about 0.01 s with 2,000 jobs, 0.1 s with 10,000 and 4 s with 50,000, and so does a stop, an extra hour or each step of a carry. With 50,000 more running, it takes 9 to 13 s. Each edit is kept for undo, which takes about 1 MB with 2,000 jobs and 12 MB with 20,000. It's far more if thousands of jobs each have thousands of suggested limits: 800 MB in a queue of 20,000 that was built for that.
