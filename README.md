@@ -115,26 +115,32 @@ These hold for every schedule that the program works out:
 
 These hold from the moment that a file is accepted, whatever keys are pressed:
 
-- Every `job` line gives a waiting job, in the file's order, every `running` line a running job, and every `shutdown` line a shutdown. No two jobs share a name. Splitting the file into lines and words, reading the values in them, and the order of the running jobs are only tested.
-- Every loaded job is there exactly once, running or waiting. One that's running has the start and the machines that it was loaded with, and at least that limit. Only a stop, an undo or a reset changes which jobs are running, and only an extra hour, an undo or a reset changes a running job's limit.
+- No job or shutdown in the file is left out, the waiting jobs are ranked in the file's order, and no two jobs share a name.
+- Every loaded job is there exactly once, running or waiting. Only a stop, an undo or a reset changes which jobs are running.
+- A running job has the start and the machines that it was loaded with. Its limit is never below the loaded one, and only an extra hour, an undo or a reset changes it.
 - An extra hour is refused exactly when it would take a running job into a shutdown, or the jobs would then pass the year 9999 if they ran one at a time after the last shutdown. A refusal changes nothing, except that a carried job is put down.
-- The first schedule is that of just the queue that was read, and changes are always measured from it.
+- The program opens on the schedule of the loaded queue, and changes are always measured from that.
 - The queue gets a schedule however it's rearranged: unless memory runs out, the scheduler neither crashes nor runs forever.
-- The report that the screen reads is always that of the queue that's shown. In it:
+- The figures that the screen is drawn from are always those of the queue that's shown:
   - A job is among the changed starts exactly when its start differs from the loaded queue's, with both starts right, and the longest delay comes first. A stopped job's old start is its real one.
   - "Who pays" has just the owners of delayed jobs, each once with the sum of their delays, the largest first.
   - A waiting job is counted as filling a gap exactly when it starts before a job above it.
   - There's a total of work lost exactly when a job is stopped. It's the exact sum of their machines times the time that they had run, rounded up to machine-hours. What stopping one job would lose is right in the same way.
-- For the chart, a job other than the selected one is classed as "running" exactly when it is, and as "later" or "sooner" exactly when its start is. The color that each class is drawn in is only tested.
-- Each edit records the queue before it, and an undo brings back the last one recorded. A carry is recorded once, at its first move. Selecting, finding and zooming change neither the queue nor what's recorded. A reset brings back the loaded jobs, with the same one selected.
+- Apart from the selected job, the chart counts a job as "running" exactly when it's running, and as "later" or "sooner" exactly when its start has moved that way.
+- An undo brings back the queue as it was before the last edit, and a whole carry counts as one edit. But if a job has been picked up and not yet moved, an undo only puts it down.
+- Selecting, finding and zooming change neither the queue nor what an undo brings back.
+- A reset brings back the loaded jobs, with the same one selected.
 
-The proofs stop at those numbers and lists, before they're turned into text or cells.
+The proofs begin once the file's words have been read as numbers and dates, and stop before the answers are turned into text or cells. So they don't say that a value was read right, or that the chart shows every job.
 
 ## What's only tested
 
-- That a valid file is accepted, the reasons for refusing one, and turning minutes into dates.
-- Which key does what, including that each digit takes the limit that it's shown beside, finding a job, and where a running job is listed after an extra hour.
-- Everything that's drawn, including the ranks, the marks of a stopped job and a changed limit, and where the chart puts each job, and that adding up the delays and the work lost, laying out and drawing don't crash.
+- Splitting the file into lines and words, reading the values in them, accepting a valid file, and the reasons for refusing one.
+- Turning minutes into dates, including when the year 9999 ends.
+- Which key does what, including that each digit takes the limit that it's shown beside, and finding a job.
+- The order in which running jobs are listed, at first and after an extra hour.
+- Everything that's drawn, including the ranks, the marks of a stopped job and a changed limit, and each job's place and color on the chart.
+- That nothing outside the scheduler crashes, such as making an edit, adding up the delays and the work lost, or drawing.
 
 A slow scheduler that tries every minute is the reference for these. On small generated files, the text below the chart is compared with it after each generated key, and so are the chart's colors, minute by minute, after a move. A script drives the built program on 20,000 jobs, with and without 4,096 more that are running.
 
