@@ -1,7 +1,7 @@
 # Notes
 
 ## Open questions
-- What should `e` do when the extra hour would take a running job into a shutdown? The ticket says that the job ends an hour later, and rule 2 says that it can't. For now rule 2 wins: the job gets none of the hour, and the screen says why. It could be given the minutes that are left before the shutdown instead.
+None.
 
 ## Rules that must always hold
 1. Running and waiting jobs together never use more machines than exist.
@@ -39,7 +39,7 @@
 - A suggested limit may delay jobs ranked below, which are listed once it's tried.
 - A screen of 100 columns also gives each job's smallest cut in the queue, under "Sooner with".
 - `e` adds an hour to the limit that the selected job has at that moment, even one that was cut. The job stays selected. A waiting job keeps its rank, and one that's being carried is put down first. A running job ends an hour later, and is listed by its new end.
-- `e` is refused if a running job would then run into a shutdown, or if the jobs could then pass the year 9999, reckoned as for a file. The reason is shown until the next key, and there's nothing to undo. A carried job is still put down.
+- `e` is refused if a running job would then run into a shutdown, or if the jobs could then pass the year 9999, reckoned as for a file. It's refused whole, so that one press is always one hour. The reason is shown until the next key, and there's nothing to undo. A carried job is still put down.
 - A limit that's longer than the loaded one has `+` before it, a shorter one has `*`, and an equal one has no mark.
 - A job keeps a cut or a longer limit when it's moved or stopped. A longer limit doesn't change the work that stopping it loses.
 - A column of numbers widens to hold the largest that it could have with the limits so far, and the names get less room. Once they're down to 12 columns, the right of the row is cut off.
