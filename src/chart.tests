@@ -118,3 +118,82 @@ test "whichever job is selected, it's seen, and so is each shutdown from its sta
     }
   }
 }
+
+// A sample's five machines would make every job a large one, so these queues have up to 64.
+type Amount = Int where 1 <= it <= 64
+type Minutes = Int where 1 <= it <= 40
+type Start = Int where -10 <= it <= 90
+type Requests = List<(Amount, Minutes)> where 1 <= it.size <= 10
+type Zoom = Int where 0 <= it <= 3
+
+type Scene {
+  requests: Requests,
+  under_way: List<(Amount, Minutes)>,
+  shutdowns: List<(Start, Minutes)>,
+  columns: model.Length,
+  rows: Rows,
+  zoom: Zoom,
+}
+
+// A running job that a file would be refused for is left out. Halving makes more of them fit.
+fn Scene.schedule(self) -> Schedule {
+  shutdowns = @shutdowns.map(((start, length)) => Shutdown { start, end: start + length })
+  cluster = Cluster { machines: 64, shutdowns }
+  var jobs = List<Job>()
+  for (amount, limit) in @under_way {
+    job = Job { name: "run", owner: "ann", machines: amount.ceil_div(2), limit, started: 0 }
+    is_room = jobs.sum(other => other.machines) + job.machines <= 64
+    if is_room and cluster.is_up_until(limit) { jobs.push(job) }
+  }
+
+  for (machines, limit) in @requests {
+    jobs.push(Job { name: "job", owner: "ann", machines, limit })
+  }
+
+  Schedule.new(cluster, jobs)
+}
+
+// What's drawn in a column, from the lowest row up, and the time that it stands for.
+type Seen { start: Int, end: Int, cells: List<Cell> }
+
+fn Seen.count(self, wanted: Cell) -> Int { @cells.count(cell => cell == wanted) }
+
+// How many of its minutes are in this period.
+fn Seen.overlap(self, start: Int, end: Int) -> Int { max(min(end, @end) - max(start, @start), 0) }
+
+fn Scene.seen(self, schedule: Schedule, selected: Size) -> List<Seen> {
+  chart = chart_of(schedule, selected, @columns, @rows, @zoom)
+  List.filled_by(@columns, column => {
+    start = chart.window.start + column * chart.window.minutes_per_column
+    cells = chart.rows.map(row => row[column])
+    Seen { start, end: start + chart.window.minutes_per_column, cells }
+  })
+}
+
+test "shutdowns are drawn where they are, and take every row only if they last a column" (
+  scene: Scene,
+) {
+  schedule = scene.schedule()
+  shutdowns = schedule.cluster.shutdowns
+  for selected in 0..schedule.jobs.size {
+    columns = scene.seen(schedule, selected)
+    for column in columns {
+      length = column.end - column.start
+      here = shutdowns.filter(down => column.overlap(down.start, down.end) > 0)
+      long = here.filter(down => down.end - down.start >= length)
+      if here.is_empty() { expect column.count(:down) == 0 }
+      if long.is_empty() { expect column.count(:down) <= 1 }
+      if long.any(down => column.overlap(down.start, down.end) * 2 > length) {
+        // The selected job takes one of the cells only if it has no other.
+        is_last_resort = columns.sum(other => other.count(:job(selected))) == 1
+        expect column.count(:down)
+          == scene.rows - if is_last_resort { column.count(:job(selected)) } else { 0 }
+      }
+    }
+
+    for down in shutdowns {
+      during = columns.filter(column => column.overlap(down.start, down.end) > 0)
+      expect during.is_empty() or during.any(column => column.cells.has(:down))
+    }
+  }
+}
