@@ -47,3 +47,4 @@ None.
 - One undo takes back a whole carry, from picking up to dropping, or one stop, or one extra hour. A reset has every stopped job running again and every loaded limit back, and can be undone too.
 - A date in an earlier or a later year than `now` shows the year in place of the weekday.
 - The chart rounds to whole cells, so it may leave out a very small job, but never the selected one or a shutdown. Which machines it draws a job on is only for the picture.
+- Shutdowns that are shorter than a column take one cell of it between them, even if together they fill it. One that lies across two columns is drawn in the one that holds its middle. Any other takes every row, however little of it is in view, but gives up one cell if the selected job would have no other.

@@ -27,6 +27,17 @@ pub fn Window.edge(self, minute: Int) -> Int {
   (minute - @start + @minutes_per_column / 2).floor_div(@minutes_per_column)
 }
 
+// The columns that a period is drawn in, or none if it's outside the window. Its ends go to the
+// nearest edges, and if that leaves it no column, it gets the one that holds its middle.
+fn Window.nearest(self, start: Int, end: Int) -> Extent? {
+  (from, to) = (max(start, @start), min(end, @end()))
+  if from >= to { return none }
+  if @edge(from) < @edge(to) { return Extent { first: @edge(from), end: @edge(to) } }
+
+  middle = ((from + to) / 2 - @start) / @minutes_per_column
+  Extent { first: middle, end: middle + 1 }
+}
+
 pub type Cell = idle | down | job(Size)
 
 // Some columns or rows, from `first` up to but not including `end`.
@@ -62,13 +73,15 @@ pub fn Chart.new(
   for shape in selected_shapes { chart.paint(shape) }
 
   for shutdown in schedule.cluster.shutdowns {
-    columns = chart.columns_of(shutdown.start, shutdown.end) else continue
-    chart.paint(Shape { cell: :down, columns, rows: Extent { first: 0, end: height } })
+    columns = window.nearest(shutdown.start, shutdown.end) else continue
+    is_short = shutdown.end - shutdown.start < window.minutes_per_column
+    rows = Extent { first: if is_short { height - 1 } else { 0 }, end: height }
+    chart.paint(Shape { cell: :down, columns, rows })
   }
 
-  // If shutdowns have covered all of the selected job, it takes back just one row.
+  // If shutdowns have covered all of the selected job, it takes back just the lowest row.
   if not chart.rows.any(row => row.has(:job(selected))) and selected_shapes.first() is some(shape) {
-    chart.paint(Shape { ..shape, rows: Extent { ..shape.rows, end: shape.rows.first + 1 } })
+    chart.paint(Shape { ..shape, rows: Extent { first: 0, end: 1 } })
   }
 
   chart

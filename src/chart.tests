@@ -74,6 +74,12 @@ test "a short shutdown is still seen when the job that waits for it is selected"
   expect picture(chart_of(schedule_of(cluster, [(1, 200), (1, 199)]), 1, 4, 1)) == ["00#1"]
 }
 
+test "short shutdowns share a cell of the column that they're in, and a longer one takes them all" {
+  shutdowns = [(170, 175), (180, 190), (300, 400)].map(((start, end)) => Shutdown { start, end })
+  schedule = schedule_of(Cluster { machines: 1, shutdowns }, [(1, 170), (1, 200)])
+  expect picture(chart_of(schedule, 0, 6, 3)) == ["0#.#11", "00.#11", "00.#11"]
+}
+
 test "zooming in follows the selected job, and stops at a minute for each column" {
   expect Window.new(800, 100, 1, 300) == Window { start: 200, minutes_per_column: 4, columns: 100 }
   expect Window.new(800, 100, 9, 790) == Window { start: 700, minutes_per_column: 1, columns: 100 }
@@ -111,8 +117,8 @@ test "whichever job is selected, it's seen, and so is each shutdown from its sta
     window = chart.window
     for shutdown in schedule.cluster.shutdowns {
       if shutdown.end <= window.start or shutdown.start >= window.end() { continue }
-      first = window.edge(shutdown.start).clamp(0, columns - 1)
-      for column in first..window.edge(shutdown.end).clamp(first + 1, columns) {
+      expect chart.rows.any(row => row.has(:down))
+      for column in max(window.edge(shutdown.start), 0)..min(window.edge(shutdown.end), columns) {
         expect chart.rows.any(row => row[column] is :down)
       }
     }
