@@ -1,4 +1,4 @@
-import ./cluster { Cluster, Job, Shutdown }
+import ./cluster { Booking, Cluster, Job, Shutdown }
 import ./model { Sample }
 import ./packing
 
@@ -13,7 +13,7 @@ fn chart_of(
   window = Window.new(end, columns, zoom, schedule.bookings[selected].start)
   Chart.new(
     schedule,
-    packing.pack(schedule.cluster.machines, schedule.bookings),
+    packing.pack(schedule.cluster.machines, schedule.bookings, schedule.running_count),
     selected,
     window,
     rows,
@@ -200,6 +200,109 @@ test "shutdowns are drawn where they are, and take every row only if they last a
     for down in shutdowns {
       during = columns.filter(column => column.overlap(down.start, down.end) > 0)
       expect during.is_empty() or during.any(column => column.cells.has(:down))
+    }
+  }
+}
+
+fn Seen.job_cells(self) -> Int { @cells.count(cell => cell is :job(_)) }
+
+fn Seen.is_spanned_by(self, booking: Booking) -> Bool {
+  booking.start <= @start and @end <= booking.end
+}
+
+// The machines in use in each of its minutes.
+fn Seen.usage(self, bookings: [Booking]) -> List<Int> {
+  List.filled_by(
+    @end - @start,
+    at => bookings
+      .filter(booking => booking.start <= @start + at < booking.end)
+      .sum(booking => Int(booking.machines)),
+  )
+}
+
+// A share is a number of 64ths, so a float holds it exactly.
+fn Scene.share(self, machines: Int) -> F64 { F64(machines) / 64.0 * F64(@rows) }
+
+test "whichever job is selected, each has its share of a column, to the row" (scene: Scene) {
+  schedule = scene.schedule()
+  for selected in 0..schedule.jobs.size {
+    for column in scene.seen(schedule, selected) {
+      for rank, booking in schedule.bookings {
+        (cells, share) = (F64(column.count(:job(rank))), scene.share(booking.machines))
+        expect cells <= share.ceil()
+        if column.is_spanned_by(booking) { expect cells >= share.floor() }
+        if column.overlap(booking.start, booking.end) == 0 { expect cells == 0.0 }
+      }
+    }
+  }
+}
+
+test "no row's worth of idle machines is hidden, and none of busy ones is shown as idle" (
+  scene: Scene,
+) {
+  schedule = scene.schedule()
+  for selected in 0..schedule.jobs.size {
+    for column in scene.seen(schedule, selected) {
+      shares = column.usage(schedule.bookings).map(machines => scene.share(machines))
+      expect shares.any(share => F64(column.job_cells()) <= share.ceil())
+      expect shares.any(share => F64(column.job_cells()) >= share.floor())
+    }
+  }
+}
+
+// Whether a job of this size could have had a cell: one that's spare, one that another job could do
+// without and still be seen, or that of a smaller job.
+fn Scene.has_room(self, column: Seen, bookings: [Booking], selected: Size, machines: Int) -> Bool {
+  is_below_peak = column.usage(bookings).any(used => F64(column.job_cells()) < @share(used))
+  column.cells.any(cell => match cell {
+    :idle => is_below_peak
+    :down => false
+    :job(rank) => {
+      other = bookings[rank]
+      owed = if column.is_spanned_by(other) { @share(other.machines).floor() } else { 0.0 }
+      is_smaller = other.machines < machines and rank != selected
+      F64(column.count(cell)) > if is_smaller or owed > 0.0 { owed } else { 1.0 }
+    }
+  })
+}
+
+test "a job with over half a row is seen where there's room, and the smallest are left out first" (
+  scene: Scene,
+) {
+  schedule = scene.schedule()
+  bookings = schedule.bookings
+  for selected in 0..bookings.size {
+    columns = scene.seen(schedule, selected)
+    for rank, booking in bookings {
+      is_seen = columns.any(column => column.cells.has(:job(rank)))
+      if rank == selected { expect is_seen }
+      for column in columns {
+        if column.cells.has(:job(rank)) { continue }
+        if column.is_spanned_by(booking) {
+          expect rank != selected
+          for cell in column.cells {
+            :job(other) = cell else continue
+            expect other == selected or bookings[other].machines >= booking.machines
+          }
+        } else if is_seen or column.overlap(booking.start, booking.end) == 0 {
+          continue
+        }
+
+        if scene.share(booking.machines) > 0.5 {
+          expect not scene.has_room(column, bookings, selected, booking.machines)
+        }
+      }
+    }
+  }
+}
+
+test "running jobs are drawn lowest" (scene: Scene) {
+  schedule = scene.schedule()
+  for selected in 0..schedule.jobs.size {
+    for column in scene.seen(schedule, selected) {
+      expect column.cells.is_sorted_by(
+        cell => not (cell is :job(rank) and rank < schedule.running_count)
+      )
     }
   }
 }
