@@ -80,11 +80,6 @@ test "short shutdowns share a cell of the column that they're in, and a longer o
   expect picture(chart_of(schedule, 0, 6, 3)) == ["0#.#11", "00.#11", "00.#11"]
 }
 
-test "zooming in follows the selected job, and stops at a minute for each column" {
-  expect Window.new(800, 100, 1, 300) == Window { start: 200, minutes_per_column: 4, columns: 100 }
-  expect Window.new(800, 100, 9, 790) == Window { start: 700, minutes_per_column: 1, columns: 100 }
-}
-
 test "the selected job is always seen" (
   sample: Sample,
   pick: u8,

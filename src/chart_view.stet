@@ -1,9 +1,10 @@
 // Draws the chart, with its scales of machines and time.
 import extra/tui { Frame, Run, Style }
 import ./app { App }
-import ./chart { Cell, Chart, Window }
+import ./chart { Cell, Chart }
 import ./rehearsal
 import ./times { Calendar, day, hour }
+import ./window { Window }
 
 const muted = Style { dim: true }
 
