@@ -15,6 +15,9 @@ None.
 9. A running job keeps its start and its machines unless it's stopped. Only `e`, an undo or a reset changes its limit.
 10. Every loaded job is always there exactly once, either running or waiting.
 11. Giving a job more time changes that job's limit, and alters no other job's limit, machines or owner.
+12. In every column that a job spans, the chart shows its machines to the row, rounded up or down, whichever job is selected.
+13. The chart never hides a whole row's worth of machines that are idle throughout a column, and never shows as idle a whole row's worth that are busy throughout.
+14. The selected job and every shutdown in view are always on the chart. On a screen under 80 by 24, that comes before rules 12 and 13.
 
 ## Other rules
 - Time is counted in whole minutes, and every job is taken to run for its whole limit.
@@ -46,5 +49,7 @@ None.
 - A search ignores case, but not accents.
 - One undo takes back a whole carry, from picking up to dropping, or one stop, or one extra hour. A reset has every stopped job running again and every loaded limit back, and can be undone too.
 - A date in an earlier or a later year than `now` shows the year in place of the weekday.
-- The chart rounds to whole cells, so it may leave out a very small job, but never the selected one or a shutdown. Which machines it draws a job on is only for the picture.
+- Which rows the chart draws a job on is only for the picture. Among jobs of one size, the shortest is left out first.
+- A job's ends go to the nearest edges between columns, and one that this leaves no column is drawn in the column that holds its middle. A job that has to be seen, and finds no room there, takes one cell in any column that it touches.
 - Shutdowns that are shorter than a column take one cell of it between them, even if together they fill it. One that lies across two columns is drawn in the one that holds its middle. Any other takes every row, however little of it is in view, but gives up one cell if the selected job would have no other.
+- On a chart of one row, a shutdown that gives up its only cell is drawn in the column beside it. A screen too small for a row of chart has no chart.

@@ -1,6 +1,5 @@
 import ./cluster { Booking, Cluster, Job, Shutdown }
 import ./model { Sample }
-import ./packing
 
 fn chart_of(
   schedule: Schedule,
@@ -11,13 +10,7 @@ fn chart_of(
 ) -> Chart {
   end = schedule.bookings.map(booking => booking.end).max() else panic("there's a job")
   window = Window.new(end, columns, zoom, schedule.bookings[selected].start)
-  Chart.new(
-    schedule,
-    packing.pack(schedule.cluster.machines, schedule.bookings, schedule.running_count),
-    selected,
-    window,
-    rows,
-  )
+  Chart.new(schedule, Usage.new(schedule.bookings), selected, window, rows)
 }
 
 // Draws the top row first, with each job as its rank.
@@ -48,20 +41,25 @@ test "a small job is seen in the hole that it fills" {
   expect picture(chart_of(schedule, 0, 12, 3)) == ["33.11.##....", "00011.##....", "00011.##2222"]
 }
 
-test "a tiny job takes an idle cell, and another job's only while it's selected" {
+test "a tiny job takes a cell that's spare, and another job's only while it's selected" {
   schedule = schedule_of(Cluster { machines: 100 }, [(50, 400), (1, 1), (99, 100), (1, 1)])
   expect picture(chart_of(schedule, 0, 5, 2)) == ["1...2", "00002"]
   expect picture(chart_of(schedule, 3, 5, 2)) == ["3...2", "00002"]
 }
 
+test "tiny jobs take no more cells than they fill between them" {
+  schedule = schedule_of(Cluster { machines: 100 }, [(1, 10), (1, 40), (2, 20), (100, 10)])
+  expect picture(chart_of(schedule, 3, 5, 3)) == ["....3", "....3", "22113"]
+}
+
 test "nothing is drawn of a job or a shutdown that only touches the window's edge" {
   shutdowns: List<Shutdown> = [Shutdown { start: -9, end: 0 }, Shutdown { start: 40, end: 50 }]
   schedule = schedule_of(Cluster { machines: 2, shutdowns }, [(1, 40), (1, 10), (2, 10)])
-  blocks = packing.pack(2, schedule.bookings)
+  usage = Usage.new(schedule.bookings)
   from_0 = Window { start: 0, minutes_per_column: 10, columns: 4 }
   from_10 = Window { start: 10, minutes_per_column: 10, columns: 4 }
-  expect picture(Chart.new(schedule, blocks, 0, from_0, 2)) == ["1...", "0000"]
-  expect picture(Chart.new(schedule, blocks, 0, from_10, 2)) == ["...#", "000#"]
+  expect picture(Chart.new(schedule, usage, 0, from_0, 2)) == ["1...", "0000"]
+  expect picture(Chart.new(schedule, usage, 0, from_10, 2)) == ["...#", "000#"]
 }
 
 test "a shutdown is seen however short it is" {
@@ -72,6 +70,13 @@ test "a shutdown is seen however short it is" {
 test "a short shutdown is still seen when the job that waits for it is selected" {
   cluster = Cluster { machines: 1, shutdowns: [Shutdown { start: 200, end: 201 }] }
   expect picture(chart_of(schedule_of(cluster, [(1, 200), (1, 199)]), 1, 4, 1)) == ["00#1"]
+}
+
+test "on a chart of one row, a shutdown moves aside for a selected job in its column" {
+  cluster = Cluster { machines: 1, shutdowns: [Shutdown { start: 120, end: 130 }] }
+  schedule = schedule_of(cluster, [(1, 110), (1, 10), (1, 270)])
+  expect picture(chart_of(schedule, 0, 4, 1)) == ["0#22"]
+  expect picture(chart_of(schedule, 1, 4, 1)) == ["01#2"]
 }
 
 test "short shutdowns share a cell of the column that they're in, and a longer one takes them all" {
@@ -300,4 +305,33 @@ test "running jobs are drawn lowest" (scene: Scene) {
       )
     }
   }
+}
+
+test "on one row too, the selected job is seen, and each shutdown within a column of its place" (
+  scene: Scene,
+) {
+  schedule = scene.schedule()
+  for selected in 0..schedule.jobs.size {
+    chart = chart_of(schedule, selected, scene.columns + 1, 1, scene.zoom)
+    expect chart.rows[0].has(:job(selected))
+
+    window = chart.window
+    for down in schedule.cluster.shutdowns {
+      if down.end <= window.start or down.start >= window.end() { continue }
+      first = (down.start - window.start).floor_div(window.minutes_per_column)
+      last = (down.end - 1 - window.start) / window.minutes_per_column
+      expect chart.rows[0][max(first - 1, 0)..min(last + 2, window.columns)].has(:down)
+    }
+  }
+}
+
+test "the largest cluster is drawn as a small one is, if its jobs are larger in proportion" (
+  scene: Scene,
+) {
+  (small, scale) = (scene.schedule(), Int.max_value() / 64)
+  large = Schedule.new(
+    Cluster { ..small.cluster, machines: 64 * scale },
+    small.jobs.map(job => Job { ..job, machines: job.machines * scale }),
+  )
+  expect scene.seen(large, 0) == scene.seen(small, 0)
 }

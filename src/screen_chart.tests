@@ -27,7 +27,7 @@ fn screen_after(keys: Str, lines_of_file: Str, columns: Size = 80, rows: Size = 
   // Its heading and its scale of time are the other two lines above the queue.
   height = (lines.find_where(line => line.contains("Rank")) else panic("the queue is drawn")) - 2
   window = chart_view.window_for(app, columns) else panic("there's room")
-  chart = Chart.new(app.rehearsal.current, app.report.blocks, app.selected, window, height)
+  chart = Chart.new(app.rehearsal.current, app.report.usage, app.selected, window, height)
   for row, cells in chart.rows {
     drawn = lines[height - row].pad_end(columns).char_list()[margin..]
     expect drawn.map(char => char == '·') == cells.map(cell => cell is :idle)

@@ -333,8 +333,8 @@ test "the chart shows a small job in its gap, and is redrawn after a move" {
     ─ Machines from Mon 11 Jan 08:00 ──────────────────
      4 ▶wide         ▏first   ·························
        ▶             ▏        ·························
+       ▶             ▏        ·························
        ▶             ▏        ▏qui…····················
-       ▶             ▏        ▏    ····················
      0 ▶             ▏long                  ···········
             ▏09:00       ▏12:00        ▏15:00
     """

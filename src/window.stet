@@ -24,24 +24,35 @@ pub fn Window.edge(self, minute: Int) -> Int {
   (minute - @start + @minutes_per_column / 2).floor_div(@minutes_per_column)
 }
 
-// Some columns or rows, from `first` up to but not including `end`.
+// The columns from `first` up to but not including `end`.
 pub data Extent { first: Int, end: Int }
 
-pub fn Extent.is_empty(self) -> Bool { @first == @end }
-
-// Cuts it to `count` cells, and gives it one if it was too small to have any.
-pub fn Extent.shown_in(self, count: Size) -> Extent {
-  first = @first.clamp(0, count - 1)
-  Extent { first, end: @end.clamp(first + 1, count) }
+// Where a period of time falls in the window.
+pub data Footprint {
+  // The columns that it has any minute in.
+  touched: Extent,
+  // Those that it fills from end to end.
+  spanned: Extent,
+  // Those that it's best drawn in. Its ends go to the nearest edges, and if that leaves it no
+  // column, it gets the one that holds its middle.
+  nearest: Extent,
 }
 
-// The columns that a period is drawn in, or none if it's outside the window. Its ends go to the
-// nearest edges, and if that leaves it no column, it gets the one that holds its middle.
-pub fn Window.nearest(self, start: Int, end: Int) -> Extent? {
-  (from, to) = (max(start, @start), min(end, @end()))
+// This is none for a period that's outside the window.
+pub fn Window.footprint(self, start: Int, end: Int) -> Footprint? {
+  (from, to) = (max(start, @start) - @start, min(end, @end()) - @start)
   if from >= to { return none }
-  if @edge(from) < @edge(to) { return Extent { first: @edge(from), end: @edge(to) } }
 
-  middle = ((from + to) / 2 - @start) / @minutes_per_column
-  Extent { first: middle, end: middle + 1 }
+  width = @minutes_per_column
+  (left, right) = (@edge(@start + from), @edge(@start + to))
+  middle = (from + to) / 2 / width
+  Footprint {
+    touched: Extent { first: from / width, end: to.ceil_div(width) },
+    spanned: Extent { first: from.ceil_div(width), end: to / width },
+    nearest: if left < right {
+      Extent { first: left, end: right }
+    } else {
+      Extent { first: middle, end: middle + 1 }
+    },
+  }
 }
