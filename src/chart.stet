@@ -1,5 +1,5 @@
 // Lays a schedule out on a grid of cells, with time running across and the machines stacked up.
-import ./allotment
+import ./allotment { Column }
 import ./schedule { Schedule }
 import ./usage { Usage }
 import ./window { Window }
@@ -9,6 +9,7 @@ pub type Cell = idle | down | job(Size)
 // The rows go from the lowest machines up.
 pub type Chart { pub readonly window: Window, pub readonly rows: List<List<Cell>> }
 
+// The allotment says how many cells everything has in each column, and this only chooses the rows.
 pub fn Chart.new(
   schedule: Schedule,
   usage: Usage,
@@ -18,16 +19,102 @@ pub fn Chart.new(
 ) -> Chart {
   require height > 0 and window.columns > 0
 
-  var rows = List.filled(height, List.filled(window.columns, Cell.idle))
-  for at, column in allotment.allot(schedule, usage, selected, window, height) {
-    stack = column.ranks.sorted_by(rank => {
-      booking = schedule.bookings[rank]
-      (booking.start, rank >= schedule.running_count, -booking.end, rank)
-    })
+  columns = allotment.allot(schedule, usage, selected, window, height)
+  var chart = Chart { window, rows: List.filled(height, List.filled(window.columns, Cell.idle)) }
 
-    for row, rank in stack { rows[row][at] = :job(rank) }
-    for row in height - column.down..height { rows[row][at] = :down }
+  // Of those that start together, the longest go first, which leaves the idle rows in one piece.
+  shapes = shapes_of(columns).sorted_by(
+    shape => (
+      shape.rank >= schedule.running_count,
+      shape.parts[0].column,
+      -schedule.bookings[shape.rank].end,
+    )
+  )
+  for shape in shapes {
+    if shape.rank < schedule.running_count {
+      chart.stack(shape)
+    } else if chart.best_base(shape) is some(base) {
+      for part in shape.parts {
+        for row in base..base + part.height { chart.rows[row][part.column] = :job(shape.rank) }
+      }
+    } else {
+      chart.squeeze_in(shape)
+    }
   }
 
-  Chart { window, rows }
+  for at, column in columns {
+    chart.paint(at, chart.idle_rows(at).last_items(column.down), :down)
+  }
+
+  chart
+}
+
+// The cells that a job has in one column.
+type Part { column: Size, height: Size }
+
+// A job that's seen, with its parts from left to right.
+type Shape { rank: Size, parts: List<Part> }
+
+fn shapes_of(columns: [Column]) -> List<Shape> {
+  var parts = Map<Size, List<Part>>()
+  for at, column in columns {
+    for same in column.ranks.sorted().chunks_by(rank => rank) {
+      parts.get_or_insert(same[0], []).push(Part { column: at, height: same.size })
+    }
+  }
+
+  parts.map((rank, own) => Shape { rank, parts: own })
+}
+
+// A row above or below the chart isn't idle.
+fn Chart.is_idle(self, row: Int, column: Size) -> Bool {
+  @rows.get(row) is some(cells) and cells[column] is :idle
+}
+
+fn Chart.idle_rows(self, column: Size) -> List<Int> {
+  List.filled_by(@rows.size, row => row).filter(row => @is_idle(row, column))
+}
+
+fn Chart.paint(edit self, column: Size, rows: [Int], cell: Cell) {
+  for row in rows { @rows[row][column] = cell }
+}
+
+fn Chart.stack(edit self, shape: Shape) {
+  for part in shape.parts {
+    @paint(part.column, @idle_rows(part.column)[..part.height], :job(shape.rank))
+  }
+}
+
+// Finds a row that the whole job can stand on. It's best where the job leaves the least idle space
+// just above and below it, so that later jobs fit too, and after that the lowest.
+fn Chart.best_base(self, shape: Shape) -> Int? {
+  @idle_rows(shape.parts[0].column)
+    .filter(base => shape.parts.all(part => @is_clear(base, part)))
+    .min_by(
+      base => shape.parts.sum(
+        part => [base - 1, base + part.height].count(row => @is_idle(row, part.column))
+      )
+    )
+}
+
+fn Chart.is_clear(self, base: Int, part: Part) -> Bool {
+  for row in base..base + part.height {
+    if not @is_idle(row, part.column) { return false }
+  }
+
+  true
+}
+
+// Fits a job around the others, a column at a time. It takes rows that are together if it can, and
+// after that, those that it had in the column before.
+fn Chart.squeeze_in(edit self, shape: Shape) {
+  var before = List<Int>()
+  for part in shape.parts {
+    idle = @idle_rows(part.column)
+    choices = List.filled_by(idle.size - part.height + 1, at => copy idle[at..at + part.height])
+    before = choices.min_by(
+      rows => (not @is_clear(rows[0], part), rows.count(row => not before.has(row)))
+    ) else panic("a column has room for all that's allotted to it")
+    @paint(part.column, before, :job(shape.rank))
+  }
 }

@@ -52,6 +52,28 @@ test "tiny jobs take no more cells than they fill between them" {
   expect picture(chart_of(schedule, 3, 5, 3)) == ["....3", "....3", "22113"]
 }
 
+test "a job stays on its rows when the one below it ends" {
+  schedule = schedule_of(Cluster { machines: 3 }, [(1, 20), (2, 10), (2, 30), (1, 10)])
+  expect picture(chart_of(schedule, 0, 4, 3)) == ["1222", "1222", "003."]
+}
+
+test "a job is put where it leaves the idle rows together for the next" {
+  schedule = schedule_of(Cluster { machines: 4 }, [(2, 20), (2, 10), (1, 30), (3, 20)])
+  expect picture(chart_of(schedule, 0, 4, 4)) == ["1222", "1.33", "0033", "0033"]
+}
+
+test "a job that finds the idle rows apart is split only until they're together" {
+  jobs = [(1, 30), (1, 20), (1, 10), (1, 20), (1, 30), (2, 40)]
+  expect picture(chart_of(schedule_of(Cluster { machines: 3 }, jobs), 0, 7, 3))
+    == ["23355..", "1144455", "0005555"]
+}
+
+test "a job keeps one height, though the jobs beside it change" {
+  schedule = schedule_of(Cluster { machines: 64 }, [(32, 10), (20, 3), (12, 4), (16, 11), (16, 8)])
+  expect picture(chart_of(schedule, 0, 14, 5))
+    == ["11133333333333", "11133333333333", "222244444444..", "0000000000....", "0000000000...."]
+}
+
 test "nothing is drawn of a job or a shutdown that only touches the window's edge" {
   shutdowns: List<Shutdown> = [Shutdown { start: -9, end: 0 }, Shutdown { start: 40, end: 50 }]
   schedule = schedule_of(Cluster { machines: 2, shutdowns }, [(1, 40), (1, 10), (2, 10)])
