@@ -279,6 +279,28 @@ test "a search finds a name however its accents are stored, and whatever its cap
     .contains("limits for fold")
 }
 
+const turkish_queue = """
+  machines 64
+  now 2027-01-11 08:00
+  job first ann 1 1h
+  job fold Yılmaz 1 1h
+  job dock İpek 1 1h
+  job scan Işık 1 1h
+  """
+
+test "a search ignores case in Turkish names, but not their other accents" {
+  (typed, name) = each(
+    ("YILMAZ", "fold"),
+    ("yilmaz", "fold"),
+    ("ipek", "dock"),
+    ("IPEK", "dock"),
+    ("ışık", "scan"),
+    ("IŞIK", "scan"),
+  )
+  expect screen_after("/{typed}\r", turkish_queue).contains("limits for {name}")
+  expect screen_after("/isik\r", turkish_queue).contains("No job matches.")
+}
+
 test "there's no search while a job is carried" { expect screen_after(" /") == screen_after(" ") }
 
 test "picking a job up gives the arrows back to the queue" {
