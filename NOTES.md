@@ -46,7 +46,7 @@ None.
 - A limit that's longer than the loaded one has `+` before it, a shorter one has `*`, and an equal one has no mark.
 - A job keeps a cut or a longer limit when it's moved or stopped. A longer limit doesn't change the work that stopping it loses.
 - A column of numbers widens to hold the largest that it could have with the limits so far, and the names get less room. Once they're down to 12 columns, the right of the row is cut off.
-- A search ignores case, but not accents.
+- A search ignores case, but not accents. `I`, `i`, `İ` and `ı` all count as one letter.
 - One undo takes back a whole carry, from picking up to dropping, or one stop, or one extra hour. A reset has every stopped job running again and every loaded limit back, and can be undone too.
 - A date in an earlier or a later year than `now` shows the year in place of the weekday.
 - Which rows the chart draws a job on is only for the picture. Among jobs of one size, the shortest is left out first.

@@ -187,18 +187,28 @@ pub fn App.go_to(edit self, rank: Size) {
   }
 }
 
+// Texts that differ only in case have the same key. Turkish pairs I with ı and İ with i, and other
+// languages pair I with i, so all four count as one letter.
+fn search_key(text: Str) -> Text {
+  key = unicode.name_key(text)
+  if key.is_ascii() { return key }
+
+  // By now an İ is an i and a separate dot. Any other accent has to be joined to the new i.
+  unicode.nfc(key.replace("ı", "i").replace("i\u{307}", "i"))
+}
+
 // Selects the next job whose name or owner contains the text, in any case, going round from the
 // bottom to the top. Returns false if there's none.
 pub fn App.find_next(edit self, text: Str) -> Bool {
   require not @is_carrying()
   claim identical(self, App { ..old self, selected: @selected })
 
-  wanted = unicode.name_key(text)
+  wanted = search_key(text)
   count = @rehearsal.current.jobs.size
   for step in 1..=count {
     rank = (@selected + step) % count
     job = @rehearsal.current.jobs[rank]
-    if unicode.name_key(job.name).contains(wanted) or unicode.name_key(job.owner).contains(wanted) {
+    if search_key(job.name).contains(wanted) or search_key(job.owner).contains(wanted) {
       @selected = rank
       return true
     }
