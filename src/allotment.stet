@@ -168,8 +168,9 @@ fn within<T>(columns: [T], extent: Extent) -> [T] { columns[extent.first..extent
 
 // Brings a job up to `cells` in each of these columns, as far as the bound allows.
 fn give(edit columns: List<Column>, entry: Entry, extent: Extent, cells: Int, bound: Bound) {
-  for at in extent.first..extent.end {
-    edit column = columns[at]
+  // This runs for every job in view, and with thousands of them, most find no room.
+  if not within(columns, extent).any(column => column.is_below(bound)) { return }
+  for edit column in columns[extent.first..extent.end] {
     while column.is_below(bound) and column.ranks.count(rank => rank == entry.rank) < cells {
       column.ranks.push(entry.rank)
     }

@@ -25,7 +25,7 @@ pub fn Window.edge(self, minute: Int) -> Int {
 }
 
 // The columns from `first` up to but not including `end`.
-pub data Extent { first: Int, end: Int }
+pub data Extent { first: Int, end: Int } where first <= end
 
 // Where a period of time falls in the window.
 pub data Footprint {
@@ -45,10 +45,11 @@ pub fn Window.footprint(self, start: Int, end: Int) -> Footprint? {
 
   width = @minutes_per_column
   (left, right) = (@edge(@start + from), @edge(@start + to))
+  first_whole = from.ceil_div(width)
   middle = (from + to) / 2 / width
   Footprint {
     touched: Extent { first: from / width, end: to.ceil_div(width) },
-    spanned: Extent { first: from.ceil_div(width), end: to / width },
+    spanned: Extent { first: first_whole, end: max(first_whole, to / width) },
     nearest: if left < right {
       Extent { first: left, end: right }
     } else {
