@@ -27,6 +27,8 @@ pub fn Window.edge(self, minute: Int) -> Int {
 // The columns from `first` up to but not including `end`.
 pub data Extent { first: Int, end: Int } where first <= end
 
+spec fn has(extent: Extent, column: Int) -> Bool { extent.first <= column < extent.end }
+
 // Where a period of time falls in the window.
 pub data Footprint {
   // The columns that it has any minute in.
@@ -40,6 +42,24 @@ pub data Footprint {
 
 // This is none for a period that's outside the window.
 pub fn Window.footprint(self, start: Int, end: Int) -> Footprint? {
+  require start < end and @minutes_per_column > 0 and @columns > 0
+  claim (result is none) == (end <= @start or start >= @start + @minutes_per_column * @columns)
+  claim if result is some(place) {
+    every column in 0..@columns {
+      begins = @start + column * @minutes_per_column
+      ends = begins + @minutes_per_column
+      has(place.touched, column) == (start < ends and begins < end)
+        and has(place.spanned, column) == (start <= begins and ends <= end)
+    }
+  }
+
+  // Nothing is drawn where it isn't, or left without a column.
+  claim if result is some(place) {
+    0 <= place.touched.first <= place.nearest.first < place.nearest.end <= place.touched.end
+      and place.touched.end <= @columns
+      and every column in place.spanned.first..place.spanned.end { has(place.nearest, column) }
+  }
+
   (from, to) = (max(start, @start) - @start, min(end, @end()) - @start)
   if from >= to { return none }
 
