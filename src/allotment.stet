@@ -89,7 +89,7 @@ pub fn allot(
   // column would then be short. A small job only gets a cell that the rounding leaves.
   uneven = major
     .filter(entry => entry.share.floor > 0 and entry.share.fraction > 0)
-    .sorted_by(entry => -entry.share.fraction)
+    .sorted_by(entry => (-entry.share.fraction, entry.rank))
   for entry in uneven {
     if entry.share.rounds_up { round_up_throughout(edit columns, entry) }
   }

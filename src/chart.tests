@@ -68,9 +68,9 @@ test "a job that finds the idle rows apart is split only until they're together"
     == ["23355..", "1144455", "0005555"]
 }
 
-test "a job keeps one height, though the jobs beside it change" {
+test "a job keeps one height, though the jobs beside it or the selection change" {
   schedule = schedule_of(Cluster { machines: 64 }, [(32, 10), (20, 3), (12, 4), (16, 11), (16, 8)])
-  expect picture(chart_of(schedule, 0, 14, 5))
+  expect picture(chart_of(schedule, each(0..5), 14, 5))
     == ["11133333333333", "11133333333333", "222244444444..", "0000000000....", "0000000000...."]
 }
 
