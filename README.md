@@ -8,8 +8,8 @@ A full-screen terminal program for a cluster's support desk. It loads a queue of
 A chemist wants `catalyst` rushed. Type `/cata` and Enter to find it, and `t` to move it to the top: eight jobs start later. Press `u` to undo that, and `1` to try the suggested limit of five hours: it starts 21 hours sooner, and only two jobs pay.
 
     ─ Machines from Mon 11 Jan 08:00 ──── selected  gap  later  sooner  ░ shutdown──
-     64 ▏genome ▏ ▏ ▏galaxy       ▏me…···░░░░░░░░░···········▏glac…·················
-        ▏protein ···▏             ▶catal…░░░░░░░░░▏quake     ▏     ·················
+     64 ▏genome ▏census         ··▏me…···░░░░░░░░░▏quake     ▏glac…·················
+        ▏protein ▏··▏galaxy       ▶catal…░░░░░░░░░▏          ▏     ·················
         ▏ocean      ▏             ▶      ░░░░░░░░░▏airfoil       ···················
         ▏           ▏             ▶      ░░░░░░░░░▏              ···················
       0 ▏           ▏             ▶      ░░░░░░░░░▏              ▏render       ·····
@@ -68,6 +68,40 @@ Here two jobs are already running, so rushing `catalyst` with `/cata`, Enter and
 Running jobs are listed above rank 1, with `run` for a rank and their real start. They can't be moved or cut. `✗` marks one that has been stopped, which waits like any other job from then on.
 
 If `ocean` is nearly out of time instead, press `r` to reset and `e` to give it an hour more. Its limit becomes `+9h`, and moreau and singh each pay an hour. A running job isn't given an hour that would take it into a shutdown, and no job is given one if the queue might then run past the year 9999. The screen says so when that happens.
+
+## What the chart may leave out
+
+    tmp/main examples/probe.queue
+
+A few rows can't show everything. The "share" of some machines is their part of the cluster times the chart's rows, so 16 of 64 on five rows is 1.25. Here `probe` has 2 machines, and isn't drawn:
+
+    ─ Machines from Mon 11 Jan 08:00 ──── selected  gap  later  sooner  ░ shutdown──
+     64 ············································································
+        ▏genome                                        ·····························
+        ▶ocean                                                                   ···
+        ▶                                                                        ···
+      0 ▶                                                                        ···
+        ▏08:00       ▏10:00        ▏12:00       ▏14:00       ▏16:00        ▏18:00
+
+Press End to select it. It takes a row from `ocean`, whose share is 2.5, and the idle row stays:
+
+    ─ Machines from Mon 11 Jan 08:00 ──── selected  gap  later  sooner  ░ shutdown──
+     64 ············································································
+        ▏genome                                        ·····························
+        ▶probe                                               ·······················
+        ▏ocean                                                                   ···
+      0 ▏                                                                        ···
+        ▏08:00       ▏10:00        ▏12:00       ▏14:00       ▏16:00        ▏18:00
+
+At every zoom, and whichever job is selected:
+
+- In a column that a job spans from end to end, it has its share, rounded up or down. In no column does it have more than its share, rounded up.
+- A column has no more cells of jobs than the share of the most machines in use during it, rounded up, and at least the share of the fewest, rounded down. So one small job may stand for many, and a gap of less than a row or a column may not show.
+- Within those bounds, a job with a share of over a half is seen where there's room. The smallest jobs are left out first, for all of their time or a part of it.
+- Shutdowns that are shorter than a column take one cell of it between them. Any other takes every row, apart from a cell for the selected job if that has no other.
+- The selected job and every shutdown in view are always seen. On a screen under 80 by 24, that comes before the other rules.
+
+Running jobs are drawn lowest. A job is one block, unless it's left out for a while or the idle rows that it finds aren't together. Zoom in to see short jobs and gaps, and use a taller screen to see small ones.
 
 ## Keys
 
@@ -131,7 +165,7 @@ These hold from the moment that a file is accepted, whatever keys are pressed:
 - Selecting, finding and zooming change neither the queue nor what an undo brings back.
 - A reset brings back the loaded jobs, with the same one selected.
 
-The proofs begin once the file's words have been read as numbers and dates, and stop before the answers are turned into text or cells. So they don't say that a value was read right, or that the chart shows every job.
+The proofs begin once the file's words have been read as numbers and dates, and stop before the answers are turned into text or cells. So they don't say that a value was read right, or that the chart keeps to its rules.
 
 ## What's only tested
 
@@ -139,10 +173,10 @@ The proofs begin once the file's words have been read as numbers and dates, and 
 - Turning minutes into dates, including when the year 9999 ends.
 - Which key does what, including that each digit takes the limit that it's shown beside, and finding a job.
 - The order in which running jobs are listed, at first and after an extra hour.
-- Everything that's drawn, including the ranks, the marks of a stopped job and a changed limit, and each job's place and color on the chart.
+- Everything that's drawn, including the ranks, the marks of a stopped job and a changed limit, and each job's place, size and color on the chart.
 - That nothing outside the scheduler crashes, such as making an edit, adding up the delays and the work lost, or drawing.
 
-A slow scheduler that tries every minute is the reference for these. On small generated files, the text below the chart is compared with it after each generated key, and so are the chart's colors, minute by minute, after a move. A script drives the built program on 20,000 jobs, with and without 4,096 more that are running.
+A slow scheduler that tries every minute is the reference for these. On small generated files, the text below the chart is compared with it after each generated key, and so are the chart's colors, minute by minute, after a move. The rules for what the chart may leave out are checked in each column of generated queues, against the machines in use in each minute, with every job selected in turn. A script drives the built program on 20,000 jobs, with and without 4,096 more that are running.
 
 ## What's checked as it runs
 

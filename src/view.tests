@@ -149,6 +149,16 @@ test "the busy example is the file that the tests of running jobs use" {
   expect queue_file.parse(busy.utf8() else panic("it's text")) == queue_file.parse(busy_file)
 }
 
+const probe: [u8] = embed "../examples/probe.queue"
+const readme: [u8] = embed "../README.md"
+
+test "the charts in README.md are what the screen shows" {
+  (file, keys) =
+    each((monday, "/cata\rtu1"), (busy, "/cata\rt/ocean\rx"), (probe, ""), (probe, end))
+  lines = frame_after(keys, file.utf8() else panic("it's text")).text().lines()
+  expect readme.contains(lines[..7].map(line => "    {line.trim_end()}\n").join(""))
+}
+
 test "a move that changes no start says so" {
   expect screen_after("").contains("None so far.")
   expect screen_after(end + "t").contains("None. Every job starts when it did before.")
