@@ -2,6 +2,7 @@
 import sockets { FakeSignals }
 import system { FakeDisk, FakeEnv, FakeLog, FakeStdin, FakeStdout }
 import unix { FakeTerminal }
+import ./driver { down }
 
 fn disk_with_queue() -> FakeDisk {
   var disk = FakeDisk.new()
@@ -65,7 +66,7 @@ test "a missing file is reported" {
 
 test "a rehearsal shows who pays, and leaves the file as it was" {
   run_as_written()
-  Stdin.after(1s, "\x1b[Bt")
+  Stdin.after(1s, down + "t")
   Stdin.after(2s, "q")
   expect main() == 0 and Stdout.out.contains("+1h")
   expect Fs.files == disk_with_queue().files

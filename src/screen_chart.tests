@@ -1,27 +1,21 @@
 // Loads a file, presses keys, and reads the chart that the staff would then see.
 import time
-import extra/term_ui as ui
 import ./app { App }
 import ./chart { Cell, Chart }
 import ./chart_view
-import ./queue_file
+import ./driver { Driver, down, end }
 import ./times { hour }
-import ./view
 
-const down = "\x1b[B"
-const end = "\x1b[F"
-
-type Screen { app: App, chart: Chart, lines: List<Text> }
+type DrawnChart { app: App, chart: Chart, lines: List<Text> }
 
 // Every cluster here has 64 machines, so the scale of machines takes four columns.
 const margin = 4
 
-fn screen_after(keys: Str, lines_of_file: Str, columns: Size = 80, rows: Size = 24) -> Screen {
+fn chart_after(keys: Str, lines_of_file: Str, columns: Size = 80, rows: Size = 24) -> DrawnChart {
   file = "machines 64\nnow 2027-01-11 08:00\n{lines_of_file.replace(";", "\n")}"
-  var app = App.new(queue_file.parse(file)), session = ui.Session.new((columns, rows))
-  session.send_keys(keys, uses_alt: false)
-  frame = session.render((edit provider) => with ui.View = edit provider { view.show(edit app) })
-  lines: List<Text> = frame.text().lines().map(line => "{line}")
+  var driver = Driver.new(file, columns, rows)
+  lines: List<Text> = driver.press(keys).text().lines().map(line => "{line}")
+  app = driver.app
 
   // The screen doesn't say whose each cell is, so the chart is laid out again and compared with it.
   // Its heading and its scale of time are the other two lines above the queue.
@@ -34,23 +28,23 @@ fn screen_after(keys: Str, lines_of_file: Str, columns: Size = 80, rows: Size = 
     expect drawn.map(char => char == '░') == cells.map(cell => cell is :down)
   }
 
-  Screen { app, chart, lines }
+  DrawnChart { app, chart, lines }
 }
 
 // Its cells, from the lowest up.
-fn Screen.column(self, column: Size) -> List<Cell> { @chart.rows.map(row => row[column]) }
+fn DrawnChart.column(self, column: Size) -> List<Cell> { @chart.rows.map(row => row[column]) }
 
 fn count(cells: [Cell], wanted: Cell) -> Int { cells.count(cell => cell == wanted) }
 
 // Times are given in hours since midnight on Monday, so 28 is Tue 04:00.
 fn minute_at(hours: Int) -> Int { (hours - 8) * hour }
 
-fn Screen.column_at(self, hours: Int) -> List<Cell> {
+fn DrawnChart.column_at(self, hours: Int) -> List<Cell> {
   @column((minute_at(hours) - @chart.window.start) / @chart.window.minutes_per_column)
 }
 
 // The columns in view that are wholly between two minutes.
-fn Screen.columns_within(self, from: Int, to: Int) -> List<List<Cell>> {
+fn DrawnChart.columns_within(self, from: Int, to: Int) -> List<List<Cell>> {
   window = @chart.window
   var columns = List<List<Cell>>()
   for at in 0..window.columns {
@@ -62,17 +56,17 @@ fn Screen.columns_within(self, from: Int, to: Int) -> List<List<Cell>> {
   columns
 }
 
-fn Screen.between(self, from_hours: Int, to_hours: Int) -> List<List<Cell>> {
+fn DrawnChart.between(self, from_hours: Int, to_hours: Int) -> List<List<Cell>> {
   @columns_within(minute_at(from_hours), minute_at(to_hours))
 }
 
-fn Screen.rank(self, name: Str) -> Size {
+fn DrawnChart.rank(self, name: Str) -> Size {
   @app.rehearsal.current.jobs.find_where(job => job.name == name) else panic("it's in the file")
 }
 
-fn Screen.job(self, name: Str) -> Cell { :job(@rank(name)) }
+fn DrawnChart.job(self, name: Str) -> Cell { :job(@rank(name)) }
 
-fn Screen.shows_every_job(self) -> Bool {
+fn DrawnChart.shows_every_job(self) -> Bool {
   @app.rehearsal.current.jobs.all(job => @chart.rows.flatten().has(@job(job.name)))
 }
 
@@ -80,76 +74,76 @@ const five_jobs = "job ocean ann 32 10h; job genome bob 20 3h; job mesh cy 12 4h
   + "job quake di 16 11h; job render ed 16 8h"
 
 test "five large jobs are all seen, whichever is selected" {
-  screen = screen_after(down.repeat(each(0..5)), five_jobs, columns: each(80, 120))
-  expect screen.shows_every_job()
-  for cells in screen.between(13, 17) {
-    expect count(cells, screen.job("ocean")) is 2 | 3
-    expect count(cells, screen.job("quake")) is 1 | 2
-    expect count(cells, screen.job("render")) is 1 | 2
+  shown = chart_after(down.repeat(each(0..5)), five_jobs, columns: each(80, 120))
+  expect shown.shows_every_job()
+  for cells in shown.between(13, 17) {
+    expect count(cells, shown.job("ocean")) is 2 | 3
+    expect count(cells, shown.job("quake")) is 1 | 2
+    expect count(cells, shown.job("render")) is 1 | 2
     expect count(cells, :idle) == 0
   }
 }
 
 test "a job isn't left out in favor of a smaller one" {
-  screen = screen_after("", "job ocean ann 32 5h; job genome bob 12 4h; job probe cy 4 4h")
-  for cells in screen.between(9, 11) {
-    expect count(cells, screen.job("genome")) == 1
-    expect count(cells, screen.job("ocean")) is 2 | 3
+  shown = chart_after("", "job ocean ann 32 5h; job genome bob 12 4h; job probe cy 4 4h")
+  for cells in shown.between(9, 11) {
+    expect count(cells, shown.job("genome")) == 1
+    expect count(cells, shown.job("ocean")) is 2 | 3
     expect count(cells, :idle) >= 1
   }
 }
 
 test "selecting a small job leaves the large ones on the chart" {
   file = "job ocean ann 32 11h; job genome bob 16 7h; job probe cy 2 8h"
-  screen = screen_after(end, file)
-  for cells in screen.between(9, 14) {
-    expect ["ocean", "genome", "probe"].map(name => count(cells, screen.job(name))) == [2, 1, 1]
+  shown = chart_after(end, file)
+  for cells in shown.between(9, 14) {
+    expect ["ocean", "genome", "probe"].map(name => count(cells, shown.job(name))) == [2, 1, 1]
     expect count(cells, :idle) == 1
   }
 
-  expect screen_after(end, file, rows: 30).shows_every_job()
+  expect chart_after(end, file, rows: 30).shows_every_job()
 }
 
 test "a small job doesn't grow when it's selected" {
-  screen = screen_after(
+  shown = chart_after(
     end,
     "job a ann 40 3h; job b ann 48 9h; job c ann 48 7h; job d ann 2 10h; job e ann 12 6h; "
       + "job f ann 8 5h; job g ann 8 4h",
   )
-  bookings = screen.app.rehearsal.current.bookings
-  g = bookings[screen.rank("g")]
+  bookings = shown.app.rehearsal.current.bookings
+  g = bookings[shown.rank("g")]
   expect (g.start, g.end) == (minute_at(18), minute_at(22))
-  for column in 0..76 { expect count(screen.column(column), screen.job("g")) <= 1 }
+  for column in 0..76 { expect count(shown.column(column), shown.job("g")) <= 1 }
   for name in ["b", "c"] {
-    booking = bookings[screen.rank(name)]
-    for cells in screen.columns_within(booking.start, booking.end) {
-      expect count(cells, screen.job(name)) is 3 | 4
+    booking = bookings[shown.rank(name)]
+    for cells in shown.columns_within(booking.start, booking.end) {
+      expect count(cells, shown.job(name)) is 3 | 4
     }
   }
 }
 
 test "many small jobs don't hide a large gap" {
   small_jobs = List.filled_by(200, at => "job s{at} ann 1 {at % 12 + 1}h").join(";")
-  screen = screen_after(end, "{small_jobs}; job big bob 64 4h; job mid cy 40 12h")
-  expect count(screen.column_at(28), :idle) is 2 | 3
-  expect count(screen.column_at(30), :idle) is 3 | 4
-  expect count(screen.column_at(32), :idle) is 4 | 5
-  expect screen.lines.any(line => line.contains("with a limit of 6h it starts Tue 12 Jan 05:00"))
+  shown = chart_after(end, "{small_jobs}; job big bob 64 4h; job mid cy 40 12h")
+  expect count(shown.column_at(28), :idle) is 2 | 3
+  expect count(shown.column_at(30), :idle) is 3 | 4
+  expect count(shown.column_at(32), :idle) is 4 | 5
+  expect shown.lines.any(line => line.contains("with a limit of 6h it starts Tue 12 Jan 05:00"))
 }
 
 test "running jobs keep their rows, below a small job that's selected" {
-  screen = screen_after(
+  shown = chart_after(
     each("", "+"),
     "running ocean ann 32 11h 2027-01-11 07:00; running genome bob 16 8h 2027-01-11 07:00; "
       + "job probe cy 2 8h",
   )
-  (ocean, genome, probe) = (screen.job("ocean"), screen.job("genome"), screen.job("probe"))
-  for cells in screen.between(9, 14) {
+  (ocean, genome, probe) = (shown.job("ocean"), shown.job("genome"), shown.job("probe"))
+  for cells in shown.between(9, 14) {
     expect cells.filter(cell => cell is not :idle) == [ocean, ocean, genome, probe]
   }
 
   for name in ["»ocean", "»genome", "▶probe"] {
-    expect screen.lines.any(line => line.contains(name))
+    expect shown.lines.any(line => line.contains(name))
   }
 }
 
@@ -161,14 +155,14 @@ fn nightly_shutdowns() -> Text {
 }
 
 test "nightly shutdowns take a cell of each column, and jobs fill most of the rest" {
-  screen = screen_after("", nightly_shutdowns())
-  for column in 0..76 { expect count(screen.column(column), :down) == 1 }
-  expect screen.chart.rows.flatten().count(cell => cell is :job(_)) > 76 * 4 * 3 / 4
+  shown = chart_after("", nightly_shutdowns())
+  for column in 0..76 { expect count(shown.column(column), :down) == 1 }
+  expect shown.chart.rows.flatten().count(cell => cell is :job(_)) > 76 * 4 * 3 / 4
 }
 
 test "a nightly shutdown takes every row once a column is shorter than it" {
-  screen = screen_after("+++++++", nightly_shutdowns())
-  expect screen.chart.window.minutes_per_column == 12
-  first = screen.chart.rows[0].find(:job(screen.app.selected)) else panic("it's seen")
-  expect count(screen.column(first - 1), :down) == 5
+  shown = chart_after("+++++++", nightly_shutdowns())
+  expect shown.chart.window.minutes_per_column == 12
+  first = shown.chart.rows[0].find(:job(shown.app.selected)) else panic("it's seen")
+  expect count(shown.column(first - 1), :down) == 5
 }

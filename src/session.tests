@@ -1,19 +1,17 @@
 // Loads a generated file and presses generated keys. After each one, all that the screen says below
 // the chart has to be what a slow model says. The model uses none of the program's functions.
 import extra/term_ui as ui
-import ./app { App }
 import ./cluster { Cluster, Job, Shutdown }
+import ./driver { Driver }
 import ./model { Count, Length, Sample, Time, UnderWay }
-import ./queue_file
-import ./view
 
 table Key | bytes: Str {
-  up      | "\x1b[A"
-  down    | "\x1b[B"
-  home    | "\x1b[H"
-  end     | "\x1b[F"
+  up      | driver.up
+  down    | driver.down
+  home    | driver.home
+  end     | driver.end
   space   | " "
-  escape  | "\x1b"
+  escape  | driver.escape
   rush    | "t"
   stop    | "x"
   extend  | "e"
@@ -320,8 +318,7 @@ fn check_session(sample: Sample, keys: [Key]) {
 }
 
 fn check_file(cluster: Cluster, in_file: [Job], keys: [Key]) {
-  var app = App.new(queue_file.parse(file_of(cluster, in_file)))
-  var session = ui.Session.new((100, 90))
+  var program = Driver.new(file_of(cluster, in_file), columns: 100, rows: 90)
   var desk = Desk {
     cluster,
     in_file,
@@ -331,12 +328,8 @@ fn check_file(cluster: Cluster, in_file: [Job], keys: [Key]) {
   }
 
   for pressed in 0..=keys.size {
-    if pressed > 0 {
-      session.send_keys(keys[pressed - 1].bytes, uses_alt: false)
-      desk.press(keys[pressed - 1])
-    }
-
-    frame = session.render((edit provider) => with ui.View = edit provider { view.show(edit app) })
+    if pressed > 0 { desk.press(keys[pressed - 1]) }
+    frame = if pressed > 0 { program.press(keys[pressed - 1].bytes) } else { program.draw() }
     lines = plain(frame.text().lines().map(line => "{line}"))
     header = lines.find_where(line => line.starts_with("Rank")) else panic("the queue is drawn")
     queue = List.filled_by(desk.jobs.size, rank => desk.queue_line(rank))

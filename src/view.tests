@@ -1,40 +1,11 @@
-// A Session runs the view with no terminal.
 import extra/tui { Frame }
+import ./driver {
+  Driver, backspace, down, end, escape, frame_after, home, page_up, screen_after, selection_after,
+  squeezed, up,
+}
 import ./model { busy_file }
 import ./queue_file
-
-const up = "\x1b[A"
-const down = "\x1b[B"
-const home = "\x1b[H"
-const end = "\x1b[F"
-const escape = "\x1b"
-
-const small_queue = """
-  machines 4
-  now 2027-01-11 08:00
-  shutdown 2027-01-11 20:00 4h
-  job first ann 3 2h
-  job wide bob 4 3h
-  job long cat 1 5h
-  job quick ann 1 1h
-  """
-
-fn frame_after(keys: Str, queue: Str = small_queue, columns: Int = 80, rows: Int = 24) -> Frame {
-  var app = App.new(queue_file.parse(queue)), session = ui.Session.new((columns, rows))
-  session.send_keys(keys, uses_alt: false)
-  session.render((edit provider) => with ui.View = edit provider { show(edit app) })
-}
-
-// Reduces each run of spaces to one, so that a test doesn't depend on the widths of columns.
-fn squeezed(text: Str) -> Text { text.words().list().join(" ") }
-
-fn screen_after(keys: Str, queue: Str = small_queue, rows: Int = 24) -> Text {
-  squeezed(frame_after(keys, queue, rows: rows).text())
-}
-
-fn selection_after(keys: Str, queue: Str = small_queue) -> Text {
-  squeezed(ui.highlighted_text(frame_after(keys, queue)))
-}
+import ./queues { small_queue }
 
 test "the queue is listed in order of rank, with each start and whether it's in a gap" {
   expect screen_after("").contains(squeezed("""
@@ -46,7 +17,7 @@ test "the queue is listed in order of rank, with each start and whether it's in 
 }
 
 test "the columns have their titles" {
-  expect squeezed(frame_after("", columns: 100).text())
+  expect screen_after("", columns: 100)
     .contains("Rank Job Owner Machines Limit Starts Gap Change Sooner with 1 first")
 }
 
@@ -59,7 +30,7 @@ test "the screen says what each key would do now" {
     .ends_with("space drop escape cancel t to top e +1h u undo r reset + zoom q quit")
   expect screen_after("+ ")
     .ends_with("space drop escape cancel t top e +1h u undo r reset + zoom - out q quit")
-  expect squeezed(frame_after("+ ", columns: 100).text())
+  expect screen_after("+ ", columns: 100)
     .ends_with("space drop escape cancel t to top e +1h u undo r reset + zoom - out q quit")
   expect screen_after(down + "t\t").contains("tab for the queue")
 }
@@ -240,12 +211,12 @@ test "on a screen of 30 rows, each of 1, 2 and 3 gives the limit and the start t
 
 test "a digit that the screen doesn't name does nothing" {
   (rows, shown) = each((29, 2), (30, 3))
-  screen = screen_after("", four_gaps, rows)
+  screen = screen_after("", four_gaps, rows: rows)
   expect screen.contains("({shown} of 4: take one to see more)")
   for digit in 0..=9 {
     is_named = 1 <= digit <= shown
     expect screen.contains("Press {digit}:") == is_named
-    expect (screen_after("{digit}", four_gaps, rows) != screen) == is_named
+    expect (screen_after("{digit}", four_gaps, rows: rows) != screen) == is_named
   }
 }
 
@@ -260,8 +231,7 @@ test "the heading promises no more limits once they all fit" {
 }
 
 test "a wide screen gives each job's smallest cut in the queue" {
-  expect squeezed(frame_after("", columns: 100).text())
-    .contains("long cat 1 5h Mon 11 Jan 13:00 2h")
+  expect screen_after("", columns: 100).contains("long cat 1 5h Mon 11 Jan 13:00 2h")
   expect not frame_after("", columns: 99).text().contains("Sooner with")
 }
 
@@ -319,8 +289,8 @@ test "picking a job up gives the arrows back to the queue" {
 
 test "a search that finds nothing says so, and can be corrected or canceled" {
   expect screen_after("/longer\r").contains("No job matches.")
-  expect not screen_after("/longer\r\x7f").contains("No job matches.")
-  expect selection_after("/longer\r\x7f\x7f\r").starts_with("3 long")
+  expect not screen_after("/longer\r{backspace}").contains("No job matches.")
+  expect selection_after("/longer\r{backspace}{backspace}\r").starts_with("3 long")
   expect screen_after("/longer\r" + escape) == screen_after("")
 }
 
@@ -346,13 +316,13 @@ test "what any edit shows doesn't depend on how the last one's changes were scro
   expect screen_after(earlier + scroll + keys, queue) == screen_after(earlier + keys, queue)
 }
 
-fn chart_after(keys: Str) -> Text {
+fn chart_text_after(keys: Str) -> Text {
   lines = frame_after(keys, columns: 51).text().lines().map(line => "{line.trim_end()}")
   lines[..7].join("\n")
 }
 
 test "the chart shows a small job in its gap, and is redrawn after a move" {
-  expect chart_after("") == """
+  expect chart_text_after("") == """
     ─ Machines from Mon 11 Jan 08:00 ──────────────────
      4 ▏qui…····▏wide         ·························
        ▶first   ▏             ·························
@@ -361,7 +331,7 @@ test "the chart shows a small job in its gap, and is redrawn after a move" {
      0 ▶        ▏             ▏long                  ··
             ▏09:00       ▏12:00        ▏15:00
     """
-  expect chart_after(down + "t") == """
+  expect chart_text_after(down + "t") == """
     ─ Machines from Mon 11 Jan 08:00 ──────────────────
      4 ▶wide         ▏first   ·························
        ▶             ▏        ·························
@@ -373,16 +343,16 @@ test "the chart shows a small job in its gap, and is redrawn after a move" {
 }
 
 test "the chart zooms in on the selected job, and back out" {
-  expect chart_after(down + down + "++").contains("Machines from Mon 11 Jan 12:12")
-  expect chart_after("-+-") == chart_after("")
-  expect chart_after("++++++++++----") == chart_after("")
+  expect chart_text_after(down + down + "++").contains("Machines from Mon 11 Jan 12:12")
+  expect chart_text_after("-+-") == chart_text_after("")
+  expect chart_text_after("++++++++++----") == chart_text_after("")
 }
 
 test "long names take the room that there is, and leave the other columns whole" {
   queue = small_queue + "\njob a-very-long-name-for-one-job chemistry-department 4 1h"
   expect screen_after(end + "t", queue)
     .contains("1 a-very-…-job chemis… 4 1h Mon 11 Jan 08:00 -10h")
-  expect squeezed(frame_after(end + "t", queue, 130).text())
+  expect screen_after(end + "t", queue, columns: 130)
     .contains("1 a-very-long-name-for-one-job chemistry-department 4 1h Mon 11 Jan 08:00 -10h")
 }
 
@@ -442,10 +412,7 @@ test "no number is cut short while the screen has room for it" (
 }
 
 test "a screen of any size can be drawn" (columns: u8, rows: u8) {
-  var app = App.new(queue_file.parse(small_queue))
-  var session = ui.Session.new((Int(columns), Int(rows)))
-  session.send_keys(down + "t+" + end)
-  _ = session.render((edit provider) => with ui.View = edit provider { show(edit app) })
+  _ = frame_after(down + "t+" + end, small_queue, columns, rows)
 }
 
 // Wide, joining, invisible and control characters, which a name in a file may have.
@@ -507,13 +474,14 @@ test "the largest numbers and the last dates can be drawn" {
 }
 
 test "after any keys, undoing everything gives the loaded queue" (choices: List<u8>) {
-  var app = App.new(queue_file.parse(small_queue)), session = ui.Session.new((80, 24))
+  var driver = Driver.new(small_queue)
   for choice in choices.first_items(30) {
-    _ = session.render((edit provider) => with ui.View = edit provider { show(edit app) })
-    events = session.active_events().filter(event => event is not :key(:char('q'), _))
-    session.send_event(events[choice % events.size])
+    _ = driver.draw()
+    events = driver.session.active_events().filter(event => event is not :key(:char('q'), _))
+    driver.session.send_event(events[choice % events.size])
   }
 
+  edit app = driver.app
   for _ in 0..=choices.size { app.undo() }
   expect app.rehearsal.current.jobs == app.rehearsal.loaded.jobs and app.report.changes.is_empty()
 }
@@ -575,7 +543,7 @@ test "rank 1 stays in sight below more running jobs than the screen holds" {
   var queue = "machines 40\nnow 2027-01-11 08:00\njob a ann 40 1h\njob b bob 40 1h\n"
   for at in 0..40 { queue.add("running r{at} cat 1 2h 2027-01-11 07:00\n") }
   expect selection_after("", queue).starts_with("1 a ann")
-  expect selection_after(down + " " + each(home, home + home, up + up, "\x1b[5~"), queue)
+  expect selection_after(down + " " + each(home, home + home, up + up, page_up), queue)
     .starts_with("1 ↕ b bob")
 }
 
