@@ -1,5 +1,6 @@
 import ./cluster { Booking, Cluster, Job, Shutdown }
 import ./model { Sample }
+import ./queues { schedule_of }
 
 fn chart_of(
   schedule: Schedule,
@@ -26,57 +27,45 @@ fn picture(chart: Chart) -> List<Text> {
   )
 }
 
-fn schedule_of(cluster: Cluster, jobs: [(Int, Int)]) -> Schedule {
-  Schedule.new(cluster, jobs.map(((machines, limit)) => Job {
-    name: "job",
-    owner: "ann",
-    machines,
-    limit,
-  }))
-}
-
 test "a small job is seen in the hole that it fills" {
-  cluster = Cluster { machines: 3, shutdowns: [Shutdown { start: 60, end: 80 }] }
-  schedule = schedule_of(cluster, [(2, 30), (3, 20), (1, 40), (1, 20)])
+  schedule = schedule_of(3, [(2, 30), (3, 20), (1, 40), (1, 20)], shutdowns: [(60, 80)])
   expect picture(chart_of(schedule, 0, 12, 3)) == ["33.11.##....", "00011.##....", "00011.##2222"]
 }
 
 test "a tiny job takes a cell that's spare, and another job's only while it's selected" {
-  schedule = schedule_of(Cluster { machines: 100 }, [(50, 400), (1, 1), (99, 100), (1, 1)])
+  schedule = schedule_of(100, [(50, 400), (1, 1), (99, 100), (1, 1)])
   expect picture(chart_of(schedule, 0, 5, 2)) == ["1...2", "00002"]
   expect picture(chart_of(schedule, 3, 5, 2)) == ["3...2", "00002"]
 }
 
 test "tiny jobs take no more cells than they fill between them" {
-  schedule = schedule_of(Cluster { machines: 100 }, [(1, 10), (1, 40), (2, 20), (100, 10)])
+  schedule = schedule_of(100, [(1, 10), (1, 40), (2, 20), (100, 10)])
   expect picture(chart_of(schedule, 3, 5, 3)) == ["....3", "....3", "22113"]
 }
 
 test "a job stays on its rows when the one below it ends" {
-  schedule = schedule_of(Cluster { machines: 3 }, [(1, 20), (2, 10), (2, 30), (1, 10)])
+  schedule = schedule_of(3, [(1, 20), (2, 10), (2, 30), (1, 10)])
   expect picture(chart_of(schedule, 0, 4, 3)) == ["1222", "1222", "003."]
 }
 
 test "a job is put where it leaves the idle rows together for the next" {
-  schedule = schedule_of(Cluster { machines: 4 }, [(2, 20), (2, 10), (1, 30), (3, 20)])
+  schedule = schedule_of(4, [(2, 20), (2, 10), (1, 30), (3, 20)])
   expect picture(chart_of(schedule, 0, 4, 4)) == ["1222", "1.33", "0033", "0033"]
 }
 
 test "a job that finds the idle rows apart is split only until they're together" {
   jobs = [(1, 30), (1, 20), (1, 10), (1, 20), (1, 30), (2, 40)]
-  expect picture(chart_of(schedule_of(Cluster { machines: 3 }, jobs), 0, 7, 3))
-    == ["23355..", "1144455", "0005555"]
+  expect picture(chart_of(schedule_of(3, jobs), 0, 7, 3)) == ["23355..", "1144455", "0005555"]
 }
 
 test "a job keeps one height, though the jobs beside it or the selection change" {
-  schedule = schedule_of(Cluster { machines: 64 }, [(32, 10), (20, 3), (12, 4), (16, 11), (16, 8)])
+  schedule = schedule_of(64, [(32, 10), (20, 3), (12, 4), (16, 11), (16, 8)])
   expect picture(chart_of(schedule, each(0..5), 14, 5))
     == ["11133333333333", "11133333333333", "222244444444..", "0000000000....", "0000000000...."]
 }
 
 test "nothing is drawn of a job or a shutdown that only touches the window's edge" {
-  shutdowns: List<Shutdown> = [Shutdown { start: -9, end: 0 }, Shutdown { start: 40, end: 50 }]
-  schedule = schedule_of(Cluster { machines: 2, shutdowns }, [(1, 40), (1, 10), (2, 10)])
+  schedule = schedule_of(2, [(1, 40), (1, 10), (2, 10)], shutdowns: [(-9, 0), (40, 50)])
   usage = Usage.new(schedule.bookings)
   from_0 = Window { start: 0, minutes_per_column: 10, columns: 4 }
   from_10 = Window { start: 10, minutes_per_column: 10, columns: 4 }
@@ -85,25 +74,23 @@ test "nothing is drawn of a job or a shutdown that only touches the window's edg
 }
 
 test "a shutdown is seen however short it is" {
-  cluster = Cluster { machines: 1, shutdowns: [Shutdown { start: 200, end: 201 }] }
-  expect picture(chart_of(schedule_of(cluster, [(1, 200), (1, 199)]), 0, 4, 1)) == ["00#1"]
+  schedule = schedule_of(1, [(1, 200), (1, 199)], shutdowns: [(200, 201)])
+  expect picture(chart_of(schedule, 0, 4, 1)) == ["00#1"]
 }
 
 test "a short shutdown is still seen when the job that waits for it is selected" {
-  cluster = Cluster { machines: 1, shutdowns: [Shutdown { start: 200, end: 201 }] }
-  expect picture(chart_of(schedule_of(cluster, [(1, 200), (1, 199)]), 1, 4, 1)) == ["00#1"]
+  schedule = schedule_of(1, [(1, 200), (1, 199)], shutdowns: [(200, 201)])
+  expect picture(chart_of(schedule, 1, 4, 1)) == ["00#1"]
 }
 
 test "on a chart of one row, a shutdown moves aside for a selected job in its column" {
-  cluster = Cluster { machines: 1, shutdowns: [Shutdown { start: 120, end: 130 }] }
-  schedule = schedule_of(cluster, [(1, 110), (1, 10), (1, 270)])
+  schedule = schedule_of(1, [(1, 110), (1, 10), (1, 270)], shutdowns: [(120, 130)])
   expect picture(chart_of(schedule, 0, 4, 1)) == ["0#22"]
   expect picture(chart_of(schedule, 1, 4, 1)) == ["01#2"]
 }
 
 test "short shutdowns share a cell of the column that they're in, and a longer one takes them all" {
-  shutdowns = [(170, 175), (180, 190), (300, 400)].map(((start, end)) => Shutdown { start, end })
-  schedule = schedule_of(Cluster { machines: 1, shutdowns }, [(1, 170), (1, 200)])
+  schedule = schedule_of(1, [(1, 170), (1, 200)], shutdowns: [(170, 175), (180, 190), (300, 400)])
   expect picture(chart_of(schedule, 0, 6, 3)) == ["0#.#11", "00.#11", "00.#11"]
 }
 

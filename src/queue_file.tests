@@ -1,4 +1,4 @@
-import ./model { busy_file }
+import ./queues { busy_queue }
 
 const heading = "machines 8\nnow 2027-01-11 08:00\n"
 
@@ -148,38 +148,45 @@ test "running jobs come first wherever their lines are, the soonest to end first
   ]
 }
 
+// The busy example with some words replaced, however they're spaced there.
+fn busy_with(words: Str, replacement: Str) -> Text {
+  file = busy_queue.lines().map(line => line.words().list().join(" ")).join("\n")
+  expect file.count(words) == 1
+  file.replace(words, replacement)
+}
+
 test "a running job has started, hasn't ended, and ends before the next shutdown" {
   (times, expected) = each(
     ("3h1m 2027-01-11 05:00", "none"),
     ("1d1h 2027-01-11 05:00", "none"),
     ("8h 2027-01-11 08:00", "none"),
-    ("3h 2027-01-11 05:00", "4: ocean has reached its limit by `now`"),
-    ("1d1h1m 2027-01-11 05:00", "4: ocean would run into a shutdown"),
-    ("8h 2027-01-11 08:01", "4: ocean started after `now`"),
+    ("3h 2027-01-11 05:00", "7: ocean has reached its limit by `now`"),
+    ("1d1h1m 2027-01-11 05:00", "7: ocean would run into a shutdown"),
+    ("8h 2027-01-11 08:01", "7: ocean started after `now`"),
   )
-  expect mistake_in(busy_file.replace("8h 2027-01-11 05:00", times)) == expected
+  expect mistake_in(busy_with("8h 2027-01-11 05:00", times)) == expected
 }
 
 test "a shutdown counts against a running job only from now on" {
-  file = busy_file + "\nshutdown 2027-01-11 07:00 "
+  file = busy_queue + "shutdown 2027-01-11 07:00 "
   expect mistake_in(file + "1h") == "none"
-  expect mistake_in(file + "1h1m") == "4: ocean would run into a shutdown"
+  expect mistake_in(file + "1h1m") == "7: ocean would run into a shutdown"
 }
 
 test "the running jobs' machines are added up in the file's order" {
-  expect mistake_in(busy_file.replace("genome tanaka 16", "genome tanaka 24")) == "none"
-  expect mistake_in(busy_file.replace("genome tanaka 16", "genome tanaka 25"))
-    == "5: genome is running on 25 machines, but the cluster has 24 left of 64"
-  expect mistake_in(busy_file.replace("tanaka 16", "tanaka {Int.max_value()}")).starts_with("5: ")
+  expect mistake_in(busy_with("genome tanaka 16", "genome tanaka 24")) == "none"
+  expect mistake_in(busy_with("genome tanaka 16", "genome tanaka 25"))
+    == "8: genome is running on 25 machines, but the cluster has 24 left of 64"
+  expect mistake_in(busy_with("tanaka 16", "tanaka {Int.max_value()}")).starts_with("8: ")
 }
 
 test "a name that a running job shares is refused at the later line" {
-  expect mistake_in(busy_file.replace("mesh", "ocean"))
-    == "9: there's already a job called ocean, on line 4"
-  expect mistake_in(busy_file.replace("genome", "ocean"))
-    == "5: there's already a job called ocean, on line 4"
-  expect mistake_in(busy_file + "\nrunning mesh ann 1 1h 2027-01-11 08:00")
-    == "10: there's already a job called mesh, on line 9"
+  expect mistake_in(busy_with("mesh", "ocean"))
+    == "14: there's already a job called ocean, on line 7"
+  expect mistake_in(busy_with("genome", "ocean"))
+    == "8: there's already a job called ocean, on line 7"
+  expect mistake_in(busy_queue + "running mesh ann 1 1h 2027-01-11 08:00")
+    == "15: there's already a job called mesh, on line 14"
 }
 
 test "a running job needs its start, and isn't a queue by itself" {

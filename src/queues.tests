@@ -1,4 +1,10 @@
 // The queues that tests in several files use.
+import ./cluster { Cluster, Job, Shutdown }
+import ./schedule { Schedule }
+
+pub const monday_queue: Str = embed "../examples/monday.queue"
+pub const busy_queue: Str = embed "../examples/busy.queue"
+pub const probe_queue: Str = embed "../examples/probe.queue"
 
 pub const small_queue = """
   machines 4
@@ -9,3 +15,11 @@ pub const small_queue = """
   job long cat 1 5h
   job quick ann 1 1h
   """
+
+// Each job is a machine count and a time limit, and each shutdown is a start and an end.
+pub fn schedule_of(machines: Int, jobs: [(Int, Int)], shutdowns: [(Int, Int)] = []) -> Schedule {
+  Schedule.new(
+    Cluster { machines, shutdowns: shutdowns.map(((start, end)) => Shutdown { start, end }) },
+    jobs.map(((count, limit)) => Job { name: "job", owner: "ann", machines: count, limit }),
+  )
+}

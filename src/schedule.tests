@@ -1,16 +1,8 @@
-import ./cluster { Shutdown }
 import ./model { Sample }
+import ./queues { schedule_of }
 
-// Each job is a machine count and a time limit.
 fn starts(machines: Int, jobs: [(Int, Int)], shutdowns: [(Int, Int)] = []) -> List<Int> {
   schedule_of(machines, jobs, shutdowns).bookings.map(booking => booking.start)
-}
-
-fn schedule_of(machines: Int, jobs: [(Int, Int)], shutdowns: [(Int, Int)] = []) -> Schedule {
-  Schedule.new(
-    Cluster { machines, shutdowns: shutdowns.map(((start, end)) => Shutdown { start, end }) },
-    jobs.map(((count, limit)) => Job { name: "job", owner: "ann", machines: count, limit }),
-  )
 }
 
 test "jobs run side by side while there are machines" {

@@ -3,9 +3,7 @@ import ./driver {
   Driver, backspace, down, end, escape, frame_after, home, page_up, screen_after, selection_after,
   squeezed, up,
 }
-import ./model { busy_file }
-import ./queue_file
-import ./queues { small_queue }
+import ./queues { busy_queue, monday_queue, probe_queue, small_queue }
 
 test "the queue is listed in order of rank, with each start and whether it's in a gap" {
   expect screen_after("").contains(squeezed("""
@@ -101,12 +99,9 @@ test "the chart colors the jobs that pay as its legend colors later, and those t
   expect job.style.background == key.style.background
 }
 
-const monday: [u8] = embed "../examples/monday.queue"
-
 test "the example goes as README.md tells it" {
-  queue = monday.utf8() else panic("it's text")
-  expect screen_after("/cata\rt", queue).contains("Changed starts: 8 later")
-  expect screen_after("/cata\rtu1", queue).contains(squeezed("""
+  expect screen_after("/cata\rt", monday_queue).contains("Changed starts: 8 later")
+  expect screen_after("/cata\rtu1", monday_queue).contains(squeezed("""
     Who pays: lindqvist +18h, alvarez +3h
     10 glacier  lindqvist Tue 12 Jan 01:00 → Tue 12 Jan 19:00 +18h
     11 render   alvarez   Tue 12 Jan 19:00 → Tue 12 Jan 22:00  +3h
@@ -114,19 +109,16 @@ test "the example goes as README.md tells it" {
     """))
 }
 
-const busy: [u8] = embed "../examples/busy.queue"
-
-test "the busy example is the file that the tests of running jobs use" {
-  expect queue_file.parse(busy.utf8() else panic("it's text")) == queue_file.parse(busy_file)
-}
-
-const probe: [u8] = embed "../examples/probe.queue"
 const readme: [u8] = embed "../README.md"
 
 test "the charts in README.md are what the screen shows" {
-  (file, keys) =
-    each((monday, "/cata\rtu1"), (busy, "/cata\rt/ocean\rx"), (probe, ""), (probe, end))
-  lines = frame_after(keys, file.utf8() else panic("it's text")).text().lines()
+  (file, keys) = each(
+    (monday_queue, "/cata\rtu1"),
+    (busy_queue, "/cata\rt/ocean\rx"),
+    (probe_queue, ""),
+    (probe_queue, end),
+  )
+  lines = frame_after(keys, file).text().lines()
   expect readme.contains(lines[..7].map(line => "    {line.trim_end()}\n").join(""))
 }
 
@@ -302,18 +294,17 @@ test "Tab goes to the changes, and the arrows then scroll them" {
 }
 
 test "after another move, the changes are shown from the longest delay again" {
-  queue = monday.utf8() else panic("it's text")
-  expect screen_after("/cata\rt\t" + end + "\t/galaxy\rt", queue)
+  expect screen_after("/cata\rt\t" + end + "\t/galaxy\rt", monday_queue)
     .contains("ocean lindqvist Mon 11 Jan 08:00 → Tue 12 Jan 12:00 +1d4h")
 }
 
 test "what any edit shows doesn't depend on how the last one's changes were scrolled" {
-  queue = monday.utf8() else panic("it's text")
   earlier = "/cata\rt/airfoil\rt/quake\r"
   scroll = "\t" + each(down, end) + "\t"
   keys = each("t", " " + up, " " + end, "1", "e", "u", "ru", " " + up + escape)
-  expect screen_after(earlier + scroll, queue) != screen_after(earlier, queue)
-  expect screen_after(earlier + scroll + keys, queue) == screen_after(earlier + keys, queue)
+  expect screen_after(earlier + scroll, monday_queue) != screen_after(earlier, monday_queue)
+  expect screen_after(earlier + scroll + keys, monday_queue)
+    == screen_after(earlier + keys, monday_queue)
 }
 
 fn chart_text_after(keys: Str) -> Text {
@@ -487,10 +478,10 @@ test "after any keys, undoing everything gives the loaded queue" (choices: List<
 }
 
 // The screen is tall enough for all of the changed starts.
-fn busy_after(keys: Str) -> Text { screen_after(keys, busy_file, rows: 40) }
+fn busy_after(keys: Str) -> Text { screen_after(keys, busy_queue, rows: 40) }
 
 test "running jobs are listed above rank 1, which is selected, and the rest fit around them" {
-  expect screen_after("", busy_file).contains(squeezed("""
+  expect screen_after("", busy_queue).contains(squeezed("""
     run genome   tanaka    16  5h Mon 11 Jan 06:20
     run ocean    lindqvist 40  8h Mon 11 Jan 05:00
       1 galaxy   moreau    56 10h Mon 11 Jan 13:00
@@ -498,10 +489,10 @@ test "running jobs are listed above rank 1, which is selected, and the rest fit 
       3 catalyst okafor    48 12h Tue 12 Jan 12:00
       4 mesh     singh     16  3h Mon 11 Jan 23:00 yes
     """))
-  expect selection_after("", busy_file).starts_with("1 galaxy")
+  expect selection_after("", busy_queue).starts_with("1 galaxy")
   expect busy_after(end).contains("Press 1: with a limit of 1h40m it starts Mon 11 Jan 11:20")
   expect busy_after(end).count("Press") == 1
-  expect selection_after(end + "1", busy_file)
+  expect selection_after(end + "1", busy_queue)
     .starts_with("4 mesh singh 16 *1h40m Mon 11 Jan 11:20")
 }
 
@@ -520,7 +511,7 @@ test "a job that's rushed or carried to the top stays below the running jobs, an
 
 test "a running job says when it ends, and what stopping it would lose" {
   (name, ends, hours) = each(("ocean", "13:00", 120), ("genome", "11:20", 27))
-  screen = screen_after("/{name}\r", busy_file)
+  screen = screen_after("/{name}\r", busy_queue)
   expect screen.contains("It ends Mon 11 Jan {ends}. Stopping it would lose {hours} machine-hours.")
   expect screen.contains("Running: {name}") and not screen.contains("Shorter limits")
 }
@@ -548,7 +539,7 @@ test "rank 1 stays in sight below more running jobs than the screen holds" {
 }
 
 test "the chart draws running jobs from now, in a look that the legend names at any width" {
-  frame = frame_after("", busy_file, columns: each(80, 99, 100))
+  frame = frame_after("", busy_queue, columns: each(80, 99, 100))
   expect frame.text().lines()[0].contains("selected  » running  gap  later  sooner  ░ shutdown")
   expect frame.text().lines()[0].contains("rom Mon 11 Jan 08:00")
 
@@ -578,12 +569,12 @@ test "x stops a running job, which joins the bottom of the queue and pays from i
     Who pays: lindqvist +1d7h, moreau +7h, tanaka +3h20m
     ✗ 5 ocean lindqvist Mon 11 Jan 05:00 → Tue 12 Jan 12:00 +1d7h
     """))
-  expect selection_after(ocean_stopped, busy_file).starts_with("✗ 5 ocean")
+  expect selection_after(ocean_stopped, busy_queue).starts_with("✗ 5 ocean")
 }
 
 test "a stopped job can fill a gap, one undo takes back one stop, and a reset takes back all" {
   both = ocean_stopped + "/genome\rx"
-  expect selection_after(both, busy_file) == "✗ 6 genome tanaka 16 5h Mon 11 Jan 15:00 yes +8h40m"
+  expect selection_after(both, busy_queue) == "✗ 6 genome tanaka 16 5h Mon 11 Jan 15:00 yes +8h40m"
   expect busy_after(both).contains(squeezed("""
     3 protein tanaka  8 4h Mon 11 Jan 08:00 yes
     4 mesh    singh  16 3h Mon 11 Jan 12:00 yes -11h
@@ -617,8 +608,8 @@ test "a stopped job's change and its rank are shown whole, however large" {
 
 test "the work lost is given while any job is stopped" {
   (keys, hours) = each(("", 120), ("t", 120), ("/genome\rx", 147), ("/genome\rxu", 120))
-  expect screen_after(ocean_stopped + keys, busy_file).contains("Work lost: {hours} machine-hours")
-  expect not screen_after(each("", ocean_stopped + "u", ocean_stopped + "r"), busy_file)
+  expect screen_after(ocean_stopped + keys, busy_queue).contains("Work lost: {hours} machine-hours")
+  expect not screen_after(each("", ocean_stopped + "u", ocean_stopped + "r"), busy_queue)
     .contains("Work lost")
 }
 
@@ -654,7 +645,7 @@ test "the most work that could be lost is given exactly" {
   expect screen_after(up + "x", queue).contains("Work lost: {hours}")
 }
 
-fn busy_selection(keys: Str) -> Text { selection_after(keys, busy_file) }
+fn busy_selection(keys: Str) -> Text { selection_after(keys, busy_queue) }
 
 test "e puts a carried job down, and gives it an hour more at its rank" {
   expect busy_selection(" e") == "1 galaxy moreau 56 +11h Mon 11 Jan 13:00"
@@ -789,7 +780,7 @@ test "a running job may be given time up to a shutdown, and no further" {
   to_the_minute = "/ocean\r" + "e".repeat(17)
   expect busy_after(to_the_minute).contains("It ends Tue 12 Jan 06:00.")
   expect not busy_after(to_the_minute).contains(refusal)
-  expect screen_after(to_the_minute + "e", busy_file).contains(refusal)
+  expect screen_after(to_the_minute + "e", busy_queue).contains(refusal)
   key = each("z", "u", "x")
   expect busy_after(to_the_minute + "e" + key) == busy_after(to_the_minute + key)
 
@@ -805,7 +796,7 @@ test "a running job's hour is refused for a shutdown in any minute of it, and fo
     ("13:59 1h", "8h"),
     ("14:00 1h", "+9h"),
   )
-  expect selection_after(ocean_extended, "{busy_file}\nshutdown 2027-01-11 {shutdown}")
+  expect selection_after(ocean_extended, "{busy_queue}\nshutdown 2027-01-11 {shutdown}")
     == "run ocean lindqvist 40 {limit} Mon 11 Jan 05:00"
 }
 
