@@ -16,6 +16,11 @@ pub const small_queue = """
   job quick ann 1 1h
   """
 
+// A file for 64 machines, from the rest of its lines with `;` between them.
+pub fn queue_of(lines: Str, now: Str = "2027-01-11 08:00") -> Text {
+  "machines 64\nnow {now}\n{lines.replace(";", "\n")}"
+}
+
 // Each job is a machine count and a time limit, and each shutdown is a start and an end.
 pub fn schedule_of(machines: Int, jobs: [(Int, Int)], shutdowns: [(Int, Int)] = []) -> Schedule {
   Schedule.new(

@@ -4,6 +4,7 @@ import ./app { App }
 import ./chart { Cell, Chart }
 import ./chart_view
 import ./driver { Driver, down, end }
+import ./queues { queue_of }
 import ./times { hour }
 
 type DrawnChart { app: App, chart: Chart, lines: List<Text> }
@@ -12,8 +13,7 @@ type DrawnChart { app: App, chart: Chart, lines: List<Text> }
 const margin = 4
 
 fn chart_after(keys: Str, lines_of_file: Str, columns: Size = 80, rows: Size = 24) -> DrawnChart {
-  file = "machines 64\nnow 2027-01-11 08:00\n{lines_of_file.replace(";", "\n")}"
-  var driver = Driver.new(file, columns, rows)
+  var driver = Driver.new(queue_of(lines_of_file), columns, rows)
   lines: List<Text> = driver.press(keys).text().lines().map(line => "{line}")
   app = driver.app
 
@@ -93,6 +93,15 @@ test "a job isn't left out in favor of a smaller one" {
   }
 }
 
+test "of two small jobs of one size, the shorter is left out" {
+  shown = chart_after("", "job ocean ann 51 76h; job brief bob 4 20h; job long cy 4 60h")
+  expect shown.chart.window.minutes_per_column == hour
+  for column in 0..76 {
+    expect ["ocean", "long", "brief"].map(name => count(shown.column(column), shown.job(name)))
+      == [4, if column < 60 { 1 } else { 0 }, 0]
+  }
+}
+
 test "selecting a small job leaves the large ones on the chart" {
   file = "job ocean ann 32 11h; job genome bob 16 7h; job probe cy 2 8h"
   shown = chart_after(end, file)
@@ -145,6 +154,20 @@ test "running jobs keep their rows, below a small job that's selected" {
   for name in ["»ocean", "»genome", "▶probe"] {
     expect shown.lines.any(line => line.contains(name))
   }
+}
+
+test "a short shutdown that lies across two columns takes one cell, in the one with its middle" {
+  (start, drawn_from) = each(("18:50", 19), ("18:40", 18))
+  shown = chart_after("", "shutdown 2027-01-11 {start} 30m; job a ann 64 10h; job b bob 64 64h40m")
+  expect shown.chart.window.minutes_per_column == hour
+  expect count(shown.chart.rows.flatten(), :down) == 1
+  expect shown.column_at(drawn_from).has(:down)
+}
+
+test "a shutdown that's already over delays nothing, and isn't drawn" {
+  shown = chart_after("", "shutdown 2026-01-11 12:00 6h; job ocean ann 64 8h")
+  expect shown.lines.any(line => line.contains("ocean") and line.contains("Mon 11 Jan 08:00"))
+  expect not shown.chart.rows.flatten().has(:down)
 }
 
 fn nightly_shutdowns() -> Text {

@@ -3,7 +3,7 @@ import ./driver {
   Driver, backspace, down, end, escape, frame_after, home, page_up, screen_after, selection_after,
   squeezed, up,
 }
-import ./queues { busy_queue, monday_queue, probe_queue, small_queue }
+import ./queues { busy_queue, monday_queue, probe_queue, queue_of, small_queue }
 
 test "the queue is listed in order of rank, with each start and whether it's in a gap" {
   expect screen_after("").contains(squeezed("""
@@ -46,6 +46,25 @@ test "t rushes a job, and the screen says who pays" {
     2 first ann Mon 11 Jan 08:00 → Mon 11 Jan 11:00 +3h
     1 wide  bob Mon 11 Jan 10:00 → Mon 11 Jan 08:00 -2h
     3 long  cat Mon 11 Jan 13:00 → Mon 11 Jan 11:00 -2h
+    """))
+}
+
+test "names that differ only in case are different jobs and different owners" {
+  queue = queue_of("job fold Okafor 32 2h; job Fold okafor 32 3h; job urgent cy 64 1h")
+  expect screen_after(end + "t", queue).contains(squeezed("""
+    Who pays: Okafor +1h, okafor +1h
+    2 fold   Okafor Mon 11 Jan 08:00 → Mon 11 Jan 09:00 +1h
+    3 Fold   okafor Mon 11 Jan 08:00 → Mon 11 Jan 09:00 +1h
+    1 urgent cy     Mon 11 Jan 11:00 → Mon 11 Jan 08:00 -3h
+    """))
+}
+
+test "a start may move into a leap day, or out of it" {
+  queue = queue_of("job a ann 64 1d; job b bob 64 1d; job c cy 64 1h", now: "2028-02-28 23:30")
+  expect screen_after(end + "t", queue).contains(squeezed("""
+    2 a ann Mon 28 Feb 23:30 → Tue 29 Feb 00:30 +1h
+    3 b bob Tue 29 Feb 23:30 → Wed 01 Mar 00:30 +1h
+    1 c cy  Wed 01 Mar 23:30 → Mon 28 Feb 23:30 -2d
     """))
 }
 
@@ -137,6 +156,22 @@ test "one undo, or Esc, takes back a whole carry" {
   expect screen_after(" " + down + down + each(" u", "u", escape)) == screen_after("")
 }
 
+test "a carry goes on after the screen is resized, and is still one edit" {
+  var driver = Driver.new(monday_queue)
+  _ = driver.press("/catalyst\r " + up + up)
+  driver.session.resize((100, 30))
+  expect squeezed(ui.highlighted_text(driver.draw())).starts_with("5 ↕ catalyst")
+
+  dropped = driver.press(up + " ")
+  expect squeezed(ui.highlighted_text(dropped))
+    .starts_with("4 catalyst okafor 48 12h Tue 12 Jan 12:00")
+  expect dropped.text().contains("Who pays: singh +12h, alvarez +12h")
+
+  undone = driver.press("u")
+  expect squeezed(ui.highlighted_text(undone)).starts_with("7 catalyst")
+  expect undone.text().contains("None so far.")
+}
+
 test "putting back a job that was only lifted leaves the edit before it" {
   expect screen_after(down + "t " + escape) == screen_after(down + "t")
 }
@@ -157,6 +192,14 @@ test "a suggested limit gives the start shown, and can be undone" {
   expect selection_after(down + down + "1") == "3 long cat 1 *2h Mon 11 Jan 08:00 yes -5h"
   expect screen_after(down + down + "1").contains("Who pays: ann +5h")
   expect screen_after(down + down + "1" + each("u", "r")) == screen_after(down + down)
+}
+
+test "times take no notice of a night when the clocks go forward" {
+  lines = "shutdown 2027-03-28 06:00 1h; job a ann 32 6h; job b bob 32 6h1m"
+  screen = screen_after(end, queue_of(lines, now: "2027-03-28 00:00"))
+  expect screen.contains("1 a ann 32 6h Sun 28 Mar 00:00 2 b bob 32 6h1m Sun 28 Mar 07:00")
+  expect screen.contains("Press 1: with a limit of 6h it starts Sun 28 Mar 00:00, 7h sooner")
+  expect screen.count("Press") == 1
 }
 
 test "a job with no offer says why, and a digit does nothing" {

@@ -29,14 +29,16 @@ def screen_text(output):
     return "\n".join("".join(line) for line in cells)
 
 
-def rehearse(queue, steps):
+def rehearse(queue, steps, time_zone="UTC"):
     """Runs the program on a queue. Each step is some keys, and text that they have to bring up."""
     with open("test.queue", "w") as file:
         file.write(queue)
 
     keyboard, terminal = pty.openpty()
     fcntl.ioctl(terminal, termios.TIOCSWINSZ, struct.pack("4H", ROWS, COLUMNS, 0, 0))
-    program = subprocess.Popen([os.environ["PROGRAM"], "test.queue"], stdin=terminal, stdout=terminal)
+    program = subprocess.Popen(
+        [os.environ["PROGRAM"], "test.queue"], stdin=terminal, stdout=terminal, env={**os.environ, "TZ": time_zone}
+    )
     os.close(terminal)
     output = b""
     try:
@@ -60,6 +62,14 @@ def rehearse(queue, steps):
 
 small = "machines 4\nnow 2027-01-11 08:00\njob fold ann 3 2h\njob dock bob 4 1h\n"
 rehearse(small, [("", "Mon 11 Jan 10:00"), ("\x1b[Bt", "Who pays: ann +1h")])
+
+# Berlin's clocks go forward on this night, but the user's time zone makes no difference.
+night = "machines 64\nnow 2027-03-28 00:00\nshutdown 2027-03-28 06:00 1h\njob a ann 32 6h\njob b bob 32 6h1m\n"
+rehearse(
+    night,
+    [("", "6h1m Sun 28 Mar 07:00"), ("\x1b[F", "a limit of 6h it starts Sun 28 Mar 00:00, 7h sooner")],
+    time_zone="Europe/Berlin",
+)
 
 # A queue of 20,000 jobs of mixed sizes. The last needs every machine for a day, so rushing it
 # delays the others.
