@@ -94,51 +94,15 @@ test "short shutdowns share a cell of the column that they're in, and a longer o
   expect picture(chart_of(schedule, 0, 6, 3)) == ["0#.#11", "00.#11", "00.#11"]
 }
 
-test "the selected job is always seen" (
-  sample: Sample,
-  pick: u8,
-  columns: model.Length,
-  rows: model.Count,
-  zoom: Bool,
-) {
-  schedule = Schedule.new(sample.cluster(), sample.jobs())
-  if schedule.jobs.is_empty() { return }
-
-  selected = pick % schedule.jobs.size
-  chart = chart_of(schedule, selected, columns, rows, if zoom { 2 } else { 0 })
-  expect chart.rows.any(row => row.has(:job(selected)))
-}
-
-// With a single row, a shutdown and the selected job may have only one cell between them.
-type Rows = Int where 2 <= it <= 6
-
-test "whichever job is selected, it's seen, and so is each shutdown from its start to its end" (
-  sample: Sample,
-  columns: model.Length,
-  rows: Rows,
-  zoom: Bool,
-) {
-  schedule = Schedule.new(sample.cluster(), sample.jobs())
-  for selected in 0..schedule.jobs.size {
-    chart = chart_of(schedule, selected, columns, rows, if zoom { 2 } else { 0 })
-    expect chart.rows.any(row => row.has(:job(selected)))
-
-    window = chart.window
-    for shutdown in schedule.cluster.shutdowns {
-      if shutdown.end <= window.start or shutdown.start >= window.end() { continue }
-      expect chart.rows.any(row => row.has(:down))
-      for column in max(window.edge(shutdown.start), 0)..min(window.edge(shutdown.end), columns) {
-        expect chart.rows.any(row => row[column] is :down)
-      }
-    }
-  }
-}
-
 // A sample's five machines would make every job a large one, so these queues have up to 64.
 type Amount = Int where 1 <= it <= 64
 type Minutes = Int where 1 <= it <= 40
 type Start = Int where -10 <= it <= 90
 type Requests = List<(Amount, Minutes)> where 1 <= it.size <= 10
+
+// With a single row, a shutdown and the selected job may have only one cell between them, so most
+// of the rules need two.
+type Rows = Int where 2 <= it <= 6
 type Zoom = Int where 0 <= it <= 3
 
 type Scene {
@@ -183,6 +147,57 @@ fn Scene.seen(self, schedule: Schedule, selected: Size) -> List<Seen> {
     cells = chart.rows.map(row => row[column])
     Seen { start, end: start + chart.window.minutes_per_column, cells }
   })
+}
+
+// A sample adds a cluster of five machines, and any number of jobs.
+fn schedules_of(scene: Scene, sample: Sample) -> List<Schedule> {
+  [scene.schedule(), Schedule.new(sample.cluster(), sample.jobs())]
+}
+
+type AnyColumns = Int where 1 <= it <= 13
+
+test "the selected job is always seen, even on a chart of one row or one cell" (
+  scene: Scene,
+  sample: Sample,
+  columns: AnyColumns,
+) {
+  rows = each(1, scene.rows)
+  for schedule in schedules_of(scene, sample) {
+    for selected in 0..schedule.jobs.size {
+      chart = chart_of(schedule, selected, columns, rows, scene.zoom)
+      expect chart.rows.any(row => row.has(:job(selected)))
+    }
+  }
+}
+
+test "each shutdown in view is seen, from its start to its end" (scene: Scene, sample: Sample) {
+  for schedule in schedules_of(scene, sample) {
+    for selected in 0..schedule.jobs.size {
+      chart = chart_of(schedule, selected, scene.columns, scene.rows, scene.zoom)
+      window = chart.window
+      for down in schedule.cluster.shutdowns {
+        if down.end <= window.start or down.start >= window.end() { continue }
+        expect chart.rows.any(row => row.has(:down))
+        for column in max(window.edge(down.start), 0)..min(window.edge(down.end), window.columns) {
+          expect chart.rows.any(row => row[column] is :down)
+        }
+      }
+    }
+  }
+}
+
+test "on one row, each shutdown in view is seen within a column of its place" (scene: Scene) {
+  schedule = scene.schedule()
+  for selected in 0..schedule.jobs.size {
+    chart = chart_of(schedule, selected, scene.columns + 1, 1, scene.zoom)
+    window = chart.window
+    for down in schedule.cluster.shutdowns {
+      if down.end <= window.start or down.start >= window.end() { continue }
+      first = (down.start - window.start).floor_div(window.minutes_per_column)
+      last = (down.end - 1 - window.start) / window.minutes_per_column
+      expect chart.rows[0][max(first - 1, 0)..min(last + 2, window.columns)].has(:down)
+    }
+  }
 }
 
 test "shutdowns are drawn where they are, and take every row only if they last a column" (
@@ -284,7 +299,6 @@ test "a job with over half a row is seen where there's room, and the smallest ar
     columns = scene.seen(schedule, selected)
     for rank, booking in bookings {
       is_seen = columns.any(column => column.cells.has(:job(rank)))
-      if rank == selected { expect is_seen }
       for column in columns {
         if column.cells.has(:job(rank)) { continue }
         if column.is_spanned_by(booking) {
@@ -312,24 +326,6 @@ test "running jobs are drawn lowest" (scene: Scene) {
       expect column.cells.is_sorted_by(
         cell => not (cell is :job(rank) and rank < schedule.running_count)
       )
-    }
-  }
-}
-
-test "on one row too, the selected job is seen, and each shutdown within a column of its place" (
-  scene: Scene,
-) {
-  schedule = scene.schedule()
-  for selected in 0..schedule.jobs.size {
-    chart = chart_of(schedule, selected, scene.columns + 1, 1, scene.zoom)
-    expect chart.rows[0].has(:job(selected))
-
-    window = chart.window
-    for down in schedule.cluster.shutdowns {
-      if down.end <= window.start or down.start >= window.end() { continue }
-      first = (down.start - window.start).floor_div(window.minutes_per_column)
-      last = (down.end - 1 - window.start) / window.minutes_per_column
-      expect chart.rows[0][max(first - 1, 0)..min(last + 2, window.columns)].has(:down)
     }
   }
 }
