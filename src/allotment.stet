@@ -22,8 +22,8 @@ fn Share.ceiling(self) -> Int { @floor + @fraction.sign() }
 type Bound = least | usual | peak
 
 pub type Column {
-  // The rank of a job for each cell that it has, in no particular order.
-  pub readonly ranks: List<Size> = [],
+  // The position of a job for each cell that it has, in no particular order.
+  pub readonly positions: List<Size> = [],
   // How many cells go to shutdowns.
   pub readonly down: Size,
   // The share of the jobs that are best drawn in this column, rounded down and up.
@@ -35,7 +35,7 @@ pub type Column {
 }
 
 fn Column.is_below(self, bound: Bound) -> Bool {
-  @ranks.size < match bound {
+  @positions.size < match bound {
     :least => @least
     :usual => @usual
     :peak => @peak
@@ -43,7 +43,7 @@ fn Column.is_below(self, bound: Bound) -> Bool {
 }
 
 // A job that's in view.
-type Entry { rank: Size, machines: Int, share: Share, place: Footprint }
+type Entry { position: Size, machines: Int, share: Share, place: Footprint }
 
 // Cells are only ever added, so each step here comes before those after it when there's no room.
 pub fn allot(
@@ -54,15 +54,17 @@ pub fn allot(
   rows: Size,
 ) -> List<Column> {
   scale = Scale { machines: schedule.cluster.machines, rows }
-  entries = ([selected] + usage.largest_first.filter(rank => rank != selected)).filter_map(rank => {
-    booking = schedule.bookings[rank]
-    place = try window.footprint(booking.start, booking.end)
-    Entry { rank, machines: booking.machines, share: scale.share(booking.machines), place }
-  })
+  entries = ([selected] + usage.largest_first.filter(position => position != selected)).filter_map(
+    position => {
+      booking = schedule.bookings[position]
+      place = try window.footprint(booking.start, booking.end)
+      Entry { position, machines: booking.machines, share: scale.share(booking.machines), place }
+    }
+  )
 
   var down = shutdown_cells(schedule.cluster.shutdowns, window, rows)
   for entry in entries {
-    if entry.rank == selected { make_room(edit down, entry.place, rows) }
+    if entry.position == selected { make_room(edit down, entry.place, rows) }
   }
 
   var columns = empty_columns(entries, down, usage, window, scale)
@@ -70,7 +72,7 @@ pub fn allot(
   // The selected job and those with half a row or more have to be seen, if only at one of their
   // ends.
   major = entries.filter(
-    entry => entry.rank == selected or entry.share.floor > 0 or entry.share.rounds_up
+    entry => entry.position == selected or entry.share.floor > 0 or entry.share.rounds_up
   )
   for entry in major {
     give(edit columns, entry, entry.place.spanned, entry.share.floor, :peak)
@@ -89,7 +91,7 @@ pub fn allot(
   // column would then be short. A small job only gets a cell that the rounding leaves.
   uneven = major
     .filter(entry => entry.share.floor > 0 and entry.share.fraction > 0)
-    .sorted_by(entry => (-entry.share.fraction, entry.rank))
+    .sorted_by(entry => (-entry.share.fraction, entry.position))
   for entry in uneven {
     if entry.share.rounds_up { round_up_throughout(edit columns, entry) }
   }
@@ -171,17 +173,21 @@ fn give(edit columns: List<Column>, entry: Entry, extent: Extent, cells: Int, bo
   // This runs for every job in view, and with thousands of them, most find no room.
   if not within(columns, extent).any(column => column.is_below(bound)) { return }
   for edit column in columns[extent.first..extent.end] {
-    while column.is_below(bound) and column.ranks.count(rank => rank == entry.rank) < cells {
-      column.ranks.push(entry.rank)
+    while column.is_below(bound)
+        and column.positions.count(position => position == entry.position) < cells {
+      column.positions.push(entry.position)
     }
   }
 }
 
 fn give_one_if_unseen(edit columns: List<Column>, entry: Entry) {
-  if within(columns, entry.place.touched).any(column => column.ranks.has(entry.rank)) { return }
+  if within(columns, entry.place.touched).any(column => column.positions.has(entry.position)) {
+    return
+  }
+
   for extent in [entry.place.nearest, entry.place.touched] {
     at = within(columns, extent).find_where(column => column.is_below(:peak)) else continue
-    return columns[extent.first + at].ranks.push(entry.rank)
+    return columns[extent.first + at].positions.push(entry.position)
   }
 }
 

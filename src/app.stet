@@ -3,7 +3,7 @@ import unicode
 import ./cluster { Job, Offer, can_all_run, latest_end }
 import ./queue_file { Queue }
 import ./rehearsal {
-  Change, Cost, Rehearsal, are_ranked_costs, are_true_changes, are_true_costs, has_extra_hour,
+  Change, Cost, Rehearsal, is_costliest_first, are_true_changes, are_true_costs, has_extra_hour,
   is_longest_first, is_true_loss, lists_each_change, worst_end,
 }
 import ./schedule { Schedule, are_gap_fillers }
@@ -53,7 +53,7 @@ pub type App {
   pub readonly calendar: Calendar,
   pub readonly rehearsal: Frozen<Rehearsal>,
   pub readonly report: Frozen<Report>,
-  // The rank of the selected job.
+  // The position of the selected job.
   pub readonly selected: Size = 0,
   // How many times the chart's scale has been doubled.
   pub readonly zoom: Size = 0,
@@ -68,7 +68,7 @@ pub type App {
   claim @report == report_on(@rehearsal)
   claim lists_each_change(@rehearsal, @report.changes)
   claim are_true_changes(@rehearsal, @report.changes) and is_longest_first(@report.changes)
-  claim are_true_costs(@rehearsal, @report.costs) and are_ranked_costs(@report.costs)
+  claim are_true_costs(@rehearsal, @report.costs) and is_costliest_first(@report.costs)
   claim is_true_loss(@rehearsal, @report.work_lost)
   claim are_gap_fillers(@rehearsal.current.bookings, @report.gap_fillers)
   // Whatever changes the queue leaves a way back to it, unless it's a part of the same carry.
@@ -163,15 +163,15 @@ spec fn is_recorded_once(before: App, after: App) -> Bool {
   }
 }
 
-// Selects a rank. A job that's being carried goes there too, but stays below those that are
+// Selects a position. A job that's being carried goes there too, but stays below those that are
 // running.
-pub fn App.go_to(edit self, rank: Size) {
-  require rank < @rehearsal.current.jobs.size
+pub fn App.go_to(edit self, position: Size) {
+  require position < @rehearsal.current.jobs.size
   claim if (old self).is_carrying() {
-    @selected == max(rank, old @rehearsal.current.running_count)
+    @selected == max(position, old @rehearsal.current.running_count)
       and has_moved(old @rehearsal.current.jobs, old @selected, @rehearsal.current.jobs, @selected)
   } else {
-    @selected == rank and @rehearsal == old @rehearsal
+    @selected == position and @rehearsal == old @rehearsal
   }
 
   claim if old @grip is :empty or @selected == old @selected {
@@ -181,9 +181,9 @@ pub fn App.go_to(edit self, rank: Size) {
   }
 
   if @is_carrying() {
-    @move_to(max(rank, @rehearsal.current.running_count))
+    @move_to(max(position, @rehearsal.current.running_count))
   } else {
-    @selected = rank
+    @selected = position
   }
 }
 
@@ -206,10 +206,10 @@ pub fn App.find_next(edit self, text: Str) -> Bool {
   wanted = search_key(text)
   count = @rehearsal.current.jobs.size
   for step in 1..=count {
-    rank = (@selected + step) % count
-    job = @rehearsal.current.jobs[rank]
+    position = (@selected + step) % count
+    job = @rehearsal.current.jobs[position]
     if search_key(job.name).contains(wanted) or search_key(job.owner).contains(wanted) {
-      @selected = rank
+      @selected = position
       return true
     }
   }
@@ -232,13 +232,13 @@ pub fn App.rush(edit self) {
   if not @is_on_running_job() { @move_to(@rehearsal.current.running_count) }
 }
 
-fn App.move_to(edit self, rank: Size) {
-  if rank == @selected { return }
+fn App.move_to(edit self, position: Size) {
+  if position == @selected { return }
 
   // However far a job is carried, one undo takes it back.
   if @grip is not :moved { @remember() }
   if @grip is :lifted { @grip = :moved }
-  @show(Frozen.of(@rehearsal.with_job_moved(@selected, rank)), rank)
+  @show(Frozen.of(@rehearsal.with_job_moved(@selected, position)), position)
 }
 
 // Stops the selected job, if it's running.
@@ -266,7 +266,7 @@ pub fn App.offers(self) -> List<Offer> {
   @rehearsal.current.offers[@selected].reversed()
 }
 
-// `choice` is a position in `offers()`.
+// `choice` is an index into `offers()`.
 pub fn App.take_offer(edit self, choice: Size) {
   require choice < @rehearsal.current.offers[@selected].size
   claim @selected == old @selected
@@ -323,8 +323,8 @@ pub fn App.extend(edit self) -> Obstacle? {
   }
 
   @remember()
-  (extended, rank) = @rehearsal.with_extra_hour(@selected)
-  @show(Frozen.of(extended), rank)
+  (extended, position) = @rehearsal.with_extra_hour(@selected)
+  @show(Frozen.of(extended), position)
   none
 }
 
@@ -354,7 +354,7 @@ pub fn App.reset(edit self) {
   @grip = :empty
   if not @rehearsal.is_edited() { return }
   @remember()
-  @show(Frozen.of(Rehearsal.new(@rehearsal.loaded)), @rehearsal.loaded_ranks[@selected])
+  @show(Frozen.of(Rehearsal.new(@rehearsal.loaded)), @rehearsal.loaded_positions[@selected])
 }
 
 pub fn App.zoom_in(edit self) {

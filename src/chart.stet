@@ -25,17 +25,17 @@ pub fn Chart.new(
   // Of those that start together, the longest go first, which leaves the idle rows in one piece.
   shapes = shapes_of(columns).sorted_by(
     shape => (
-      shape.rank >= schedule.running_count,
+      shape.position >= schedule.running_count,
       shape.parts[0].column,
-      -schedule.bookings[shape.rank].end,
+      -schedule.bookings[shape.position].end,
     )
   )
   for shape in shapes {
-    if shape.rank < schedule.running_count {
+    if shape.position < schedule.running_count {
       chart.stack(shape)
     } else if chart.best_base(shape) is some(base) {
       for part in shape.parts {
-        for row in base..base + part.height { chart.rows[row][part.column] = :job(shape.rank) }
+        for row in base..base + part.height { chart.rows[row][part.column] = :job(shape.position) }
       }
     } else {
       chart.squeeze_in(shape)
@@ -53,17 +53,17 @@ pub fn Chart.new(
 type Part { column: Size, height: Size }
 
 // A job that's seen, with its parts from left to right.
-type Shape { rank: Size, parts: List<Part> }
+type Shape { position: Size, parts: List<Part> }
 
 fn shapes_of(columns: [Column]) -> List<Shape> {
   var parts = Map<Size, List<Part>>()
   for at, column in columns {
-    for same in column.ranks.sorted().chunks_by(rank => rank) {
+    for same in column.positions.sorted().chunks_by(position => position) {
       parts.get_or_insert(same[0], []).push(Part { column: at, height: same.size })
     }
   }
 
-  parts.map((rank, own) => Shape { rank, parts: own })
+  parts.map((position, own) => Shape { position, parts: own })
 }
 
 // A row above or below the chart isn't idle.
@@ -81,7 +81,7 @@ fn Chart.paint(edit self, column: Size, rows: [Int], cell: Cell) {
 
 fn Chart.stack(edit self, shape: Shape) {
   for part in shape.parts {
-    @paint(part.column, @idle_rows(part.column)[..part.height], :job(shape.rank))
+    @paint(part.column, @idle_rows(part.column)[..part.height], :job(shape.position))
   }
 }
 
@@ -115,6 +115,6 @@ fn Chart.squeeze_in(edit self, shape: Shape) {
     before = choices.min_by(
       rows => (not @is_clear(rows[0], part), rows.count(row => not before.has(row)))
     ) else panic("a column has room for all that's allotted to it")
-    @paint(part.column, before, :job(shape.rank))
+    @paint(part.column, before, :job(shape.position))
   }
 }

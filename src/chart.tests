@@ -14,14 +14,14 @@ fn chart_of(
   Chart.new(schedule, Usage.new(schedule.bookings), selected, window, rows)
 }
 
-// Draws the top row first, with each job as its rank.
+// Draws the top row first, with each job as its position.
 fn picture(chart: Chart) -> List<Text> {
   chart.rows.reversed().map(
     row => row
       .map(cell => match cell {
         :idle => "."
         :down => "#"
-        :job(rank) => "{rank}"
+        :job(position) => "{position}"
       })
       .join("")
   )
@@ -251,8 +251,8 @@ test "whichever job is selected, each has its share of a column, to the row" (sc
   schedule = scene.schedule()
   for selected in 0..schedule.jobs.size {
     for column in scene.seen(schedule, selected) {
-      for rank, booking in schedule.bookings {
-        (cells, share) = (F64(column.count(:job(rank))), scene.share(booking.machines))
+      for position, booking in schedule.bookings {
+        (cells, share) = (F64(column.count(:job(position))), scene.share(booking.machines))
         expect cells <= share.ceil()
         if column.is_spanned_by(booking) { expect cells >= share.floor() }
         if column.overlap(booking.start, booking.end) == 0 { expect cells == 0.0 }
@@ -281,10 +281,10 @@ fn Scene.has_room(self, column: Seen, bookings: [Booking], selected: Size, machi
   column.cells.any(cell => match cell {
     :idle => is_below_peak
     :down => false
-    :job(rank) => {
-      other = bookings[rank]
+    :job(position) => {
+      other = bookings[position]
       owed = if column.is_spanned_by(other) { @share(other.machines).floor() } else { 0.0 }
-      is_smaller = other.machines < machines and rank != selected
+      is_smaller = other.machines < machines and position != selected
       F64(column.count(cell)) > if is_smaller or owed > 0.0 { owed } else { 1.0 }
     }
   })
@@ -297,12 +297,12 @@ test "a job with over half a row is seen where there's room, and the smallest ar
   bookings = schedule.bookings
   for selected in 0..bookings.size {
     columns = scene.seen(schedule, selected)
-    for rank, booking in bookings {
-      is_seen = columns.any(column => column.cells.has(:job(rank)))
+    for position, booking in bookings {
+      is_seen = columns.any(column => column.cells.has(:job(position)))
       for column in columns {
-        if column.cells.has(:job(rank)) { continue }
+        if column.cells.has(:job(position)) { continue }
         if column.is_spanned_by(booking) {
-          expect rank != selected
+          expect position != selected
           for cell in column.cells {
             :job(other) = cell else continue
             expect other == selected or bookings[other].machines >= booking.machines
@@ -324,7 +324,7 @@ test "running jobs are drawn lowest" (scene: Scene) {
   for selected in 0..schedule.jobs.size {
     for column in scene.seen(schedule, selected) {
       expect column.cells.is_sorted_by(
-        cell => not (cell is :job(rank) and rank < schedule.running_count)
+        cell => not (cell is :job(position) and position < schedule.running_count)
       )
     }
   }

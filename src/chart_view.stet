@@ -24,29 +24,29 @@ fn Role.style(self, is_second_shade: Bool = false) -> Style {
   Style { color: :numbered(@ink), background: :numbered(shade) }
 }
 
-fn role_of(app: App, rank: Size) -> Role {
-  require rank < app.rehearsal.current.jobs.size
+fn role_of(app: App, position: Size) -> Role {
+  require position < app.rehearsal.current.jobs.size
 
   // No job is marked as paying unless it's delayed, and none that's delayed is marked as gaining.
-  spec now = app.rehearsal.current.start_of(rank)
-  spec was = rehearsal.loaded_start(app.rehearsal, rank)
-  claim (result is :selected) == (rank == app.selected)
+  spec now = app.rehearsal.current.start_of(position)
+  spec was = rehearsal.loaded_start(app.rehearsal, position)
+  claim (result is :selected) == (position == app.selected)
   claim (result is :running)
-    == (rank != app.selected and app.rehearsal.current.jobs[rank].is_running())
-  claim (result is :later) == (rank != app.selected and now > was)
-  claim (result is :sooner) == (rank != app.selected and now < was)
+    == (position != app.selected and app.rehearsal.current.jobs[position].is_running())
+  claim (result is :later) == (position != app.selected and now > was)
+  claim (result is :sooner) == (position != app.selected and now < was)
   claim (result is :in_gap)
-    == (rank != app.selected
+    == (position != app.selected
       and now == was
-      and rank >= app.rehearsal.current.running_count
-      and any above in app.rehearsal.current.bookings[..rank] { above.start > now })
+      and position >= app.rehearsal.current.running_count
+      and any above in app.rehearsal.current.bookings[..position] { above.start > now })
 
-  delay = app.rehearsal.change_at(rank).delay()
-  if rank == app.selected { return :selected }
-  if rank < app.rehearsal.current.running_count { return :running }
+  delay = app.rehearsal.change_at(position).delay()
+  if position == app.selected { return :selected }
+  if position < app.rehearsal.current.running_count { return :running }
   if delay > 0 { return :later }
   if delay < 0 { return :sooner }
-  if app.report.gap_fillers[rank] { :in_gap } else { :usual }
+  if app.report.gap_fillers[position] { :in_gap } else { :usual }
 }
 
 pub fn legend(has_running_jobs: Bool) -> List<Run> {
@@ -107,12 +107,12 @@ fn strips_of(chart: Chart) -> List<Strip> {
   strips
 }
 
-// Returns the position of each job's widest strip, which is where its name goes.
+// Returns the index of each job's widest strip, which is where its name goes.
 fn widest_strips(strips: [Strip]) -> Set<Int> {
   var widest = Map<Int, Int>()
   for at, strip in strips {
-    :job(rank) = strip.cell else continue
-    edit best = widest.get_or_insert(rank, at)
+    :job(position) = strip.cell else continue
+    edit best = widest.get_or_insert(position, at)
     if strip.width > strips[best].width { best = at }
   }
 
@@ -124,11 +124,16 @@ fn strip_run(app: App, strip: Strip, has_name: Bool) -> Run {
   match strip.cell {
     :idle => Run { text: "·".repeat(strip.width), style: muted }
     :down => Run { text: "░".repeat(strip.width), style: muted }
-    :job(rank) => {
-      role = role_of(app, rank)
-      name = if has_name and strip.width > 2 { app.rehearsal.current.jobs[rank].name } else { "" }
+    :job(position) => {
+      role = role_of(app, position)
+      name = if has_name and strip.width > 2 {
+        app.rehearsal.current.jobs[position].name
+      } else {
+        ""
+      }
+
       text = tui.truncate("{role.edge}{name}", strip.width)
-      style = role.style(is_second_shade: app.rehearsal.loaded_ranks[rank] % 2 == 1)
+      style = role.style(is_second_shade: app.rehearsal.loaded_positions[position] % 2 == 1)
       Run {
         text: text + " ".repeat(strip.width - tui.display_width(text)),
         style: Style { ..style, underline: strip.is_bottom },

@@ -53,17 +53,17 @@ fn expected_looks(sample: Sample, jobs: [cluster.Job], selected: Size, minute: I
   loaded = starts_by_name(sample.cluster(), sample.jobs())
   starts = model.starts(sample.cluster(), jobs)
   var looks = List<Text>()
-  for rank, job in jobs {
-    start = starts[rank]
+  for position, job in jobs {
+    start = starts[position]
     if minute < start or minute >= start + job.limit { continue }
-    look = if rank == selected {
+    look = if position == selected {
       "blue"
     } else if job.started is not none {
       "violet"
     } else if start != loaded[job.name] {
       if start > loaded[job.name] { "red" } else { "green" }
     } else {
-      if starts[..rank].any(above => above > start) { "amber" } else { "gray" }
+      if starts[..position].any(above => above > start) { "amber" } else { "gray" }
     }
 
     looks.grow_by(job.machines, look)

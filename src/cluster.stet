@@ -165,9 +165,9 @@ pub spec fn machines_running(jobs: [Job]) -> Int {
 }
 
 pub spec fn are_running_first(jobs: [Job]) -> Bool {
-  every rank, job in jobs {
+  every position, job in jobs {
     if job.is_running() {
-      every above in jobs[..rank] { above.is_running() }
+      every above in jobs[..position] { above.is_running() }
     }
   }
 }

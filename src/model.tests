@@ -55,7 +55,7 @@ pub fn Sample.queue(self) -> Queue {
 
 pub fn starts_by_name(cluster: Cluster, jobs: [Job]) -> Map<Text, Int> {
   var by_name = Map<Text, Int>()
-  for rank, start in starts(cluster, jobs) { by_name[jobs[rank].name] = start }
+  for position, start in starts(cluster, jobs) { by_name[jobs[position].name] = start }
   by_name
 }
 
@@ -89,11 +89,11 @@ pub fn starts(cluster: Cluster, jobs: [Job]) -> List<Int> {
 
 // Tries every shorter limit for one job, and keeps each that gains on those before it. The smallest
 // cut comes first.
-pub fn offers(cluster: Cluster, jobs: [Job], rank: Size) -> List<Offer> {
-  var tried = copy jobs, found = List<Offer>(), soonest = starts(cluster, jobs)[rank]
-  for limit in reverse 1..jobs[rank].limit {
-    tried[rank].limit = limit
-    start = starts(cluster, tried)[rank]
+pub fn offers(cluster: Cluster, jobs: [Job], position: Size) -> List<Offer> {
+  var tried = copy jobs, found = List<Offer>(), soonest = starts(cluster, jobs)[position]
+  for limit in reverse 1..jobs[position].limit {
+    tried[position].limit = limit
+    start = starts(cluster, tried)[position]
     if start < soonest { found.push(Offer { limit, start }) }
     soonest = min(soonest, start)
   }

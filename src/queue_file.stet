@@ -4,8 +4,8 @@ import ./cluster {
 }
 import ./times { Calendar }
 
-// The jobs are in order of rank: those that are running, the soonest to end first, and then those
-// that wait, the highest first.
+// The running jobs come first, the soonest to end at the top, and then those that wait, in order of
+// rank.
 pub data Queue { calendar: Calendar, cluster: Cluster, jobs: List<Job> }
 
 // `line` is none for a mistake in the file as a whole.
@@ -18,8 +18,8 @@ fn Line.mistake(self, reason: Str) -> Mistake { Mistake { line: @number, reason 
 
 // Whether a name is enough to tell each job from the others.
 spec fn has_distinct_names(jobs: [Job]) -> Bool {
-  every rank, job in jobs {
-    every above in jobs[..rank] { above.name != job.name }
+  every position, job in jobs {
+    every above in jobs[..position] { above.name != job.name }
   }
 }
 

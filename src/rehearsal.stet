@@ -4,8 +4,9 @@ import ./schedule { Schedule }
 import ./timeline { forever }
 import ./times { hour }
 
-// A job that no longer starts when it did in the loaded queue. `rank` is its current rank.
-pub data Change { rank: Size, old_start: Int, new_start: Int }
+// A job that no longer starts when it did in the loaded queue.
+// `position` is where it is now.
+pub data Change { position: Size, old_start: Int, new_start: Int }
 
 // This is negative for a job that starts sooner.
 pub fn Change.delay(self) -> Int { @new_start - @old_start }
@@ -24,26 +25,30 @@ spec fn is_same_job(job: Job, loaded: Job) -> Bool {
 pub type Rehearsal {
   pub readonly loaded: Frozen<Schedule>,
   pub readonly current: Frozen<Schedule>,
-  // For each rank in `current`, the rank that its job has in `loaded`.
-  pub readonly loaded_ranks: List<Size>,
+  // For each position in `current`, the position that its job has in `loaded`.
+  pub readonly loaded_positions: List<Size>,
 }
   claim @current.cluster == @loaded.cluster
-  claim @current.jobs.size == @loaded.jobs.size and @loaded_ranks.size == @loaded.jobs.size
+  claim @current.jobs.size == @loaded.jobs.size and @loaded_positions.size == @loaded.jobs.size
   // No job is lost or repeated. All that can have changed in one is its limit, and that it was
   // stopped. A running job's limit is never cut.
-  claim every rank in @loaded_ranks { rank < @loaded.jobs.size }
-  claim every rank in 0..@loaded.jobs.size { @loaded_ranks.count(each => each == rank) == 1 }
-  claim every rank, job in @current.jobs { is_same_job(job, @loaded.jobs[@loaded_ranks[rank]]) }
+  claim every position in @loaded_positions { position < @loaded.jobs.size }
+  claim every position in 0..@loaded.jobs.size {
+    @loaded_positions.count(each => each == position) == 1
+  }
+  claim every position, job in @current.jobs {
+    is_same_job(job, @loaded.jobs[@loaded_positions[position]])
+  }
 
 // When the jobs would end at the latest, with the limits that they have now.
 pub spec fn worst_end(rehearsal: Rehearsal) -> Int {
   latest_end(rehearsal.current.cluster, rehearsal.current.jobs)
 }
 
-// When the job that's now at this rank starts in the loaded queue, or started if it's running
+// When the job that's now at this position starts in the loaded queue, or started if it's running
 // there.
-pub spec fn loaded_start(rehearsal: Rehearsal, rank: Int) -> Int {
-  rehearsal.loaded.start_of(rehearsal.loaded_ranks[rank])
+pub spec fn loaded_start(rehearsal: Rehearsal, position: Int) -> Int {
+  rehearsal.loaded.start_of(rehearsal.loaded_positions[position])
 }
 
 pub fn Rehearsal.new(loaded: Frozen<Schedule>) -> Rehearsal {
@@ -52,13 +57,13 @@ pub fn Rehearsal.new(loaded: Frozen<Schedule>) -> Rehearsal {
   Rehearsal {
     loaded,
     current: loaded,
-    loaded_ranks: List.filled_by(loaded.jobs.size, rank => rank),
+    loaded_positions: List.filled_by(loaded.jobs.size, position => position),
   }
 }
 
 pub fn Rehearsal.is_edited(self) -> Bool { @current.jobs != @loaded.jobs }
 
-// Moves a waiting job from one rank to another, and leaves the rest in their order.
+// Moves a waiting job from one position to another, and leaves the rest in their order.
 pub fn Rehearsal.with_job_moved(self, from: Size, to: Size) -> Rehearsal {
   require @current.running_count <= min(from, to) and max(from, to) < @current.jobs.size
   claim result.loaded == @loaded and result.current.running_count == @current.running_count
@@ -73,65 +78,67 @@ pub fn Rehearsal.with_job_moved(self, from: Size, to: Size) -> Rehearsal {
 
   claim result.current.bookings[..min(from, to)] == @current.bookings[..min(from, to)]
 
-  var jobs = copy @current.jobs, loaded_ranks = copy @loaded_ranks
+  var jobs = copy @current.jobs, loaded_positions = copy @loaded_positions
   job = jobs.remove(from)
   jobs.insert(to, job)
-  loaded_rank = loaded_ranks.remove(from)
-  loaded_ranks.insert(to, loaded_rank)
+  loaded_position = loaded_positions.remove(from)
+  loaded_positions.insert(to, loaded_position)
   moved = Schedule.new(@current.cluster, jobs)
-  proof schedule.lower_ranks_delay_nothing(moved, @current, min(from, to))
+  proof schedule.lower_jobs_delay_nothing(moved, @current, min(from, to))
   prove if to <= from { moved.bookings[to].start <= @current.bookings[from].start } by {
-    schedule.higher_rank_is_no_later(moved, to, @current, from)
+    schedule.higher_job_starts_no_later(moved, to, @current, from)
   }
 
-  Rehearsal { loaded: @loaded, current: Frozen.of(moved), loaded_ranks }
+  Rehearsal { loaded: @loaded, current: Frozen.of(moved), loaded_positions }
 }
 
 // Frees a running job's machines, and puts it at the bottom of the queue to begin again.
-pub fn Rehearsal.with_job_stopped(self, rank: Size) -> Rehearsal {
-  require rank < @current.running_count
+pub fn Rehearsal.with_job_stopped(self, position: Size) -> Rehearsal {
+  require position < @current.running_count
   claim result.loaded == @loaded and result.current.running_count == @current.running_count - 1
   claim result.current.jobs
-    == @current.jobs.without(rank) + [Job { ..@current.jobs[rank], started: none }]
+    == @current.jobs.without(position) + [Job { ..@current.jobs[position], started: none }]
   claim result.is_stopped(@current.jobs.size - 1) and worst_end(result) == worst_end(self)
 
-  var jobs = copy @current.jobs, loaded_ranks = copy @loaded_ranks
-  job = jobs.remove(rank)
+  var jobs = copy @current.jobs, loaded_positions = copy @loaded_positions
+  job = jobs.remove(position)
   jobs.push(Job { ..job, started: none })
-  loaded_rank = loaded_ranks.remove(rank)
-  loaded_ranks.push(loaded_rank)
+  loaded_position = loaded_positions.remove(position)
+  loaded_positions.push(loaded_position)
   stopped = Schedule.new(@current.cluster, jobs)
-  Rehearsal { loaded: @loaded, current: Frozen.of(stopped), loaded_ranks }
+  Rehearsal { loaded: @loaded, current: Frozen.of(stopped), loaded_positions }
 }
 
-pub fn Rehearsal.is_stopped(self, rank: Size) -> Bool {
-  require rank < @current.jobs.size
+pub fn Rehearsal.is_stopped(self, position: Size) -> Bool {
+  require position < @current.jobs.size
   claim result
-    == (@loaded.jobs[@loaded_ranks[rank]].is_running() and not @current.jobs[rank].is_running())
+    == (@loaded.jobs[@loaded_positions[position]].is_running()
+      and not @current.jobs[position].is_running())
 
-  rank >= @current.running_count and @loaded_ranks[rank] < @loaded.running_count
+  position >= @current.running_count and @loaded_positions[position] < @loaded.running_count
 }
 
 // Gives a job the time limit of one of its offers, and schedules the whole queue again.
-pub fn Rehearsal.with_offer_taken(self, rank: Size, choice: Size) -> Rehearsal {
-  require rank < @current.jobs.size and choice < @current.offers[rank].size
-  claim result.loaded == @loaded and result.loaded_ranks == @loaded_ranks
-  claim rank >= @current.running_count and result.current.running_count == @current.running_count
+pub fn Rehearsal.with_offer_taken(self, position: Size, choice: Size) -> Rehearsal {
+  require position < @current.jobs.size and choice < @current.offers[position].size
+  claim result.loaded == @loaded and result.loaded_positions == @loaded_positions
+  claim position >= @current.running_count
+    and result.current.running_count == @current.running_count
   claim worst_end(result) <= worst_end(self)
-  claim result.current.jobs[..rank] == @current.jobs[..rank]
-  claim result.current.jobs[rank].limit == @current.offers[rank][choice].limit
-  claim result.current.jobs.without(rank) == @current.jobs.without(rank)
+  claim result.current.jobs[..position] == @current.jobs[..position]
+  claim result.current.jobs[position].limit == @current.offers[position][choice].limit
+  claim result.current.jobs.without(position) == @current.jobs.without(position)
 
   // The suggested limit really produces the start shown, which is sooner, and no job above moves.
-  claim result.current.bookings[rank].start == @current.offers[rank][choice].start
-  claim result.current.bookings[rank].start < @current.bookings[rank].start
-  claim result.current.bookings[..rank] == @current.bookings[..rank]
+  claim result.current.bookings[position].start == @current.offers[position][choice].start
+  claim result.current.bookings[position].start < @current.bookings[position].start
+  claim result.current.bookings[..position] == @current.bookings[..position]
 
-  offer = @current.offers[rank][choice]
+  offer = @current.offers[position][choice]
   var jobs = copy @current.jobs
-  jobs[rank].limit = offer.limit
+  jobs[position].limit = offer.limit
   shortened = Schedule.new(@current.cluster, jobs)
-  proof schedule.offer_is_kept(@current, shortened, rank, offer)
+  proof schedule.offer_is_kept(@current, shortened, position, offer)
   Rehearsal { ..self, current: Frozen.of(shortened) }
 }
 
@@ -144,68 +151,72 @@ pub spec fn has_extra_hour(before: [Job], from: Int, after: [Job], to: Int) -> B
 }
 
 // Adds an hour to a job's limit, and schedules the whole queue again. Also returns the job's new
-// rank, since one that's running is listed by its end.
-pub fn Rehearsal.with_extra_hour(self, rank: Size) -> (Rehearsal, Size) {
-  require rank < @current.jobs.size
+// position, since one that's running is listed by its end.
+pub fn Rehearsal.with_extra_hour(self, position: Size) -> (Rehearsal, Size) {
+  require position < @current.jobs.size
   proved require worst_end(self) + hour <= forever
-  proved require rank >= @current.running_count
-    or @current.cluster.is_up_until(@current.bookings[rank].end + hour)
+  proved require position >= @current.running_count
+    or @current.cluster.is_up_until(@current.bookings[position].end + hour)
 
   claim result.0.loaded == @loaded and result.0.current.running_count == @current.running_count
   claim worst_end(result.0) == worst_end(self) + hour
-  claim if rank < @current.running_count {
+  claim if position < @current.running_count {
     result.1 < @current.running_count
   } else {
-    result.1 == rank
+    result.1 == position
   }
 
-  claim has_extra_hour(@current.jobs, rank, result.0.current.jobs, result.1)
-  claim if rank >= @current.running_count {
-    result.0.current.bookings[..rank] == @current.bookings[..rank]
+  claim has_extra_hour(@current.jobs, position, result.0.current.jobs, result.1)
+  claim if position >= @current.running_count {
+    result.0.current.bookings[..position] == @current.bookings[..position]
   }
 
-  var jobs = copy @current.jobs, loaded_ranks = copy @loaded_ranks
-  var job = jobs.remove(rank), to = rank
+  var jobs = copy @current.jobs, loaded_positions = copy @loaded_positions
+  var job = jobs.remove(position), to = position
   job.limit += hour
   if job.is_running() {
-    below = @current.jobs[rank + 1..@current.running_count]
+    below = @current.jobs[position + 1..@current.running_count]
     to += below.count(other => other.running_order() < job.running_order())
   }
 
   jobs.insert(to, job)
-  loaded_rank = loaded_ranks.remove(rank)
-  loaded_ranks.insert(to, loaded_rank)
+  loaded_position = loaded_positions.remove(position)
+  loaded_positions.insert(to, loaded_position)
   extended = Schedule.new(@current.cluster, jobs)
-  proof schedule.lower_ranks_delay_nothing(extended, @current, rank)
-  (Rehearsal { loaded: @loaded, current: Frozen.of(extended), loaded_ranks }, to)
+  proof schedule.lower_jobs_delay_nothing(extended, @current, position)
+  (Rehearsal { loaded: @loaded, current: Frozen.of(extended), loaded_positions }, to)
 }
 
-pub fn Rehearsal.change_at(self, rank: Size) -> Change {
-  require rank < @current.jobs.size
-  claim result.rank == rank and result.new_start == @current.start_of(rank)
-  claim result.old_start == loaded_start(self, rank)
+pub fn Rehearsal.change_at(self, position: Size) -> Change {
+  require position < @current.jobs.size
+  claim result.position == position and result.new_start == @current.start_of(position)
+  claim result.old_start == loaded_start(self, position)
 
   Change {
-    rank,
-    old_start: @loaded.start_of(@loaded_ranks[rank]),
-    new_start: @current.start_of(rank),
+    position,
+    old_start: @loaded.start_of(@loaded_positions[position]),
+    new_start: @current.start_of(position),
   }
 }
 
 // Whether each job is listed once if its start has changed, and otherwise not at all.
 pub spec fn lists_each_change(rehearsal: Rehearsal, changes: [Change]) -> Bool {
-  every rank in 0..rehearsal.current.jobs.size {
-    changes.count(change => change.rank == rank)
-      == if rehearsal.current.start_of(rank) != loaded_start(rehearsal, rank) { 1 } else { 0 }
+  every position in 0..rehearsal.current.jobs.size {
+    changes.count(change => change.position == position)
+      == if rehearsal.current.start_of(position) != loaded_start(rehearsal, position) {
+        1
+      } else {
+        0
+      }
   }
 }
 
 // Whether each change gives its job's true old and new starts.
 pub spec fn are_true_changes(rehearsal: Rehearsal, changes: [Change]) -> Bool {
   every change in changes {
-    change.rank < rehearsal.current.jobs.size
-      and change.old_start == loaded_start(rehearsal, change.rank)
-      and change.new_start == rehearsal.current.start_of(change.rank)
+    change.position < rehearsal.current.jobs.size
+      and change.old_start == loaded_start(rehearsal, change.position)
+      and change.new_start == rehearsal.current.start_of(change.position)
   }
 }
 
@@ -224,9 +235,13 @@ pub fn Rehearsal.changes(self) -> List<Change> {
 
   var changes = List<Change>()
   for at in 0..@current.jobs.size {
-    invariant every rank in 0..@current.jobs.size {
-      changes.count(change => change.rank == rank)
-        == if rank < at and @current.start_of(rank) != loaded_start(self, rank) { 1 } else { 0 }
+    invariant every position in 0..@current.jobs.size {
+      changes.count(change => change.position == position)
+        == if position < at and @current.start_of(position) != loaded_start(self, position) {
+          1
+        } else {
+          0
+        }
     }
 
     change = @change_at(at)
@@ -237,10 +252,10 @@ pub fn Rehearsal.changes(self) -> List<Change> {
   changes
 }
 
-// Adds up one owner's delays among the first `count` ranks. Their gains don't cancel these.
+// Adds up one owner's delays among the first `count` jobs. Their gains don't cancel these.
 spec fn total_delay(rehearsal: Rehearsal, owner: Text, count: Int) -> Int {
-  range_list(0, count).sum(rank => if rehearsal.current.jobs[rank].owner == owner {
-    max(rehearsal.current.start_of(rank) - loaded_start(rehearsal, rank), 0)
+  range_list(0, count).sum(position => if rehearsal.current.jobs[position].owner == owner {
+    max(rehearsal.current.start_of(position) - loaded_start(rehearsal, position), 0)
   } else {
     0
   })
@@ -261,7 +276,7 @@ pub spec fn are_true_costs(rehearsal: Rehearsal, costs: [Cost]) -> Bool {
 }
 
 // Whether the largest cost comes first, and no owner comes twice.
-pub spec fn are_ranked_costs(costs: [Cost]) -> Bool {
+pub spec fn is_costliest_first(costs: [Cost]) -> Bool {
   every at, cost in costs {
     every above in costs[..at] { above.delay >= cost.delay and above.owner != cost.owner }
   }
@@ -269,14 +284,17 @@ pub spec fn are_ranked_costs(costs: [Cost]) -> Bool {
 
 pub fn Rehearsal.costs(self) -> List<Cost> {
   claim are_true_costs(self, result)
-  claim are_ranked_costs(result)
+  claim is_costliest_first(result)
 
   var delays = Map<Text, Int>()
-  for rank, job in @current.jobs {
-    invariant every owner: Text { (delays.get(owner) else 0) == total_delay(self, owner, rank) }
+  for position, job in @current.jobs {
+    invariant every owner: Text {
+      (delays.get(owner) else 0) == total_delay(self, owner, position)
+    }
+
     invariant every _, total in delays { total > 0 }
 
-    delay = @change_at(rank).delay()
+    delay = @change_at(position).delay()
     if delay > 0 { delays.get_or_insert(job.owner, 0) += delay }
   }
 
@@ -302,26 +320,26 @@ fn whole_hours(minutes: i128) -> i128 {
 }
 
 // The machine-hours that stopping a running job would lose.
-pub fn Rehearsal.work_at_stake(self, rank: Size) -> i128 {
-  require rank < @current.running_count
-  claim is_rounded_up(result, work_done(@current.jobs[rank]))
+pub fn Rehearsal.work_at_stake(self, position: Size) -> i128 {
+  require position < @current.running_count
+  claim is_rounded_up(result, work_done(@current.jobs[position]))
 
-  whole_hours(machine_minutes(@current.jobs[rank]))
+  whole_hours(machine_minutes(@current.jobs[position]))
 }
 
-// Adds up the work of the stopped jobs among the first `count` ranks.
+// Adds up the work of the stopped jobs among the first `count`.
 spec fn minutes_lost(rehearsal: Rehearsal, count: Int) -> Int {
-  range_list(0, count).sum(rank => if rehearsal.current.jobs[rank].is_running() {
+  range_list(0, count).sum(position => if rehearsal.current.jobs[position].is_running() {
     0
   } else {
-    work_done(rehearsal.loaded.jobs[rehearsal.loaded_ranks[rank]])
+    work_done(rehearsal.loaded.jobs[rehearsal.loaded_positions[position]])
   })
 }
 
 // Whether there's a total just if a job is stopped, and it's the exact one rounded up.
 pub spec fn is_true_loss(rehearsal: Rehearsal, lost: i128?) -> Bool {
   count = rehearsal.current.jobs.size
-  (lost is not none) == (any rank in 0..count { rehearsal.is_stopped(rank) })
+  (lost is not none) == (any position in 0..count { rehearsal.is_stopped(position) })
     and if lost is some(hours) { is_rounded_up(hours, minutes_lost(rehearsal, count)) }
 }
 
@@ -330,11 +348,11 @@ pub fn Rehearsal.work_lost(self) -> i128? {
   claim is_true_loss(self, result)
 
   var minutes: i128 = 0, is_any_stopped = false
-  for rank in 0..@current.jobs.size {
-    invariant minutes == minutes_lost(self, rank)
+  for position in 0..@current.jobs.size {
+    invariant minutes == minutes_lost(self, position)
 
-    if not @is_stopped(rank) { continue }
-    minutes += machine_minutes(@loaded.jobs[@loaded_ranks[rank]])
+    if not @is_stopped(position) { continue }
+    minutes += machine_minutes(@loaded.jobs[@loaded_positions[position]])
     is_any_stopped = true
   }
 

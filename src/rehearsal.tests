@@ -15,9 +15,9 @@ fn one_at_a_time() -> Rehearsal {
 
 test "a move is compared with the loaded queue, and the longest delay is listed first" {
   expect one_at_a_time().with_job_moved(2, 1).with_job_moved(1, 0).changes() == [
-    Change { rank: 1, old_start: 0, new_start: 40 },
-    Change { rank: 2, old_start: 10, new_start: 50 },
-    Change { rank: 0, old_start: 30, new_start: 0 },
+    Change { position: 1, old_start: 0, new_start: 40 },
+    Change { position: 2, old_start: 10, new_start: 50 },
+    Change { position: 0, old_start: 30, new_start: 0 },
   ]
 }
 
@@ -39,8 +39,8 @@ test "a job that takes an offer can push back a job below it" {
 
   cluster = Cluster { machines: 1, shutdowns: [Shutdown { start: 60, end: 100 }] }
   expect Rehearsal.new(Frozen.of(Schedule.new(cluster, jobs))).with_offer_taken(0, 0).changes() == [
-    Change { rank: 1, old_start: 0, new_start: 100 },
-    Change { rank: 0, old_start: 100, new_start: 0 },
+    Change { position: 1, old_start: 0, new_start: 100 },
+    Change { position: 0, old_start: 100, new_start: 0 },
   ]
 }
 
@@ -66,6 +66,6 @@ test "the changes are those that the model finds by name" (sample: Sample, moves
   expect rehearsal.current.jobs == jobs
   expect expected == Map.of(
     rehearsal.changes(),
-    change => (jobs[change.rank].name, (change.old_start, change.new_start)),
+    change => (jobs[change.position].name, (change.old_start, change.new_start)),
   )
 }

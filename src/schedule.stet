@@ -1,8 +1,7 @@
-// Gives each job, in order of rank, the first time at which it fits around the shutdowns and the
-// jobs above it. This is known as conservative backfilling.
+// Gives each job, from the top of the queue down, the first time at which it fits around the
+// shutdowns and the jobs above it. This is known as conservative backfilling.
 //
-// Running jobs take the first ranks, so the rest fit around them as around any job above. The rank
-// that the screen calls 1 is the one after those.
+// Running jobs are at the top, so the rest fit around them as around any job above.
 import ./cluster {
   Booking, Cluster, Job, Offer, are_true_offers, can_all_run, fits, last_reopening, latest_end,
   is_first_fit, is_shortest_first, machines_free, machines_in_use, machines_running, misses_no_gap,
@@ -37,11 +36,11 @@ spec fn are_right_offers(
     and is_shortest_first(offers)
 }
 
-// The lists are in order of rank, the highest first.
+// A job's position is its index in these lists. It counts from 0, and running jobs have one too.
 pub type Schedule {
   pub readonly cluster: Cluster,
   pub readonly jobs: List<Job>,
-  // How many jobs are running, which is also the rank of the first that's waiting.
+  // How many jobs are running, which is also the position of rank 1.
   pub readonly running_count: Size,
   pub readonly bookings: List<Booking>,
   // The shorter limits that would let each job start sooner, with the smallest cut last.
@@ -50,15 +49,21 @@ pub type Schedule {
   claim @bookings.size == @jobs.size and @offers.size == @jobs.size
   claim can_all_run(@cluster, @jobs, forever)
   claim @running_count <= @jobs.size
-  claim every rank, job in @jobs { job.is_running() == (rank < @running_count) }
+  claim every position, job in @jobs { job.is_running() == (position < @running_count) }
   claim every booking in @bookings { booking.end <= latest_end(@cluster, @jobs) }
   // No job waits when there's a gap that it could have used.
-  claim every rank, job in @jobs {
-    is_booked_right(@cluster, @bookings[..rank], job, @bookings[rank])
+  claim every position, job in @jobs {
+    is_booked_right(@cluster, @bookings[..position], job, @bookings[position])
   }
   // Every offer is true, and no better one is left out.
-  claim every rank, job in @jobs {
-    are_right_offers(@cluster, @bookings[..rank], job, @bookings[rank].start, @offers[rank])
+  claim every position, job in @jobs {
+    are_right_offers(
+      @cluster,
+      @bookings[..position],
+      job,
+      @bookings[position].start,
+      @offers[position],
+    )
   }
 
 pub fn Schedule.new(cluster: Cluster, take jobs: List<Job>) -> Schedule {
@@ -95,23 +100,30 @@ pub fn Schedule.new(cluster: Cluster, take jobs: List<Job>) -> Schedule {
   Schedule { cluster, jobs, running_count, bookings: timeline.bookings, offers }
 }
 
-// When a job will start, or when it really did if it's running.
-pub fn Schedule.start_of(self, rank: Size) -> Int {
-  require rank < @jobs.size
-  claim if rank < @running_count {
-    @jobs[rank].started == result
-  } else {
-    result == @bookings[rank].start
-  }
+// The rank that the user sees, which counts the waiting jobs from 1. A running job has none.
+pub fn Schedule.rank_of(self, position: Size) -> Int? {
+  require position < @jobs.size
 
-  @jobs[rank].started else @bookings[rank].start
+  if @jobs[position].is_running() { none } else { position - @running_count + 1 }
 }
 
-// Whether the list says for each rank if its job starts ahead of its turn, before some job that's
-// above it.
+// When a job will start, or when it really did if it's running.
+pub fn Schedule.start_of(self, position: Size) -> Int {
+  require position < @jobs.size
+  claim if position < @running_count {
+    @jobs[position].started == result
+  } else {
+    result == @bookings[position].start
+  }
+
+  @jobs[position].started else @bookings[position].start
+}
+
+// Whether the list says for each position if its job starts ahead of its turn, before some job
+// that's above it.
 pub spec fn are_gap_fillers(bookings: [Booking], fillers: [Bool]) -> Bool {
-  fillers.size == bookings.size and every rank, fills_gap in fillers {
-    fills_gap == any above in bookings[..rank] { above.start > bookings[rank].start }
+  fillers.size == bookings.size and every position, fills_gap in fillers {
+    fills_gap == any above in bookings[..position] { above.start > bookings[position].start }
   }
 }
 
@@ -147,9 +159,9 @@ proof fn top_never_overbooks(schedule: Schedule, count: Int, minute: Int) {
 }
 
 // No job runs into a shutdown, even if it takes the whole of its time limit.
-pub proof fn avoids_shutdowns(schedule: Schedule, rank: Int, minute: Int) {
-  require 0 <= rank < schedule.jobs.size
-  require minute >= 0 and 0 <= minute - schedule.start_of(rank) < schedule.jobs[rank].limit
+pub proof fn avoids_shutdowns(schedule: Schedule, position: Int, minute: Int) {
+  require 0 <= position < schedule.jobs.size
+  require minute >= 0 and 0 <= minute - schedule.start_of(position) < schedule.jobs[position].limit
   claim every shutdown in schedule.cluster.shutdowns {
     minute < shutdown.start or minute >= shutdown.end
   }
@@ -157,18 +169,18 @@ pub proof fn avoids_shutdowns(schedule: Schedule, rank: Int, minute: Int) {
 
 // No job delays one that's ranked above it: the top of a queue gets the same bookings whatever is
 // below it, and even if nothing is.
-pub proof fn lower_ranks_delay_nothing(one: Schedule, other: Schedule, count: Int) {
+pub proof fn lower_jobs_delay_nothing(one: Schedule, other: Schedule, count: Int) {
   require one.cluster == other.cluster
   require 0 <= count <= min(one.jobs.size, other.jobs.size)
   require one.jobs[..count] == other.jobs[..count]
   claim one.bookings[..count] == other.bookings[..count]
   decreases count
 
-  if count > 0 { lower_ranks_delay_nothing(one, other, count - 1) }
+  if count > 0 { lower_jobs_delay_nothing(one, other, count - 1) }
 }
 
 // A waiting job starts no later for having fewer of the same jobs above it.
-pub proof fn higher_rank_is_no_later(one: Schedule, high: Int, other: Schedule, low: Int) {
+pub proof fn higher_job_starts_no_later(one: Schedule, high: Int, other: Schedule, low: Int) {
   require one.cluster == other.cluster
   require one.running_count <= high < one.jobs.size and high <= low < other.jobs.size
   require one.bookings[..high] == other.bookings[..high] and one.jobs[high] == other.jobs[low]
@@ -183,13 +195,14 @@ pub proof fn higher_rank_is_no_later(one: Schedule, high: Int, other: Schedule, 
 }
 
 // A job that takes an offer's limit gets that offer's start.
-pub proof fn offer_is_kept(before: Schedule, after: Schedule, rank: Int, offer: Offer) {
-  require 0 <= rank < min(before.jobs.size, after.jobs.size) and before.offers[rank].has(offer)
-  require after.cluster == before.cluster and after.jobs[..rank] == before.jobs[..rank]
-  require after.jobs[rank] == Job { ..before.jobs[rank], limit: offer.limit }
-  claim after.bookings[..rank] == before.bookings[..rank]
-  claim after.bookings[rank].start == offer.start
-  claim offer.start < before.bookings[rank].start and offer.limit < before.jobs[rank].limit
+pub proof fn offer_is_kept(before: Schedule, after: Schedule, position: Int, offer: Offer) {
+  require 0 <= position < min(before.jobs.size, after.jobs.size)
+    and before.offers[position].has(offer)
+  require after.cluster == before.cluster and after.jobs[..position] == before.jobs[..position]
+  require after.jobs[position] == Job { ..before.jobs[position], limit: offer.limit }
+  claim after.bookings[..position] == before.bookings[..position]
+  claim after.bookings[position].start == offer.start
+  claim offer.start < before.bookings[position].start and offer.limit < before.jobs[position].limit
 
-  lower_ranks_delay_nothing(before, after, rank)
+  lower_jobs_delay_nothing(before, after, position)
 }

@@ -34,7 +34,7 @@ test "a job fills a gap if it starts before any job above it, and not just along
 
 test "the schedule is the one that trying every minute gives" (sample: Sample) {
   schedule = Schedule.new(sample.cluster(), sample.jobs())
-  expect List.filled_by(schedule.jobs.size, rank => schedule.start_of(rank))
+  expect List.filled_by(schedule.jobs.size, position => schedule.start_of(position))
     == model.starts(sample.cluster(), sample.jobs())
 }
 
@@ -52,9 +52,9 @@ test "the offers are those that trying every shorter limit gives" (sample: Sampl
   jobs = sample.jobs()
   if jobs.is_empty() { return }
 
-  rank = pick % jobs.size
-  expect Schedule.new(sample.cluster(), jobs).offers[rank]
-    == model.offers(sample.cluster(), jobs, rank).reversed()
+  position = pick % jobs.size
+  expect Schedule.new(sample.cluster(), jobs).offers[position]
+    == model.offers(sample.cluster(), jobs, position).reversed()
 }
 
 test "waiting jobs, their gaps and their offers fit around the jobs that are running" {
@@ -67,7 +67,8 @@ test "waiting jobs, their gaps and their offers fit around the jobs that are run
   ])
 
   expect schedule.running_count == 2
-  expect List.filled_by(5, rank => schedule.start_of(rank)) == [-10, -30, 60, 0, 70]
+  expect List.filled_by(5, position => schedule.rank_of(position)) == [none, none, 1, 2, 3]
+  expect List.filled_by(5, position => schedule.start_of(position)) == [-10, -30, 60, 0, 70]
   expect schedule.gap_fillers() == [false, false, false, true, false]
   expect schedule.offers == [[], [], [], [], [Offer { limit: 40, start: 20 }]]
 }

@@ -60,11 +60,11 @@ fn DrawnChart.between(self, from_hours: Int, to_hours: Int) -> List<List<Cell>> 
   @columns_within(minute_at(from_hours), minute_at(to_hours))
 }
 
-fn DrawnChart.rank(self, name: Str) -> Size {
+fn DrawnChart.position(self, name: Str) -> Size {
   @app.rehearsal.current.jobs.find_where(job => job.name == name) else panic("it's in the file")
 }
 
-fn DrawnChart.job(self, name: Str) -> Cell { :job(@rank(name)) }
+fn DrawnChart.job(self, name: Str) -> Cell { :job(@position(name)) }
 
 fn DrawnChart.shows_every_job(self) -> Bool {
   @app.rehearsal.current.jobs.all(job => @chart.rows.flatten().has(@job(job.name)))
@@ -120,11 +120,11 @@ test "a small job doesn't grow when it's selected" {
       + "job f ann 8 5h; job g ann 8 4h",
   )
   bookings = shown.app.rehearsal.current.bookings
-  g = bookings[shown.rank("g")]
+  g = bookings[shown.position("g")]
   expect (g.start, g.end) == (minute_at(18), minute_at(22))
   for column in 0..76 { expect count(shown.column(column), shown.job("g")) <= 1 }
   for name in ["b", "c"] {
-    booking = bookings[shown.rank(name)]
+    booking = bookings[shown.position(name)]
     for cells in shown.columns_within(booking.start, booking.end) {
       expect count(cells, shown.job(name)) is 3 | 4
     }

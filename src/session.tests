@@ -55,32 +55,32 @@ fn Desk.press(edit self, key: Key) {
   }
 }
 
-fn Desk.is_running(self, rank: Size) -> Bool { @jobs[rank].started is not none }
+fn Desk.is_running(self, position: Size) -> Bool { @jobs[position].started is not none }
 
-fn Desk.is_stopped(self, rank: Size) -> Bool {
-  not @is_running(rank) and @loaded[@loaded_rank(rank)].started is not none
+fn Desk.is_stopped(self, position: Size) -> Bool {
+  not @is_running(position) and @loaded[@loaded_position(position)].started is not none
 }
 
-fn Desk.rank_text(self, rank: Size) -> Text {
-  if @is_running(rank) { return "run" }
-  "{if @is_stopped(rank) { "✗" } else { "" }} {@jobs[..rank + 1].count(job => job.started is none)}"
+fn Desk.rank_text(self, position: Size) -> Text {
+  if @is_running(position) { return "run" }
+  "{if @is_stopped(position) { "✗" } else { "" }} {@jobs[..position + 1].count(job => job.started is none)}"
 }
 
 fn Desk.put_down(edit self) { (@is_carrying, @has_carried) = (false, false) }
 
-fn Desk.go_to(edit self, rank: Size) {
-  if @is_carrying { @move_to(rank) } else { @selected = rank }
+fn Desk.go_to(edit self, position: Size) {
+  if @is_carrying { @move_to(position) } else { @selected = position }
 }
 
 fn Desk.move_to(edit self, wanted: Size) {
   if @is_running(@selected) { return }
-  var rank = wanted
-  while @is_running(rank) { rank += 1 }
-  if rank == @selected { return }
+  var position = wanted
+  while @is_running(position) { position += 1 }
+  if position == @selected { return }
   if not @has_carried { @earlier.push((@jobs, @selected)) }
   job = @jobs.remove(@selected)
-  @jobs.insert(rank, job)
-  (@selected, @has_carried) = (rank, @is_carrying)
+  @jobs.insert(position, job)
+  (@selected, @has_carried) = (position, @is_carrying)
 }
 
 fn Desk.stop(edit self) {
@@ -131,7 +131,7 @@ fn Desk.reset(edit self) {
   @put_down()
   if @jobs == @loaded { return }
   @earlier.push((@jobs, @selected))
-  @selected = @loaded_rank(@selected)
+  @selected = @loaded_position(@selected)
   @jobs = @loaded
 }
 
@@ -143,14 +143,14 @@ fn Desk.cut(edit self, choice: Size) {
   @jobs[@selected].limit = offers[choice].limit
 }
 
-fn Desk.loaded_rank(self, rank: Size) -> Size {
-  @loaded.find_where(job => job.name == @jobs[rank].name) else panic("no job is made up")
+fn Desk.loaded_position(self, position: Size) -> Size {
+  @loaded.find_where(job => job.name == @jobs[position].name) else panic("no job is made up")
 }
 
-fn Desk.start(self, rank: Size) -> Int { model.starts(@cluster, @jobs)[rank] }
+fn Desk.start(self, position: Size) -> Int { model.starts(@cluster, @jobs)[position] }
 
-fn Desk.delay(self, rank: Size) -> Int {
-  @start(rank) - model.starts(@cluster, @loaded)[@loaded_rank(rank)]
+fn Desk.delay(self, position: Size) -> Int {
+  @start(position) - model.starts(@cluster, @loaded)[@loaded_position(position)]
 }
 
 const day = 24 * 60
@@ -185,21 +185,21 @@ fn signed(delay: Int) -> Text {
   if delay == 0 { "" } else if delay > 0 { "+{length(delay)}" } else { "-{length(-delay)}" }
 }
 
-fn Desk.queue_line(self, rank: Size) -> Text {
-  job = @jobs[rank]
-  grip = if @is_carrying and rank == @selected { "↕" } else { "" }
-  gain = job.limit - @loaded[@loaded_rank(rank)].limit
+fn Desk.queue_line(self, position: Size) -> Text {
+  job = @jobs[position]
+  grip = if @is_carrying and position == @selected { "↕" } else { "" }
+  gain = job.limit - @loaded[@loaded_position(position)].limit
   mark = if gain < 0 { "*" } else if gain > 0 { "+" } else { "" }
-  is_in_gap = not @is_running(rank)
-    and model.starts(@cluster, @jobs)[..rank].any(above => above > @start(rank))
-  cut = if model.offers(@cluster, @jobs, rank).first() is some(offer) {
+  is_in_gap = not @is_running(position)
+    and model.starts(@cluster, @jobs)[..position].any(above => above > @start(position))
+  cut = if model.offers(@cluster, @jobs, position).first() is some(offer) {
     length(offer.limit)
   } else {
     ""
   }
 
-  "{@rank_text(rank)} {grip} {job.name} {job.owner} {job.machines} {mark}{length(job.limit)} "
-    + "{date(@start(rank))} {if is_in_gap { "yes" } else { "" }} {signed(@delay(rank))} {cut}"
+  "{@rank_text(position)} {grip} {job.name} {job.owner} {job.machines} {mark}{length(job.limit)} "
+    + "{date(@start(position))} {if is_in_gap { "yes" } else { "" }} {signed(@delay(position))} {cut}"
 }
 
 fn Desk.offer_lines(self) -> List<Text> {
@@ -234,9 +234,9 @@ fn Desk.offer_lines(self) -> List<Text> {
 
 fn Desk.who_pays(self) -> Text {
   var totals = Map<Text, Int>()
-  for rank, job in @jobs {
-    if @delay(rank) > 0 {
-      totals[job.owner] = (totals.get(job.owner) else 0) + @delay(rank)
+  for position, job in @jobs {
+    if @delay(position) > 0 {
+      totals[job.owner] = (totals.get(job.owner) else 0) + @delay(position)
     }
   }
 
@@ -258,7 +258,8 @@ fn Desk.work_lost(self) -> Text {
 }
 
 fn Desk.change_lines(self) -> List<Text> {
-  changed = List.filled_by(@jobs.size, rank => rank).filter(rank => @delay(rank) != 0)
+  changed =
+    List.filled_by(@jobs.size, position => position).filter(position => @delay(position) != 0)
   if @jobs == @loaded {
     return [
       "Changed starts",
@@ -270,15 +271,15 @@ fn Desk.change_lines(self) -> List<Text> {
     return ["Changed starts", @work_lost(), "None. Every job starts when it did before."]
   }
 
-  later = changed.count(rank => @delay(rank) > 0)
-  sooner = changed.count(rank => @delay(rank) < 0)
+  later = changed.count(position => @delay(position) > 0)
+  sooner = changed.count(position => @delay(position) < 0)
   var lines: List<Text> = ["Changed starts: {later} later, {sooner} sooner tab to scroll"]
   lines.push(@work_lost())
   lines.push("Who pays: {@who_pays()}")
-  for rank in changed.sorted_by(each => -@delay(each)) {
-    (job, start, delay) = (@jobs[rank], @start(rank), @delay(rank))
+  for position in changed.sorted_by(each => -@delay(each)) {
+    (job, start, delay) = (@jobs[position], @start(position), @delay(position))
     starts = "{date(start - delay)} → {date(start)}"
-    lines.push("{@rank_text(rank)} {job.name} {job.owner} {starts} {signed(delay)}")
+    lines.push("{@rank_text(position)} {job.name} {job.owner} {starts} {signed(delay)}")
   }
 
   lines
@@ -332,7 +333,7 @@ fn check_file(cluster: Cluster, in_file: [Job], keys: [Key]) {
     frame = if pressed > 0 { program.press(keys[pressed - 1].bytes) } else { program.draw() }
     lines = plain(frame.text().lines().map(line => "{line}"))
     header = lines.find_where(line => line.starts_with("Rank")) else panic("the queue is drawn")
-    queue = List.filled_by(desk.jobs.size, rank => desk.queue_line(rank))
+    queue = List.filled_by(desk.jobs.size, position => desk.queue_line(position))
 
     // The last line only names the keys.
     expect lines[header + 1..lines.size - 1]

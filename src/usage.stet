@@ -6,7 +6,7 @@ type Step { minute: Int, machines: Int }
 
 pub type Usage {
   steps: List<Step>,
-  // Every rank, with the most machines first. Among equals the longest comes first, so that the
+  // Every position, with the most machines first. Among equals the longest comes first, so that the
   // chart changes seldom between the jobs that it shows.
   pub readonly largest_first: List<Size>,
 }
@@ -23,9 +23,11 @@ pub fn Usage.new(bookings: [Booking]) -> Usage {
     steps.push(Step { minute: together[0].0, machines })
   }
 
-  var ranks: List<Size> = List.filled_by(bookings.size, rank => rank)
-  ranks.sort_by(rank => (-bookings[rank].machines, bookings[rank].start - bookings[rank].end))
-  Usage { steps, largest_first: ranks }
+  var positions: List<Size> = List.filled_by(bookings.size, position => position)
+  positions.sort_by(
+    position => (-bookings[position].machines, bookings[position].start - bookings[position].end)
+  )
+  Usage { steps, largest_first: positions }
 }
 
 // The most machines that are in use at once, from `start` up to but not including `end`.

@@ -210,7 +210,7 @@ fn chart(app: App, columns: Size) {
 fn queue_table(edit app: App, widths: Widths, is_wide: Bool) {
   columns = queue_columns(widths, is_wide)
   count = app.rehearsal.current.jobs.size
-  rank = ui.table_list(
+  position = ui.table_list(
     "queue",
     columns,
     count,
@@ -222,34 +222,36 @@ fn queue_table(edit app: App, widths: Widths, is_wide: Bool) {
     },
   )
 
-  if rank != app.selected { app.go_to(rank) }
+  if position != app.selected { app.go_to(position) }
 }
 
-fn queue_cell(app: App, rank: Size, column: Size, widths: Widths) -> Run {
-  job = app.rehearsal.current.jobs[rank]
-  change = app.rehearsal.change_at(rank)
-  is_carried = app.is_carrying() and rank == app.selected
+fn queue_cell(app: App, position: Size, column: Size, widths: Widths) -> Run {
+  job = app.rehearsal.current.jobs[position]
+  change = app.rehearsal.change_at(position)
+  is_carried = app.is_carrying() and position == app.selected
   match column {
-    0 => Run { text: rank_text(app, rank) }
+    0 => Run { text: rank_text(app, position) }
     1 if is_carried => Run { text: shortened("↕ {job.name}", widths.name), style: bold }
     1 => Run { text: shortened(job.name, widths.name) }
     2 => Run { text: job.owner }
     3 => Run { text: "{job.machines}" }
-    4 => limit_run(job.limit, app.rehearsal.loaded.jobs[app.rehearsal.loaded_ranks[rank]].limit)
+    4 => limit_run(
+      job.limit,
+      app.rehearsal.loaded.jobs[app.rehearsal.loaded_positions[position]].limit,
+    )
     5 => Run { text: app.calendar.date_text(change.new_start) }
-    6 => Run { text: if app.report.gap_fillers[rank] { "yes" } else { "" } }
+    6 => Run { text: if app.report.gap_fillers[position] { "yes" } else { "" } }
     7 => delay_run(change.delay())
     else => {
-      offer = app.rehearsal.current.offers[rank].last() else return Run { text: "" }
+      offer = app.rehearsal.current.offers[position].last() else return Run { text: "" }
       Run { text: times.length_text(offer.limit), style: muted }
     }
   }
 }
 
-fn rank_text(app: App, rank: Size) -> Text {
-  top = app.rehearsal.current.running_count
-  if rank < top { return "run" }
-  "{if app.rehearsal.is_stopped(rank) { stopped_mark } else { "" }}{rank - top + 1}"
+fn rank_text(app: App, position: Size) -> Text {
+  rank = app.rehearsal.current.rank_of(position) else return "run"
+  "{if app.rehearsal.is_stopped(position) { stopped_mark } else { "" }}{rank}"
 }
 
 fn limit_run(limit: Int, loaded_limit: Int) -> Run {
@@ -400,10 +402,10 @@ fn cost_row(cost: Cost, columns: Size) {
 fn change_row(app: App, change: Change, widths: Widths) {
   proved require are_true_changes(app.rehearsal, [change])
 
-  job = app.rehearsal.current.jobs[change.rank]
+  job = app.rehearsal.current.jobs[change.position]
   delay = delay_run(change.delay())
   ui.row(gap: 1, () => {
-    ui.label(rank_text(app, change.rank), align: :right, width: :fixed(widths.rank))
+    ui.label(rank_text(app, change.position), align: :right, width: :fixed(widths.rank))
     ui.label(shortened(job.name, widths.name), width: :fixed(widths.name))
     ui.label(job.owner, width: :fixed(widths.owner))
     ui.label(app.calendar.date_text(change.old_start), style: muted)
