@@ -96,7 +96,7 @@ pub type App {
   claim every earlier in @history { worst_end(earlier.rehearsal) <= @calendar.last_minute() }
   claim every booking in @rehearsal.current.bookings { booking.end <= @calendar.last_minute() }
   // A running job is never carried.
-  claim @grip is :empty or @selected >= @rehearsal.current.running_count
+  claim @grip is :empty or not @rehearsal.current.jobs[@selected].is_running()
   // The selection is always a job, and so is each one that an undo can bring back.
   claim @selected < @rehearsal.current.jobs.size
   claim every earlier in @history { earlier.selected < earlier.rehearsal.current.jobs.size }
@@ -135,10 +135,10 @@ pub fn App.new(queue: Queue) -> App {
 
 pub fn App.is_carrying(self) -> Bool { @grip is not :empty }
 
-pub fn App.is_on_running_job(self) -> Bool { @selected < @rehearsal.current.running_count }
+pub fn App.selected_job(self) -> read Job { @rehearsal.current.jobs[@selected] }
 
 pub fn App.pick_up_or_put_down(edit self) {
-  claim if old @grip is :empty and not (old self).is_on_running_job() {
+  claim if old @grip is :empty and not (old self).selected_job().is_running() {
     @grip is :lifted
   } else {
     @grip is :empty
@@ -146,7 +146,7 @@ pub fn App.pick_up_or_put_down(edit self) {
 
   claim @rehearsal == old @rehearsal and @history == old @history
 
-  @grip = if @is_carrying() or @is_on_running_job() { :empty } else { :lifted }
+  @grip = if @is_carrying() or @selected_job().is_running() { :empty } else { :lifted }
 }
 
 // Whether the job at `from` has gone to `to`, with the rest unaltered and in their order.
@@ -229,7 +229,7 @@ pub fn App.rush(edit self) {
     is_recorded_once(old self, self)
   }
 
-  if not @is_on_running_job() { @move_to(@rehearsal.current.running_count) }
+  if not @selected_job().is_running() { @move_to(@rehearsal.current.running_count) }
 }
 
 fn App.move_to(edit self, position: Size) {
@@ -243,7 +243,7 @@ fn App.move_to(edit self, position: Size) {
 
 // Stops the selected job, if it's running.
 pub fn App.stop(edit self) {
-  claim if (old self).is_on_running_job() {
+  claim if (old self).selected_job().is_running() {
     @rehearsal.current.jobs
         == (old @rehearsal.current.jobs).without(old @selected)
           + [Job { ..old @rehearsal.current.jobs[@selected], started: none }]
@@ -253,7 +253,7 @@ pub fn App.stop(edit self) {
     identical(self, old self)
   }
 
-  if not @is_on_running_job() { return }
+  if not @selected_job().is_running() { return }
   @remember()
   @show(Frozen.of(@rehearsal.with_job_stopped(@selected)), @rehearsal.current.jobs.size - 1)
 }
@@ -306,14 +306,14 @@ pub fn App.extend(edit self) -> Obstacle? {
   }
 
   // A waiting job keeps its rank, and no job above it pays.
-  claim if not (old self).is_on_running_job() {
+  claim if not (old self).selected_job().is_running() {
     @selected == old @selected
       and @rehearsal.current.bookings[..@selected] == (old @rehearsal.current.bookings)[..@selected]
   }
 
   @grip = :empty
   current = @rehearsal.current
-  if @is_on_running_job()
+  if @selected_job().is_running()
       and not current.cluster.is_up_until(current.bookings[@selected].end + hour) {
     return :shutdown
   }
@@ -376,7 +376,7 @@ fn App.remember(edit self) {
 fn App.show(edit self, rehearsal: Frozen<Rehearsal>, selected: Size) {
   proved require rehearsal.loaded == @rehearsal.loaded and selected < rehearsal.current.jobs.size
   proved require worst_end(rehearsal) <= @calendar.last_minute()
-  proved require @grip is :empty or selected >= rehearsal.current.running_count
+  proved require @grip is :empty or not rehearsal.current.jobs[selected].is_running()
 
   @report = report_on(rehearsal)
   @rehearsal = rehearsal

@@ -25,13 +25,13 @@ pub fn Chart.new(
   // Of those that start together, the longest go first, which leaves the idle rows in one piece.
   shapes = shapes_of(columns).sorted_by(
     shape => (
-      shape.position >= schedule.running_count,
+      not schedule.jobs[shape.position].is_running(),
       shape.parts[0].column,
       -schedule.bookings[shape.position].end,
     )
   )
   for shape in shapes {
-    if shape.position < schedule.running_count {
+    if schedule.jobs[shape.position].is_running() {
       chart.stack(shape)
     } else if chart.best_base(shape) is some(base) {
       for part in shape.parts {

@@ -324,7 +324,7 @@ test "running jobs are drawn lowest" (scene: Scene) {
   for selected in 0..schedule.jobs.size {
     for column in scene.seen(schedule, selected) {
       expect column.cells.is_sorted_by(
-        cell => not (cell is :job(position) and position < schedule.running_count)
+        cell => not (cell is :job(position) and schedule.jobs[position].is_running())
       )
     }
   }

@@ -38,12 +38,12 @@ fn role_of(app: App, position: Size) -> Role {
   claim (result is :in_gap)
     == (position != app.selected
       and now == was
-      and position >= app.rehearsal.current.running_count
+      and not app.rehearsal.current.jobs[position].is_running()
       and any above in app.rehearsal.current.bookings[..position] { above.start > now })
 
   delay = app.rehearsal.change_at(position).delay()
   if position == app.selected { return :selected }
-  if position < app.rehearsal.current.running_count { return :running }
+  if app.rehearsal.current.jobs[position].is_running() { return :running }
   if delay > 0 { return :later }
   if delay < 0 { return :sooner }
   if app.report.gap_fillers[position] { :in_gap } else { :usual }

@@ -65,7 +65,8 @@ pub fn Rehearsal.is_edited(self) -> Bool { @current.jobs != @loaded.jobs }
 
 // Moves a waiting job from one position to another, and leaves the rest in their order.
 pub fn Rehearsal.with_job_moved(self, from: Size, to: Size) -> Rehearsal {
-  require @current.running_count <= min(from, to) and max(from, to) < @current.jobs.size
+  require max(from, to) < @current.jobs.size
+  require not @current.jobs[from].is_running() and not @current.jobs[to].is_running()
   claim result.loaded == @loaded and result.current.running_count == @current.running_count
   claim worst_end(result) == worst_end(self)
   claim result.current.jobs[to] == @current.jobs[from]
@@ -94,7 +95,7 @@ pub fn Rehearsal.with_job_moved(self, from: Size, to: Size) -> Rehearsal {
 
 // Frees a running job's machines, and puts it at the bottom of the queue to begin again.
 pub fn Rehearsal.with_job_stopped(self, position: Size) -> Rehearsal {
-  require position < @current.running_count
+  require position < @current.jobs.size and @current.jobs[position].is_running()
   claim result.loaded == @loaded and result.current.running_count == @current.running_count - 1
   claim result.current.jobs
     == @current.jobs.without(position) + [Job { ..@current.jobs[position], started: none }]
@@ -115,14 +116,15 @@ pub fn Rehearsal.is_stopped(self, position: Size) -> Bool {
     == (@loaded.jobs[@loaded_positions[position]].is_running()
       and not @current.jobs[position].is_running())
 
-  position >= @current.running_count and @loaded_positions[position] < @loaded.running_count
+  not @current.jobs[position].is_running()
+    and @loaded.jobs[@loaded_positions[position]].is_running()
 }
 
 // Gives a job the time limit of one of its offers, and schedules the whole queue again.
 pub fn Rehearsal.with_offer_taken(self, position: Size, choice: Size) -> Rehearsal {
   require position < @current.jobs.size and choice < @current.offers[position].size
   claim result.loaded == @loaded and result.loaded_positions == @loaded_positions
-  claim position >= @current.running_count
+  claim not @current.jobs[position].is_running()
     and result.current.running_count == @current.running_count
   claim worst_end(result) <= worst_end(self)
   claim result.current.jobs[..position] == @current.jobs[..position]
@@ -155,19 +157,19 @@ pub spec fn has_extra_hour(before: [Job], from: Int, after: [Job], to: Int) -> B
 pub fn Rehearsal.with_extra_hour(self, position: Size) -> (Rehearsal, Size) {
   require position < @current.jobs.size
   proved require worst_end(self) + hour <= forever
-  proved require position >= @current.running_count
+  proved require not @current.jobs[position].is_running()
     or @current.cluster.is_up_until(@current.bookings[position].end + hour)
 
   claim result.0.loaded == @loaded and result.0.current.running_count == @current.running_count
   claim worst_end(result.0) == worst_end(self) + hour
-  claim if position < @current.running_count {
-    result.1 < @current.running_count
+  claim if @current.jobs[position].is_running() {
+    result.1 < @current.jobs.size and result.0.current.jobs[result.1].is_running()
   } else {
     result.1 == position
   }
 
   claim has_extra_hour(@current.jobs, position, result.0.current.jobs, result.1)
-  claim if position >= @current.running_count {
+  claim if not @current.jobs[position].is_running() {
     result.0.current.bookings[..position] == @current.bookings[..position]
   }
 
@@ -321,7 +323,7 @@ fn whole_hours(minutes: i128) -> i128 {
 
 // The machine-hours that stopping a running job would lose.
 pub fn Rehearsal.work_at_stake(self, position: Size) -> i128 {
-  require position < @current.running_count
+  require position < @current.jobs.size and @current.jobs[position].is_running()
   claim is_rounded_up(result, work_done(@current.jobs[position]))
 
   whole_hours(machine_minutes(@current.jobs[position]))

@@ -100,6 +100,8 @@ pub fn Schedule.new(cluster: Cluster, take jobs: List<Job>) -> Schedule {
   Schedule { cluster, jobs, running_count, bookings: timeline.bookings, offers }
 }
 
+pub fn Schedule.has_running_jobs(self) -> Bool { @running_count > 0 }
+
 // The rank that the user sees, which counts the waiting jobs from 1. A running job has none.
 pub fn Schedule.rank_of(self, position: Size) -> Int? {
   require position < @jobs.size
@@ -110,7 +112,7 @@ pub fn Schedule.rank_of(self, position: Size) -> Int? {
 // When a job will start, or when it really did if it's running.
 pub fn Schedule.start_of(self, position: Size) -> Int {
   require position < @jobs.size
-  claim if position < @running_count {
+  claim if @jobs[position].is_running() {
     @jobs[position].started == result
   } else {
     result == @bookings[position].start
@@ -182,7 +184,8 @@ pub proof fn lower_jobs_delay_nothing(one: Schedule, other: Schedule, count: Int
 // A waiting job starts no later for having fewer of the same jobs above it.
 pub proof fn higher_job_starts_no_later(one: Schedule, high: Int, other: Schedule, low: Int) {
   require one.cluster == other.cluster
-  require one.running_count <= high < one.jobs.size and high <= low < other.jobs.size
+  require 0 <= high < one.jobs.size and high <= low < other.jobs.size
+  require not one.jobs[high].is_running()
   require one.bookings[..high] == other.bookings[..high] and one.jobs[high] == other.jobs[low]
   claim one.bookings[high].start <= other.bookings[low].start
 

@@ -48,7 +48,7 @@ fn widths_for(app: App, columns: Size) -> Widths {
 
   for job in app.rehearsal.current.jobs { longest_limit = max(longest_limit, job.limit) }
 
-  mark = if loaded.running_count > 0 { stopped_mark.char_count() } else { 0 }
+  mark = if loaded.has_running_jobs() { stopped_mark.char_count() } else { 0 }
   rank = max(mark + "{loaded.jobs.size}".size, " Rank".size)
   machines = max("{loaded.cluster.machines}".size, "Machines".size)
   limit = "*".size + length_width(longest_limit)
@@ -108,7 +108,7 @@ pub fn show(edit app: App) {
     chart(app, columns)
     queue_table(edit app, widths, columns >= wide_screen)
     offer_rows = if rows < 30 { 2 } else { offer_keys.size }
-    if app.is_on_running_job() {
+    if app.selected_job().is_running() {
       running_job(app, columns, offer_rows)
     } else {
       offer_list(edit app, columns, offer_rows)
@@ -126,7 +126,7 @@ pub fn show(edit app: App) {
 }
 
 fn keys(edit app: App, columns: Size) {
-  can_move = not app.is_on_running_job()
+  can_move = not app.selected_job().is_running()
   if can_move
       and ui.is_pressed(:char(' '), help: if app.is_carrying() { "drop" } else { "pick up" }) {
     app.pick_up_or_put_down()
@@ -141,7 +141,7 @@ fn keys(edit app: App, columns: Size) {
     app.rush()
   }
 
-  if app.is_on_running_job() and ui.is_pressed(:char('x'), help: "stop") { app.stop() }
+  if app.selected_job().is_running() and ui.is_pressed(:char('x'), help: "stop") { app.stop() }
   if ui.is_pressed(:char('e'), help: "+1h") { app.refusal = app.extend() }
   if not app.is_carrying() and ui.is_pressed(:char('/'), help: "find") { app.search = Search {} }
   if ui.is_pressed(:char('u'), help: "undo") { app.undo() }
@@ -199,7 +199,7 @@ fn heading(title: Str, has_focus: Bool = false, legend: [Run] = []) {
 fn chart(app: App, columns: Size) {
   window = chart_view.window_for(app, columns) else return
   date = app.calendar.date_text(window.start)
-  has_running_jobs = app.rehearsal.loaded.running_count > 0
+  has_running_jobs = app.rehearsal.loaded.has_running_jobs()
 
   // At 80 columns, the legend only has room to name running jobs beside a shorter title.
   title = if has_running_jobs and columns < wide_screen { "From" } else { "Machines from" }
@@ -274,7 +274,7 @@ fn delay_run(delay: Int) -> Run {
 }
 
 fn running_job(app: App, columns: Size, rows: Size) {
-  job = app.rehearsal.current.jobs[app.selected]
+  job = app.selected_job()
   end = app.rehearsal.current.bookings[app.selected].end
   heading("Running: {shortened(job.name, columns - tui.display_width("─ Running: "))}")
   ui.column(height: :fixed(rows), padding: (1, 0), () => {
@@ -293,7 +293,7 @@ const offer_keys: [Char; 3] = ['1', '2', '3']
 
 // Taking the last offer that's shown brings up the deeper cuts, so all of them can be reached.
 fn offer_list(edit app: App, columns: Size, rows: Size) {
-  name = app.rehearsal.current.jobs[app.selected].name
+  name = app.selected_job().name
   offers = app.offers()
   more = if offers.size > rows { " ({rows} of {offers.size}: take one to see more)" } else { "" }
   room = columns - tui.display_width("─ Shorter limits for {more}")
