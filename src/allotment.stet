@@ -18,19 +18,27 @@ fn Scale.share(self, machines: Int) -> Share {
 
 fn Share.ceiling(self) -> Int { @floor + @fraction.sign() }
 
-// How many cells of a column may go to jobs depends on what they're wanted for.
-type Bound = least | usual | peak
+fn Share.is_half_a_row_or_more(self) -> Bool { @floor > 0 or @rounds_up }
+
+// How many cells of a column a pass may fill with jobs. None of these counts a shutdown's cells.
+type Bound =
+  // The share of the jobs that are best drawn in the column, rounded down. With fewer cells, it
+  // would look too idle.
+  | least
+  // The same share, rounded up.
+  | usual
+  // The share of the most machines in use during it, rounded up. With more cells, it would hide a
+  // gap. This can be above `usual` where a job only reaches a little way into the column.
+  | peak
 
 pub type Column {
   // The position of a job for each cell that it has, in no particular order.
   pub readonly positions: List<Size> = [],
   // How many cells go to shutdowns.
   pub readonly down: Size,
-  // The share of the jobs that are best drawn in this column, rounded down and up.
+  // The value of each Bound here.
   least: Int,
   usual: Int,
-  // The share of the most machines in use during it, rounded up. It can be more than `usual` where
-  // a job only reaches a little way into the column.
   peak: Int,
 }
 
@@ -45,7 +53,9 @@ fn Column.is_below(self, bound: Bound) -> Bool {
 // A job that's in view.
 type Entry { position: Size, machines: Int, share: Share, place: Footprint }
 
-// Cells are only ever added, so each step here comes before those after it when there's no room.
+// Shutdowns get their cells first, and then the jobs get theirs in seven passes. Cells are only
+// ever added, so where a column is short of room, an earlier pass wins, and so does an earlier job
+// in the same pass.
 pub fn allot(
   schedule: Schedule,
   usage: Usage,
@@ -54,60 +64,102 @@ pub fn allot(
   rows: Size,
 ) -> List<Column> {
   scale = Scale { machines: schedule.cluster.machines, rows }
-  entries = ([selected] + usage.largest_first.filter(position => position != selected)).filter_map(
-    position => {
-      booking = schedule.bookings[position]
-      place = try window.footprint(booking.start, booking.end)
-      Entry { position, machines: booking.machines, share: scale.share(booking.machines), place }
-    }
-  )
-
+  entries = entries_in_view(schedule, usage.largest_first, selected, window, scale)
   var down = shutdown_cells(schedule.cluster.shutdowns, window, rows)
   for entry in entries {
     if entry.position == selected { make_room(edit down, entry.place, rows) }
   }
 
-  var columns = empty_columns(entries, down, usage, window, scale)
+  // The major jobs are those that have to be seen, if only at one of their ends.
+  major = entries.filter(entry => entry.position == selected or entry.share.is_half_a_row_or_more())
 
-  // The selected job and those with half a row or more have to be seen, if only at one of their
-  // ends.
-  major = entries.filter(
-    entry => entry.position == selected or entry.share.floor > 0 or entry.share.rounds_up
-  )
+  // The uneven ones have whole rows and a part of another, and the largest part comes first. Ties
+  // go by position, so that a job doesn't grow when it's selected.
+  uneven = major
+    .filter(entry => entry.share.floor > 0 and entry.share.fraction > 0)
+    .sorted_by(entry => (-entry.share.fraction, entry.position))
+
+  var columns = empty_columns(entries, down, usage, window, scale)
+  give_whole_rows(edit columns, major)
+  make_each_seen(edit columns, major)
+  draw_out_to_nearest_edges(edit columns, major)
+  round_up_large_fractions(edit columns, uneven)
+  give_spare_cells(edit columns, entries)
+  round_up_for_short_columns(edit columns, uneven)
+  top_up_short_columns(edit columns, uneven)
+  columns
+}
+
+// Pass 1. In a column that a job spans, it has at least its share, rounded down. It's owed that
+// whatever else is there, so only the peak holds it back.
+fn give_whole_rows(edit columns: List<Column>, major: [Entry]) {
   for entry in major {
     give(edit columns, entry, entry.place.spanned, entry.share.floor, :peak)
   }
+}
 
+// Pass 2. The selected job is always seen, and so is one with half a row where there's room. That
+// may take a column up to its peak, since it matters more than showing a part of a row as idle.
+fn make_each_seen(edit columns: List<Column>, major: [Entry]) {
   for entry in major {
     give(edit columns, entry, entry.place.spanned, 1, :peak)
     give_one_if_unseen(edit columns, entry)
   }
+}
 
+// Pass 3. A job's ends go to the nearest edges between columns. It isn't owed a column that it only
+// partly fills, so from here on no column is filled past its usual bound.
+fn draw_out_to_nearest_edges(edit columns: List<Column>, major: [Entry]) {
   for entry in major {
     give(edit columns, entry, entry.place.nearest, max(entry.share.floor, 1), :usual)
   }
+}
 
-  // A job is rounded up in all of its columns or in none, so that it stays a rectangle, unless a
-  // column would then be short. A small job only gets a cell that the rounding leaves.
-  uneven = major
-    .filter(entry => entry.share.floor > 0 and entry.share.fraction > 0)
-    .sorted_by(entry => (-entry.share.fraction, entry.position))
+// Pass 4. A share is rounded to the nearest row, where the usual bound has room for that.
+fn round_up_large_fractions(edit columns: List<Column>, uneven: [Entry]) {
   for entry in uneven {
     if entry.share.rounds_up { round_up_throughout(edit columns, entry) }
   }
+}
 
+// Pass 5. The smallest jobs are left out first. They only get the cells that the rounding leaves
+// below the usual bound, so that many of them can't hide a gap.
+fn give_spare_cells(edit columns: List<Column>, entries: [Entry]) {
   for entry in entries { give(edit columns, entry, entry.place.nearest, 1, :usual) }
+}
+
+// Pass 6. A column that's below its least would show a row's worth of busy machines as idle, so a
+// job in it is rounded up after all. Its other columns may go up to their usual bound for that.
+fn round_up_for_short_columns(edit columns: List<Column>, uneven: [Entry]) {
   for entry in uneven {
     if within(columns, entry.place.nearest).any(column => column.is_below(:least)) {
       round_up_throughout(edit columns, entry)
     }
   }
+}
 
+// Pass 7. If a column is still short, a job is rounded up just there. That spoils its rectangle, so
+// it stops as soon as the column has its least.
+fn top_up_short_columns(edit columns: List<Column>, uneven: [Entry]) {
   for entry in uneven {
     give(edit columns, entry, entry.place.nearest, entry.share.ceiling(), :least)
   }
+}
 
-  columns
+// The selected job comes first, and the rest keep their order.
+fn entries_in_view(
+  schedule: Schedule,
+  largest_first: [Size],
+  selected: Size,
+  window: Window,
+  scale: Scale,
+) -> List<Entry> {
+  positions = [selected] + largest_first.filter(position => position != selected)
+  positions.filter_map(position => {
+    booking = schedule.bookings[position]
+    place = try window.footprint(booking.start, booking.end)
+    Entry { position, machines: booking.machines, share: scale.share(booking.machines), place }
+  })
 }
 
 // How many cells of each column go to shutdowns.
@@ -142,8 +194,8 @@ fn empty_columns(
   window: Window,
   scale: Scale,
 ) -> List<Column> {
-  // How the machines of the nearest jobs change from each column to the next.
-  var changes = List.filled(window.columns + 1, i128(0)), nearest: i128 = 0
+  // How the machines of the jobs that are best drawn in a column change from each one to the next.
+  var changes = List.filled(window.columns + 1, i128(0)), machines_here: i128 = 0
   for entry in entries {
     changes[entry.place.nearest.first] += entry.machines
     changes[entry.place.nearest.end] -= entry.machines
@@ -154,8 +206,8 @@ fn empty_columns(
     peak = usage.peak(start, start + window.minutes_per_column)
 
     // Jobs that run one after another in a column can add up to more than are ever in use.
-    nearest += changes[at]
-    share = scale.share(Int(min(nearest, i128(peak))))
+    machines_here += changes[at]
+    share = scale.share(Int(min(machines_here, i128(peak))))
     room = scale.rows - down[at]
     Column {
       down: down[at],
@@ -180,6 +232,7 @@ fn give(edit columns: List<Column>, entry: Entry, extent: Extent, cells: Int, bo
   }
 }
 
+// A job that has no cell yet takes one, in any column that it touches if its nearest are full.
 fn give_one_if_unseen(edit columns: List<Column>, entry: Entry) {
   if within(columns, entry.place.touched).any(column => column.positions.has(entry.position)) {
     return
@@ -191,6 +244,7 @@ fn give_one_if_unseen(edit columns: List<Column>, entry: Entry) {
   }
 }
 
+// Rounds a job up in all of its columns or in none, so that it stays a rectangle.
 fn round_up_throughout(edit columns: List<Column>, entry: Entry) {
   if within(columns, entry.place.nearest).all(column => column.is_below(:usual)) {
     give(edit columns, entry, entry.place.nearest, entry.share.ceiling(), :usual)
