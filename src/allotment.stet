@@ -1,9 +1,24 @@
 // Decides how many cells of each column go to each job, and to shutdowns. The "share" of some
 // machines is their part of the cluster times the chart's rows.
-import ./cluster { Shutdown }
+import ./cluster { Booking, Shutdown }
 import ./schedule { Schedule }
 import ./usage { Usage }
 import ./window { Extent, Footprint, Window }
+
+// What `allot` needs to know of a schedule, whatever the zoom and whichever job is selected. It
+// takes sorting, so it's worked out once for each edit and not for each frame.
+pub type Survey {
+  usage: Usage,
+  // Every position, with the most machines first. Among equals the longest comes first, so that the
+  // chart changes seldom between the jobs that it shows.
+  largest_first: List<Size>,
+}
+
+pub fn Survey.new(bookings: [Booking]) -> Survey {
+  var positions: List<Size> = List.filled_by(bookings.size, position => position)
+  positions.sort_by(at => (-bookings[at].machines, bookings[at].start - bookings[at].end))
+  Survey { usage: Usage.new(bookings), largest_first: positions }
+}
 
 type Scale { machines: Int, rows: Size }
 
@@ -58,13 +73,13 @@ type Entry { position: Size, machines: Int, share: Share, place: Footprint }
 // in the same pass.
 pub fn allot(
   schedule: Schedule,
-  usage: Usage,
+  survey: Survey,
   selected: Size,
   window: Window,
   rows: Size,
 ) -> List<Column> {
   scale = Scale { machines: schedule.cluster.machines, rows }
-  entries = entries_in_view(schedule, usage.largest_first, selected, window, scale)
+  entries = entries_in_view(schedule, survey.largest_first, selected, window, scale)
   var down = shutdown_cells(schedule.cluster.shutdowns, window, rows)
   for entry in entries {
     if entry.position == selected { make_room(edit down, entry.place, rows) }
@@ -79,7 +94,7 @@ pub fn allot(
     .filter(entry => entry.share.floor > 0 and entry.share.fraction > 0)
     .sorted_by(entry => (-entry.share.fraction, entry.position))
 
-  var columns = empty_columns(entries, down, usage, window, scale)
+  var columns = empty_columns(entries, down, survey.usage, window, scale)
   give_whole_rows(edit columns, major)
   make_each_seen(edit columns, major)
   draw_out_to_nearest_edges(edit columns, major)

@@ -1,5 +1,6 @@
 // The state of the interface, and what the user can do to it. It knows nothing about the screen.
 import unicode
+import ./allotment { Survey }
 import ./cluster { Job, Offer, can_all_run, latest_end }
 import ./queue_file { Queue }
 import ./rehearsal {
@@ -8,7 +9,6 @@ import ./rehearsal {
 }
 import ./schedule { Schedule, are_gap_fillers }
 import ./times { Calendar, hour }
-import ./usage { Usage }
 
 // What the screen says about a rehearsal, worked out once for each edit and not for each frame.
 pub data Report {
@@ -17,7 +17,7 @@ pub data Report {
   // In machine-hours. It's none unless a job is stopped.
   work_lost: i128?,
   gap_fillers: List<Bool>,
-  usage: Usage,
+  chart_survey: Survey,
   // Where the chart ends. It's never before the loaded schedule does, so that the scale holds
   // still.
   end: Int,
@@ -29,7 +29,7 @@ fn report_on(rehearsal: Rehearsal) -> Frozen<Report> {
     costs: rehearsal.costs(),
     work_lost: rehearsal.work_lost(),
     gap_fillers: rehearsal.current.gap_fillers(),
-    usage: Usage.new(rehearsal.current.bookings),
+    chart_survey: Survey.new(rehearsal.current.bookings),
     end: max(end_of(rehearsal.current), end_of(rehearsal.loaded)),
   })
 }

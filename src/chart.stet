@@ -1,7 +1,6 @@
 // Lays a schedule out on a grid of cells, with time running across and the machines stacked up.
-import ./allotment { Column }
+import ./allotment { Column, Survey }
 import ./schedule { Schedule }
-import ./usage { Usage }
 import ./window { Window }
 
 pub type Cell = idle | down | job(Size)
@@ -12,14 +11,14 @@ pub type Chart { pub readonly window: Window, pub readonly rows: List<List<Cell>
 // The allotment says how many cells everything has in each column, and this only chooses the rows.
 pub fn Chart.new(
   schedule: Schedule,
-  usage: Usage,
+  survey: Survey,
   selected: Size,
   window: Window,
   height: Size,
 ) -> Chart {
   require height > 0 and window.columns > 0
 
-  columns = allotment.allot(schedule, usage, selected, window, height)
+  columns = allotment.allot(schedule, survey, selected, window, height)
   var chart = Chart { window, rows: List.filled(height, List.filled(window.columns, Cell.idle)) }
 
   // Of those that start together, the longest go first, which leaves the idle rows in one piece.

@@ -11,7 +11,7 @@ fn chart_of(
 ) -> Chart {
   end = schedule.bookings.map(booking => booking.end).max() else panic("there's a job")
   window = Window.new(end, columns, zoom, schedule.bookings[selected].start)
-  Chart.new(schedule, Usage.new(schedule.bookings), selected, window, rows)
+  Chart.new(schedule, Survey.new(schedule.bookings), selected, window, rows)
 }
 
 // Draws the top row first, with each job as its position.
@@ -66,11 +66,11 @@ test "a job keeps one height, though the jobs beside it or the selection change"
 
 test "nothing is drawn of a job or a shutdown that only touches the window's edge" {
   schedule = schedule_of(2, [(1, 40), (1, 10), (2, 10)], shutdowns: [(-9, 0), (40, 50)])
-  usage = Usage.new(schedule.bookings)
+  survey = Survey.new(schedule.bookings)
   from_0 = Window { start: 0, minutes_per_column: 10, columns: 4 }
   from_10 = Window { start: 10, minutes_per_column: 10, columns: 4 }
-  expect picture(Chart.new(schedule, usage, 0, from_0, 2)) == ["1...", "0000"]
-  expect picture(Chart.new(schedule, usage, 0, from_10, 2)) == ["...#", "000#"]
+  expect picture(Chart.new(schedule, survey, 0, from_0, 2)) == ["1...", "0000"]
+  expect picture(Chart.new(schedule, survey, 0, from_10, 2)) == ["...#", "000#"]
 }
 
 test "a shutdown is seen however short it is" {

@@ -72,7 +72,7 @@ pub fn draw(edit frame: Frame, app: App) {
 
   height = frame.rows - 1
   schedule = app.rehearsal.current
-  chart = Chart.new(schedule, app.report.usage, app.selected, window, height)
+  chart = Chart.new(schedule, app.report.chart_survey, app.selected, window, height)
   strips = strips_of(chart)
   names = widest_strips(strips)
   for at, strip in strips {

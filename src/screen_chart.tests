@@ -21,7 +21,7 @@ fn chart_after(keys: Str, lines_of_file: Str, columns: Size = 80, rows: Size = 2
   // Its heading and its scale of time are the other two lines above the queue.
   height = (lines.find_where(line => line.contains("Rank")) else panic("the queue is drawn")) - 2
   window = chart_view.window_for(app, columns) else panic("there's room")
-  chart = Chart.new(app.rehearsal.current, app.report.usage, app.selected, window, height)
+  chart = Chart.new(app.rehearsal.current, app.report.chart_survey, app.selected, window, height)
   for row, cells in chart.rows {
     drawn = lines[height - row].pad_end(columns).char_list()[margin..]
     expect drawn.map(char => char == '·') == cells.map(cell => cell is :idle)

@@ -72,18 +72,19 @@ pub fn Timeline.book(edit self, booking: Booking) {
   @bookings.push(booking)
 }
 
-type Share = all | just(Machines)
+// A shutdown takes all of the machines, and a booking just some.
+type Taken = all | just(Machines)
 
-// Takes a share of the machines out of those that are free from `start` to `end`.
-fn set_aside(edit spans: List<Span>, start: Int, end: Int, share: Share) {
+// Takes machines out of those that are free from `start` to `end`.
+fn set_aside(edit spans: List<Span>, start: Int, end: Int, taken: Taken) {
   proved require is_unbroken(spans)
-  proved require share is :all or every span in spans { span.free >= 0 }
+  proved require taken is :all or every span in spans { span.free >= 0 }
   claim never panics
   claim is_unbroken(spans)
   claim every span in spans { is_clear_of(span, start) and is_clear_of(span, end) }
   claim every span in spans {
     any whole in old spans {
-      is_part_of(span, whole) and span.free == left_free(span.start, whole.free, start, end, share)
+      is_part_of(span, whole) and span.free == left_free(span.start, whole.free, start, end, taken)
     }
   }
 
@@ -91,14 +92,14 @@ fn set_aside(edit spans: List<Span>, start: Int, end: Int, share: Share) {
   cut(edit spans, end)
   for at in 0..spans.size {
     if start <= spans[at].start < end {
-      spans[at].free = if share is :just(machines) { spans[at].free - machines } else { 0 }
+      spans[at].free = if taken is :just(machines) { spans[at].free - machines } else { 0 }
     }
   }
 }
 
-spec fn left_free(minute: Int, free: Int, start: Int, end: Int, share: Share) -> Int {
+spec fn left_free(minute: Int, free: Int, start: Int, end: Int, taken: Taken) -> Int {
   if minute < start or minute >= end { return free }
-  if share is :just(machines) { free - machines } else { 0 }
+  if taken is :just(machines) { free - machines } else { 0 }
 }
 
 spec fn is_clear_of(span: Span, time: Int) -> Bool { span.end <= time or time <= span.start }

@@ -1,15 +1,10 @@
-// What the chart needs to know of a schedule, whatever its scale and whichever job is selected.
+// How many machines a schedule has in use at each time.
 import ./cluster { Booking }
 
 // The machines that are in use from this minute until the next step.
 type Step { minute: Int, machines: Int }
 
-pub type Usage {
-  steps: List<Step>,
-  // Every position, with the most machines first. Among equals the longest comes first, so that the
-  // chart changes seldom between the jobs that it shows.
-  pub readonly largest_first: List<Size>,
-}
+pub type Usage { steps: List<Step> }
 
 pub fn Usage.new(bookings: [Booking]) -> Usage {
   // Ends come before starts in the same minute, so that no sum passes the size of the cluster.
@@ -23,11 +18,7 @@ pub fn Usage.new(bookings: [Booking]) -> Usage {
     steps.push(Step { minute: together[0].0, machines })
   }
 
-  var positions: List<Size> = List.filled_by(bookings.size, position => position)
-  positions.sort_by(
-    position => (-bookings[position].machines, bookings[position].start - bookings[position].end)
-  )
-  Usage { steps, largest_first: positions }
+  Usage { steps }
 }
 
 // The most machines that are in use at once, from `start` up to but not including `end`.
