@@ -1,42 +1,14 @@
 // The state of the interface, and what the user can do to it. It knows nothing about the screen.
 import unicode
-import ./allotment { Survey }
 import ./cluster { Job, Offer, can_all_run, latest_end }
 import ./queue_file { Queue }
-import ./rehearsal {
-  Change, Cost, Rehearsal, is_costliest_first, are_true_changes, are_true_costs, has_extra_hour,
-  is_longest_first, is_true_loss, lists_each_change, worst_end,
+import ./rehearsal { Rehearsal, has_extra_hour, worst_end }
+import ./report {
+  Report, are_true_changes, are_true_costs, is_costliest_first, is_longest_first, is_true_loss,
+  lists_each_change, report_on,
 }
 import ./schedule { Schedule, are_gap_fillers }
 import ./times { Calendar, hour }
-
-// What the screen says about a rehearsal, worked out once for each edit and not for each frame.
-pub data Report {
-  changes: List<Change>,
-  costs: List<Cost>,
-  // In machine-hours. It's none unless a job is stopped.
-  work_lost: i128?,
-  gap_fillers: List<Bool>,
-  chart_survey: Survey,
-  // Where the chart ends. It's never before the loaded schedule does, so that the scale holds
-  // still.
-  end: Int,
-}
-
-fn report_on(rehearsal: Rehearsal) -> Frozen<Report> {
-  Frozen.of(Report {
-    changes: rehearsal.changes(),
-    costs: rehearsal.costs(),
-    work_lost: rehearsal.work_lost(),
-    gap_fillers: rehearsal.current.gap_fillers(),
-    chart_survey: Survey.new(rehearsal.current.bookings),
-    end: max(end_of(rehearsal.current), end_of(rehearsal.loaded)),
-  })
-}
-
-fn end_of(schedule: Schedule) -> Int {
-  schedule.bookings.map(booking => booking.end).max() else panic("an empty queue isn't loaded")
-}
 
 // Whether the user is holding the selected job, and if so whether they've moved it yet.
 type Grip = empty | lifted | moved

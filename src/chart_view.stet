@@ -2,7 +2,7 @@
 import extra/tui { Frame, Run, Style }
 import ./app { App }
 import ./chart { Cell, Chart }
-import ./rehearsal
+import ./report { change_at, loaded_start }
 import ./times { Calendar, day, hour }
 import ./window { Window }
 
@@ -29,7 +29,7 @@ fn role_of(app: App, position: Size) -> Role {
 
   // No job is marked as paying unless it's delayed, and none that's delayed is marked as gaining.
   spec now = app.rehearsal.current.start_of(position)
-  spec was = rehearsal.loaded_start(app.rehearsal, position)
+  spec was = loaded_start(app.rehearsal, position)
   claim (result is :selected) == (position == app.selected)
   claim (result is :running)
     == (position != app.selected and app.rehearsal.current.jobs[position].is_running())
@@ -41,7 +41,7 @@ fn role_of(app: App, position: Size) -> Role {
       and not app.rehearsal.current.jobs[position].is_running()
       and any above in app.rehearsal.current.bookings[..position] { above.start > now })
 
-  delay = app.rehearsal.change_at(position).delay()
+  delay = change_at(app.rehearsal, position).delay()
   if position == app.selected { return :selected }
   if app.rehearsal.current.jobs[position].is_running() { return :running }
   if delay > 0 { return :later }

@@ -4,16 +4,6 @@ import ./schedule { Schedule }
 import ./timeline { forever }
 import ./times { hour }
 
-// A job that no longer starts when it did in the loaded queue.
-// `position` is where it is now.
-pub data Change { position: Size, old_start: Int, new_start: Int }
-
-// This is negative for a job that starts sooner.
-pub fn Change.delay(self) -> Int { @new_start - @old_start }
-
-// How much later one owner's delayed jobs start, added up.
-pub data Cost { owner: Text, delay: Int }
-
 spec fn is_same_job(job: Job, loaded: Job) -> Bool {
   if job.is_running() {
     return job == Job { ..loaded, limit: job.limit } and job.limit >= loaded.limit
@@ -43,12 +33,6 @@ pub type Rehearsal {
 // When the jobs would end at the latest, with the limits that they have now.
 pub spec fn worst_end(rehearsal: Rehearsal) -> Int {
   latest_end(rehearsal.current.cluster, rehearsal.current.jobs)
-}
-
-// When the job that's now at this position starts in the loaded queue, or started if it's running
-// there.
-pub spec fn loaded_start(rehearsal: Rehearsal, position: Int) -> Int {
-  rehearsal.loaded.start_of(rehearsal.loaded_positions[position])
 }
 
 pub fn Rehearsal.new(loaded: Frozen<Schedule>) -> Rehearsal {
@@ -187,176 +171,4 @@ pub fn Rehearsal.with_extra_hour(self, position: Size) -> (Rehearsal, Size) {
   extended = Schedule.new(@current.cluster, jobs)
   proof schedule.lower_jobs_delay_nothing(extended, @current, position)
   (Rehearsal { loaded: @loaded, current: Frozen.of(extended), loaded_positions }, to)
-}
-
-pub fn Rehearsal.change_at(self, position: Size) -> Change {
-  require position < @current.jobs.size
-  claim result.position == position and result.new_start == @current.start_of(position)
-  claim result.old_start == loaded_start(self, position)
-
-  Change {
-    position,
-    old_start: @loaded.start_of(@loaded_positions[position]),
-    new_start: @current.start_of(position),
-  }
-}
-
-// Whether each job is listed once if its start has changed, and otherwise not at all.
-pub spec fn lists_each_change(rehearsal: Rehearsal, changes: [Change]) -> Bool {
-  every position in 0..rehearsal.current.jobs.size {
-    changes.count(change => change.position == position)
-      == if rehearsal.current.start_of(position) != loaded_start(rehearsal, position) {
-        1
-      } else {
-        0
-      }
-  }
-}
-
-// Whether each change gives its job's true old and new starts.
-pub spec fn are_true_changes(rehearsal: Rehearsal, changes: [Change]) -> Bool {
-  every change in changes {
-    change.position < rehearsal.current.jobs.size
-      and change.old_start == loaded_start(rehearsal, change.position)
-      and change.new_start == rehearsal.current.start_of(change.position)
-  }
-}
-
-// Whether the longest delay comes first, and the largest gain last.
-pub spec fn is_longest_first(changes: [Change]) -> Bool {
-  every at in 1..changes.size {
-    (above, below) = (changes[at - 1], changes[at])
-    above.new_start - above.old_start >= below.new_start - below.old_start
-  }
-}
-
-pub fn Rehearsal.changes(self) -> List<Change> {
-  claim lists_each_change(self, result)
-  claim are_true_changes(self, result)
-  claim is_longest_first(result)
-
-  var changes = List<Change>()
-  for at in 0..@current.jobs.size {
-    invariant every position in 0..@current.jobs.size {
-      changes.count(change => change.position == position)
-        == if position < at and @current.start_of(position) != loaded_start(self, position) {
-          1
-        } else {
-          0
-        }
-    }
-
-    change = @change_at(at)
-    if change.new_start != change.old_start { changes.push(change) }
-  }
-
-  changes.sort_by(change => -change.delay())
-  changes
-}
-
-// Adds up one owner's delays among the first `count` jobs. Their gains don't cancel these.
-spec fn total_delay(rehearsal: Rehearsal, owner: Text, count: Int) -> Int {
-  range_list(0, count).sum(position => if rehearsal.current.jobs[position].owner == owner {
-    max(rehearsal.current.start_of(position) - loaded_start(rehearsal, position), 0)
-  } else {
-    0
-  })
-}
-
-// Whether the list has just the owners who pay, each with their total.
-pub spec fn are_true_costs(rehearsal: Rehearsal, costs: [Cost]) -> Bool {
-  count = rehearsal.current.jobs.size
-  are_right = every cost in costs {
-    cost.delay > 0 and cost.delay == total_delay(rehearsal, cost.owner, count)
-  }
-
-  are_right and every owner: Text {
-    if total_delay(rehearsal, owner, count) > 0 {
-      any cost in costs { cost.owner == owner }
-    }
-  }
-}
-
-// Whether the largest cost comes first, and no owner comes twice.
-pub spec fn is_costliest_first(costs: [Cost]) -> Bool {
-  every at, cost in costs {
-    every above in costs[..at] { above.delay >= cost.delay and above.owner != cost.owner }
-  }
-}
-
-pub fn Rehearsal.costs(self) -> List<Cost> {
-  claim are_true_costs(self, result)
-  claim is_costliest_first(result)
-
-  var delays = Map<Text, Int>()
-  for position, job in @current.jobs {
-    invariant every owner: Text {
-      (delays.get(owner) else 0) == total_delay(self, owner, position)
-    }
-
-    invariant every _, total in delays { total > 0 }
-
-    delay = @change_at(position).delay()
-    if delay > 0 { delays.get_or_insert(job.owner, 0) += delay }
-  }
-
-  delays.map((owner, delay) => Cost { owner, delay }).sorted_by(cost => -cost.delay)
-}
-
-// The machine-minutes that a job has had so far.
-spec fn work_done(job: Job) -> Int { job.machines * -(job.started else 0) }
-
-spec fn is_rounded_up(hours: Int, minutes: Int) -> Bool { (hours - 1) * 60 < minutes <= hours * 60 }
-
-// On a very large cluster, an amount of work doesn't fit in an Int.
-fn machine_minutes(running: Job) -> i128 {
-  claim result == work_done(running)
-
-  i128(running.machines) * -(running.started else panic("only a running job has done work"))
-}
-
-fn whole_hours(minutes: i128) -> i128 {
-  claim is_rounded_up(result, minutes)
-
-  (minutes + hour - 1).floor_div(hour)
-}
-
-// The machine-hours that stopping a running job would lose.
-pub fn Rehearsal.work_at_stake(self, position: Size) -> i128 {
-  require position < @current.jobs.size and @current.jobs[position].is_running()
-  claim is_rounded_up(result, work_done(@current.jobs[position]))
-
-  whole_hours(machine_minutes(@current.jobs[position]))
-}
-
-// Adds up the work of the stopped jobs among the first `count`.
-spec fn minutes_lost(rehearsal: Rehearsal, count: Int) -> Int {
-  range_list(0, count).sum(position => if rehearsal.current.jobs[position].is_running() {
-    0
-  } else {
-    work_done(rehearsal.loaded.jobs[rehearsal.loaded_positions[position]])
-  })
-}
-
-// Whether there's a total just if a job is stopped, and it's the exact one rounded up.
-pub spec fn is_true_loss(rehearsal: Rehearsal, lost: i128?) -> Bool {
-  count = rehearsal.current.jobs.size
-  (lost is not none) == (any position in 0..count { rehearsal.is_stopped(position) })
-    and if lost is some(hours) { is_rounded_up(hours, minutes_lost(rehearsal, count)) }
-}
-
-// The machine-hours that the stopped jobs have lost, or none if no job is stopped.
-pub fn Rehearsal.work_lost(self) -> i128? {
-  claim is_true_loss(self, result)
-
-  var minutes: i128 = 0, is_any_stopped = false
-  for position in 0..@current.jobs.size {
-    invariant minutes == minutes_lost(self, position)
-
-    if not @is_stopped(position) { continue }
-    minutes += machine_minutes(@loaded.jobs[@loaded_positions[position]])
-    is_any_stopped = true
-  }
-
-  if is_any_stopped { whole_hours(minutes) } else { none }
 }

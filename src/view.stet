@@ -4,7 +4,7 @@ import extra/tui { Run, Style }
 import ./app { App, Search }
 import ./chart_view
 import ./cluster { Job, Offer }
-import ./rehearsal { Change, Cost, are_true_changes }
+import ./report { Change, Cost, are_true_changes, change_at, work_at_stake }
 import ./times
 
 const muted = Style { dim: true }
@@ -227,7 +227,7 @@ fn queue_table(edit app: App, widths: Widths, is_wide: Bool) {
 
 fn queue_cell(app: App, position: Size, column: Size, widths: Widths) -> Run {
   job = app.rehearsal.current.jobs[position]
-  change = app.rehearsal.change_at(position)
+  change = change_at(app.rehearsal, position)
   is_carried = app.is_carrying() and position == app.selected
   match column {
     0 => Run { text: rank_text(app, position) }
@@ -280,7 +280,7 @@ fn running_job(app: App, columns: Size, rows: Size) {
   ui.column(height: :fixed(rows), padding: (1, 0), () => {
     ui.label("It ends {app.calendar.date_text(end)}.")
     ui.label(
-      "Stopping it would lose {machine_hours_text(app.rehearsal.work_at_stake(app.selected))}."
+      "Stopping it would lose {machine_hours_text(work_at_stake(app.rehearsal, app.selected))}."
     )
   })
 }

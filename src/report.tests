@@ -14,7 +14,7 @@ fn one_at_a_time() -> Rehearsal {
 }
 
 test "a move is compared with the loaded queue, and the longest delay is listed first" {
-  expect one_at_a_time().with_job_moved(2, 1).with_job_moved(1, 0).changes() == [
+  expect changes_in(one_at_a_time().with_job_moved(2, 1).with_job_moved(1, 0)) == [
     Change { position: 1, old_start: 0, new_start: 40 },
     Change { position: 2, old_start: 10, new_start: 50 },
     Change { position: 0, old_start: 30, new_start: 0 },
@@ -23,11 +23,11 @@ test "a move is compared with the loaded queue, and the longest delay is listed 
 
 test "moving a job back leaves no changes" {
   back = one_at_a_time().with_job_moved(3, 0).with_job_moved(0, 3)
-  expect back.changes().is_empty() and back.costs().is_empty()
+  expect changes_in(back).is_empty() and costs_in(back).is_empty()
 }
 
 test "an owner's delays are added up, and a gain doesn't cancel them" {
-  expect one_at_a_time().with_job_moved(3, 0).costs()
+  expect costs_in(one_at_a_time().with_job_moved(3, 0))
     == [Cost { owner: "bob", delay: 160 }, Cost { owner: "ann", delay: 80 }]
 }
 
@@ -38,7 +38,8 @@ test "a job that takes an offer can push back a job below it" {
   ]
 
   cluster = Cluster { machines: 1, shutdowns: [Shutdown { start: 60, end: 100 }] }
-  expect Rehearsal.new(Frozen.of(Schedule.new(cluster, jobs))).with_offer_taken(0, 0).changes() == [
+  loaded = Rehearsal.new(Frozen.of(Schedule.new(cluster, jobs)))
+  expect changes_in(loaded.with_offer_taken(0, 0)) == [
     Change { position: 1, old_start: 0, new_start: 100 },
     Change { position: 0, old_start: 100, new_start: 0 },
   ]
@@ -65,7 +66,7 @@ test "the changes are those that the model finds by name" (sample: Sample, moves
 
   expect rehearsal.current.jobs == jobs
   expect expected == Map.of(
-    rehearsal.changes(),
+    changes_in(rehearsal),
     change => (jobs[change.position].name, (change.old_start, change.new_start)),
   )
 }
