@@ -295,8 +295,8 @@ pub fn App.extend(edit self) -> Obstacle? {
   }
 
   @remember()
-  (extended, position) = @rehearsal.with_extra_hour(@selected)
-  @show(Frozen.of(extended), position)
+  extended = @rehearsal.with_extra_hour(@selected)
+  @show(Frozen.of(extended.rehearsal), extended.position)
   none
 }
 

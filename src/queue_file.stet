@@ -64,7 +64,7 @@ pub fn parse(text: Str) -> Queue {
   machines = parse_machines(only_line(lines, "machines"))
   calendar = parse_now(only_line(lines, "now"))
   cluster = Cluster { machines, shutdowns: parse_shutdowns(lines, calendar) }
-  (running, waiting) = parse_jobs(lines, cluster, calendar)
+  JobsInFile { running, waiting } = parse_jobs(lines, cluster, calendar)
   spec in_use = machines_running(running)
   by_end = running.sorted_by(job => job.running_order())
   prove machines_running(by_end) == in_use
@@ -152,25 +152,27 @@ fn parse_length(line: Line, word: Str) -> Limit {
   fail line.mistake("expected a length of time such as 45m, 4h or 1d12h, but found `{word}`")
 }
 
-// Returns the running jobs and the waiting ones, each in the file's order.
-fn parse_jobs(lines: [Line], cluster: Cluster, calendar: Calendar) -> (List<Job>, List<Job>) {
+// Each list is in the file's order.
+type JobsInFile { running: List<Job>, waiting: List<Job> }
+
+fn parse_jobs(lines: [Line], cluster: Cluster, calendar: Calendar) -> JobsInFile {
   claim if succeeds {
-    not result.1.is_empty() and has_distinct_names(result.0 + result.1)
+    not result.waiting.is_empty() and has_distinct_names(result.running + result.waiting)
   }
 
   claim if succeeds {
-    machines_running(result.0) <= cluster.machines and every job in result.0 {
+    machines_running(result.running) <= cluster.machines and every job in result.running {
       job.is_running() and job.machines <= cluster.machines and can_carry_on(cluster, job)
     }
   }
 
   claim if succeeds {
-    every job in result.1 { not job.is_running() and job.machines <= cluster.machines }
+    every job in result.waiting { not job.is_running() and job.machines <= cluster.machines }
   }
 
   claim if succeeds {
-    result.0.map(job => job.name) == names_on(lines, "running")
-      and result.1.map(job => job.name) == names_on(lines, "job")
+    result.running.map(job => job.name) == names_on(lines, "running")
+      and result.waiting.map(job => job.name) == names_on(lines, "job")
   }
 
   var running = List<Job>(), waiting = List<Job>(), line_of_name = Map<Text, Int>()
@@ -209,7 +211,7 @@ fn parse_jobs(lines: [Line], cluster: Cluster, calendar: Calendar) -> (List<Job>
   }
 
   if waiting.is_empty() { fail Mistake { line: none, reason: "there's no `job` line" } }
-  (running, waiting)
+  JobsInFile { running, waiting }
 }
 
 fn parse_waiting_job(line: Line, cluster: Cluster) -> Job {

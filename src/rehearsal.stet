@@ -1,5 +1,5 @@
 // A queue as the user has rearranged it, beside the queue as it was loaded.
-import ./cluster { Job, latest_end }
+import ./cluster { Job, can_all_run, latest_end }
 import ./schedule { Schedule }
 import ./timeline { forever }
 import ./times { hour }
@@ -47,6 +47,23 @@ pub fn Rehearsal.new(loaded: Frozen<Schedule>) -> Rehearsal {
 
 pub fn Rehearsal.is_edited(self) -> Bool { @current.jobs != @loaded.jobs }
 
+// Takes out the job at `from`, puts this version of it in at `to`, and schedules the whole queue
+// again.
+fn Rehearsal.with_job_replaced(self, from: Size, to: Size, take job: Job) -> Rehearsal {
+  require max(from, to) < @current.jobs.size
+  proved require is_same_job(job, @loaded.jobs[@loaded_positions[from]])
+  spec others = @current.jobs.without(from)
+  proved require can_all_run(@current.cluster, others[..to] + [job] + others[to..], forever)
+
+  var jobs = copy @current.jobs, loaded_positions = copy @loaded_positions
+  jobs.remove(from)
+  jobs.insert(to, job)
+  loaded_position = loaded_positions.remove(from)
+  loaded_positions.insert(to, loaded_position)
+  current = Schedule.new(@current.cluster, jobs)
+  Rehearsal { loaded: @loaded, current: Frozen.of(current), loaded_positions }
+}
+
 // Moves a waiting job from one position to another, and leaves the rest in their order.
 pub fn Rehearsal.with_job_moved(self, from: Size, to: Size) -> Rehearsal {
   require max(from, to) < @current.jobs.size
@@ -63,18 +80,15 @@ pub fn Rehearsal.with_job_moved(self, from: Size, to: Size) -> Rehearsal {
 
   claim result.current.bookings[..min(from, to)] == @current.bookings[..min(from, to)]
 
-  var jobs = copy @current.jobs, loaded_positions = copy @loaded_positions
-  job = jobs.remove(from)
-  jobs.insert(to, job)
-  loaded_position = loaded_positions.remove(from)
-  loaded_positions.insert(to, loaded_position)
-  moved = Schedule.new(@current.cluster, jobs)
-  proof schedule.lower_jobs_delay_nothing(moved, @current, min(from, to))
-  prove if to <= from { moved.bookings[to].start <= @current.bookings[from].start } by {
-    schedule.higher_job_starts_no_later(moved, to, @current, from)
+  moved = @with_job_replaced(from, to, @current.jobs[from])
+  proof schedule.lower_jobs_delay_nothing(moved.current, @current, min(from, to))
+  prove if to <= from {
+    moved.current.bookings[to].start <= @current.bookings[from].start
+  } by {
+    schedule.higher_job_starts_no_later(moved.current, to, @current, from)
   }
 
-  Rehearsal { loaded: @loaded, current: Frozen.of(moved), loaded_positions }
+  moved
 }
 
 // Frees a running job's machines, and puts it at the bottom of the queue to begin again.
@@ -85,13 +99,8 @@ pub fn Rehearsal.with_job_stopped(self, position: Size) -> Rehearsal {
     == @current.jobs.without(position) + [Job { ..@current.jobs[position], started: none }]
   claim result.is_stopped(@current.jobs.size - 1) and worst_end(result) == worst_end(self)
 
-  var jobs = copy @current.jobs, loaded_positions = copy @loaded_positions
-  job = jobs.remove(position)
-  jobs.push(Job { ..job, started: none })
-  loaded_position = loaded_positions.remove(position)
-  loaded_positions.push(loaded_position)
-  stopped = Schedule.new(@current.cluster, jobs)
-  Rehearsal { loaded: @loaded, current: Frozen.of(stopped), loaded_positions }
+  stopped = Job { ..@current.jobs[position], started: none }
+  @with_job_replaced(position, @current.jobs.size - 1, stopped)
 }
 
 pub fn Rehearsal.is_stopped(self, position: Size) -> Bool {
@@ -136,39 +145,40 @@ pub spec fn has_extra_hour(before: [Job], from: Int, after: [Job], to: Int) -> B
     and after.without(to) == before.without(from)
 }
 
-// Adds an hour to a job's limit, and schedules the whole queue again. Also returns the job's new
-// position, since one that's running is listed by its end.
-pub fn Rehearsal.with_extra_hour(self, position: Size) -> (Rehearsal, Size) {
+// A rehearsal in which a job has had an extra hour, and that job's position in it. A running job is
+// listed by its end, so it may have moved down.
+pub data Extended { rehearsal: Rehearsal, position: Size }
+
+// Adds an hour to a job's limit, and schedules the whole queue again.
+pub fn Rehearsal.with_extra_hour(self, position: Size) -> Extended {
   require position < @current.jobs.size
   proved require worst_end(self) + hour <= forever
   proved require not @current.jobs[position].is_running()
     or @current.cluster.is_up_until(@current.bookings[position].end + hour)
 
-  claim result.0.loaded == @loaded and result.0.current.running_count == @current.running_count
-  claim worst_end(result.0) == worst_end(self) + hour
+  claim result.rehearsal.loaded == @loaded
+    and result.rehearsal.current.running_count == @current.running_count
+  claim worst_end(result.rehearsal) == worst_end(self) + hour
   claim if @current.jobs[position].is_running() {
-    result.1 < @current.jobs.size and result.0.current.jobs[result.1].is_running()
+    result.position < @current.jobs.size
+      and result.rehearsal.current.jobs[result.position].is_running()
   } else {
-    result.1 == position
+    result.position == position
   }
 
-  claim has_extra_hour(@current.jobs, position, result.0.current.jobs, result.1)
+  claim has_extra_hour(@current.jobs, position, result.rehearsal.current.jobs, result.position)
   claim if not @current.jobs[position].is_running() {
-    result.0.current.bookings[..position] == @current.bookings[..position]
+    result.rehearsal.current.bookings[..position] == @current.bookings[..position]
   }
 
-  var jobs = copy @current.jobs, loaded_positions = copy @loaded_positions
-  var job = jobs.remove(position), to = position
+  var job = copy @current.jobs[position], to = position
   job.limit += hour
   if job.is_running() {
     below = @current.jobs[position + 1..@current.running_count]
     to += below.count(other => other.running_order() < job.running_order())
   }
 
-  jobs.insert(to, job)
-  loaded_position = loaded_positions.remove(position)
-  loaded_positions.insert(to, loaded_position)
-  extended = Schedule.new(@current.cluster, jobs)
-  proof schedule.lower_jobs_delay_nothing(extended, @current, position)
-  (Rehearsal { loaded: @loaded, current: Frozen.of(extended), loaded_positions }, to)
+  extended = @with_job_replaced(position, to, job)
+  proof schedule.lower_jobs_delay_nothing(extended.current, @current, position)
+  Extended { rehearsal: extended, position: to }
 }
