@@ -1,5 +1,4 @@
 // The state of the interface, and what the user can do to it. It knows nothing about the screen.
-import unicode
 import ./cluster { Job, Offer, can_all_run, latest_end }
 import ./queue_file { Queue }
 import ./rehearsal { Rehearsal, has_extra_hour, worst_end }
@@ -8,12 +7,11 @@ import ./report {
   lists_each_change, report_on,
 }
 import ./schedule { Schedule, are_gap_fillers }
+import ./search { Search, next_match }
 import ./times { Calendar, hour }
 
 // Whether the user is holding the selected job, and if so whether they've moved it yet.
 type Grip = empty | lifted | moved
-
-pub data Search { text: Text = "", has_failed: Bool = false }
 
 // Why a job can't have another hour.
 pub type Obstacle = shutdown | end_of_calendar
@@ -159,34 +157,13 @@ pub fn App.go_to(edit self, position: Size) {
   }
 }
 
-// Texts that differ only in case have the same key. Turkish pairs I with ı and İ with i, and other
-// languages pair I with i, so all four count as one letter.
-fn search_key(text: Str) -> Text {
-  key = unicode.name_key(text)
-  if key.is_ascii() { return key }
-
-  // By now an İ is an i and a separate dot. Any other accent has to be joined to the new i.
-  unicode.nfc(key.replace("ı", "i").replace("i\u{307}", "i"))
-}
-
-// Selects the next job whose name or owner contains the text, in any case, going round from the
-// bottom to the top. Returns false if there's none.
+// Selects the next job that matches the text. Returns false if there's none.
 pub fn App.find_next(edit self, text: Str) -> Bool {
   require not @is_carrying()
   claim identical(self, App { ..old self, selected: @selected })
 
-  wanted = search_key(text)
-  count = @rehearsal.current.jobs.size
-  for step in 1..=count {
-    position = (@selected + step) % count
-    job = @rehearsal.current.jobs[position]
-    if search_key(job.name).contains(wanted) or search_key(job.owner).contains(wanted) {
-      @selected = position
-      return true
-    }
-  }
-
-  false
+  @selected = next_match(@rehearsal.current.jobs, @selected, text) else return false
+  true
 }
 
 // Moves a waiting job above all of the others that wait.

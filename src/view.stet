@@ -1,10 +1,11 @@
 // What the screen shows, and what each key does.
 import extra/term_ui as ui
 import extra/tui { Run, Style }
-import ./app { App, Search }
+import ./app { App }
 import ./chart_view
 import ./cluster { Job, Offer }
 import ./report { Change, Cost, are_true_changes, change_at, work_at_stake }
+import ./search { Search }
 import ./times
 
 const muted = Style { dim: true }

@@ -1,3 +1,4 @@
+import ./app { App }
 import ./queue_file
 
 fn finds(typed: Str, owner: Str) -> Bool {
