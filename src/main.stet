@@ -9,7 +9,7 @@ import terminal
 import extra/term_ui as ui
 import ./app { App }
 import ./queue_file
-import ./view
+import ./view/view
 
 // Shows what reordering the queue of jobs in FILE would do. The file is never changed.
 data Options { file: cli.File }

@@ -2,7 +2,7 @@
 import sockets { FakeSignals }
 import system { FakeDisk, FakeEnv, FakeLog, FakeStdin, FakeStdout }
 import unix { FakeTerminal }
-import ./driver { down }
+import ./view/driver { down }
 
 fn disk_with_queue() -> FakeDisk {
   var disk = FakeDisk.new()

@@ -1,6 +1,6 @@
 // Compares a rehearsal with the loaded queue: which starts have changed, who pays, and how much
 // work is lost.
-import ./allotment { Survey }
+import ./chart/allotment { Survey }
 import ./cluster { Job }
 import ./rehearsal { Rehearsal }
 import ./schedule { Schedule }

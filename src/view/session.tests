@@ -1,9 +1,9 @@
 // Loads a generated file and presses generated keys. After each one, all that the screen says below
 // the chart has to be what a slow model says. The model uses none of the program's functions.
 import extra/term_ui as ui
-import ./cluster { Cluster, Job, Shutdown }
+import ../cluster { Cluster, Job, Shutdown }
+import ../model { Count, Length, Sample, Time, UnderWay }
 import ./driver { Driver }
-import ./model { Count, Length, Sample, Time, UnderWay }
 
 table Key | bytes: Str {
   up      | driver.up

@@ -1,5 +1,5 @@
 // How many machines a schedule has in use at each time.
-import ./cluster { Booking }
+import ../cluster { Booking }
 
 // The machines that are in use from this minute until the next step.
 type Step { minute: Int, machines: Int }

@@ -1,7 +1,7 @@
 // Decides how many cells of each column go to each job, and to shutdowns. The "share" of some
 // machines is their part of the cluster times the chart's rows.
-import ./cluster { Booking, Shutdown }
-import ./schedule { Schedule }
+import ../cluster { Booking, Shutdown }
+import ../schedule { Schedule }
 import ./usage { Usage }
 import ./window { Extent, Footprint, Window }
 

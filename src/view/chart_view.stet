@@ -1,10 +1,10 @@
 // Draws the chart, with its scales of machines and time.
 import extra/tui { Frame, Run, Style }
-import ./app { App }
-import ./chart { Cell, Chart }
-import ./report { change_at, loaded_start }
-import ./times { Calendar, day, hour }
-import ./window { Window }
+import ../app { App }
+import ../chart/chart { Cell, Chart }
+import ../chart/window { Window }
+import ../report { change_at, loaded_start }
+import ../times { Calendar, day, hour }
 
 const muted = Style { dim: true }
 

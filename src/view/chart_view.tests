@@ -1,6 +1,6 @@
 import extra/tui { Color }
-import ./cluster
-import ./model { Sample, starts_by_name }
+import ../cluster
+import ../model { Sample, starts_by_name }
 
 // What a person would call a background, worked out from the terminal's cube of 6 by 6 by 6 colors.
 fn hue(color: Color) -> Text {

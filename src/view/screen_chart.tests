@@ -1,11 +1,11 @@
 // Loads a file, presses keys, and reads the chart that the staff would then see.
 import time
-import ./app { App }
-import ./chart { Cell, Chart }
+import ../app { App }
+import ../chart/chart { Cell, Chart }
+import ../queues { queue_of }
+import ../times { hour }
 import ./chart_view
 import ./driver { Driver, down, end }
-import ./queues { queue_of }
-import ./times { hour }
 
 type DrawnChart { app: App, chart: Chart, lines: List<Text> }
 

@@ -1,6 +1,13 @@
 // Lays a schedule out on a grid of cells, with time running across and the machines stacked up.
+//
+// The chart is made by five modules, in this order:
+// 1. window.stet chooses the time in view, and says which columns a period falls in.
+// 2. usage.stet says how many machines are in use at each time.
+// 3. allotment.stet decides how many cells of each column go to each job and to shutdowns.
+// 4. This one chooses the rows for those cells.
+// 5. ../view/chart_view.stet draws them, with their colors, names and scales.
+import ../schedule { Schedule }
 import ./allotment { Column, Survey }
-import ./schedule { Schedule }
 import ./window { Window }
 
 pub type Cell = idle | down | job(Size)

@@ -1,12 +1,12 @@
 // What the screen shows, and what each key does.
 import extra/term_ui as ui
 import extra/tui { Run, Style }
-import ./app { App }
+import ../app { App }
+import ../cluster { Job, Offer }
+import ../report { Change, Cost, are_true_changes, change_at, work_at_stake }
+import ../search { Search }
+import ../times
 import ./chart_view
-import ./cluster { Job, Offer }
-import ./report { Change, Cost, are_true_changes, change_at, work_at_stake }
-import ./search { Search }
-import ./times
 
 const muted = Style { dim: true }
 const bold = Style { bold: true }

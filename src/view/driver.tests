@@ -1,9 +1,9 @@
 // Runs the view with no terminal, for the tests that press keys and read the screen.
 import extra/term_ui as ui
 import extra/tui { Frame }
-import ./app { App }
-import ./queue_file
-import ./queues { small_queue }
+import ../app { App }
+import ../queue_file
+import ../queues { small_queue }
 import ./view
 
 // What a terminal sends for the keys that aren't letters.

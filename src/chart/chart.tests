@@ -1,6 +1,6 @@
-import ./cluster { Booking, Cluster, Job, Shutdown }
-import ./model { Sample }
-import ./queues { schedule_of }
+import ../cluster { Booking, Cluster, Job, Shutdown }
+import ../model { Sample }
+import ../queues { schedule_of }
 
 fn chart_of(
   schedule: Schedule,

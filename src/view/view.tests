@@ -1,9 +1,9 @@
 import extra/tui { Frame }
+import ../queues { busy_queue, monday_queue, probe_queue, queue_of, small_queue }
 import ./driver {
   Driver, backspace, down, end, escape, frame_after, home, page_up, screen_after, selection_after,
   squeezed, up,
 }
-import ./queues { busy_queue, monday_queue, probe_queue, queue_of, small_queue }
 
 test "the queue is listed in order of rank, with each start and whether it's in a gap" {
   expect screen_after("").contains(squeezed("""
@@ -128,7 +128,7 @@ test "the example goes as README.md tells it" {
     """))
 }
 
-const readme: [u8] = embed "../README.md"
+const readme: [u8] = embed "../../README.md"
 
 test "the charts in README.md are what the screen shows" {
   (file, keys) = each(
