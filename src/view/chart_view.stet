@@ -1,12 +1,23 @@
 // Draws the chart, with its scales of machines and time.
+import extra/term_ui as ui
 import extra/tui { Frame, Run, Style }
 import ../app { App }
 import ../chart/chart { Cell, Chart }
 import ../chart/window { Window }
 import ../report { change_at, loaded_start }
 import ../times { Calendar, day, hour }
+import ./look { heading, muted, wide_screen }
 
-const muted = Style { dim: true }
+pub fn show(app: App, columns: Size) {
+  window = window_for(app, columns) else return
+  date = app.calendar.date_text(window.start)
+  has_running_jobs = app.rehearsal.loaded.has_running_jobs()
+
+  // At 80 columns, the legend only has room to name running jobs beside a shorter title.
+  title = if has_running_jobs and columns < wide_screen { "From" } else { "Machines from" }
+  heading("{title} {date}", legend: legend(has_running_jobs))
+  ui.canvas(height: :weighted(3), (edit frame) => draw(edit frame, app))
+}
 
 // Neighbors often have the same role, so each role has two shades to tell them apart. The
 // numbers are from the terminal's 256 colors.
@@ -49,7 +60,7 @@ fn role_of(app: App, position: Size) -> Role {
   if app.report.gap_fillers[position] { :in_gap } else { :usual }
 }
 
-pub fn legend(has_running_jobs: Bool) -> List<Run> {
+fn legend(has_running_jobs: Bool) -> List<Run> {
   Role.all
       .filter(role => role is not :usual and (has_running_jobs or role is not :running))
       .map(role => Run { text: " {role.label} ", style: role.style() })
@@ -66,7 +77,7 @@ pub fn window_for(app: App, frame_columns: Size) -> Window? {
   Window.new(app.report.end, frame_columns - margin(app), app.zoom, focus)
 }
 
-pub fn draw(edit frame: Frame, app: App) {
+fn draw(edit frame: Frame, app: App) {
   window = window_for(app, frame.columns) else return
   if frame.rows < 2 { return }
 

@@ -3,7 +3,7 @@ import extra/term_ui as ui
 import extra/tui { Frame }
 import ../app { App }
 import ../queue_file
-import ../queues { small_queue }
+import ../queues { busy_queue, small_queue }
 import ./view
 
 // What a terminal sends for the keys that aren't letters.
@@ -46,3 +46,8 @@ pub fn screen_after(keys: Str, file: Str = small_queue, columns: Int = 80, rows:
 pub fn selection_after(keys: Str, file: Str = small_queue) -> Text {
   squeezed(ui.highlighted_text(frame_after(keys, file)))
 }
+
+// The screen is tall enough for all of the changed starts.
+pub fn busy_after(keys: Str) -> Text { screen_after(keys, busy_queue, rows: 40) }
+
+pub fn busy_selection(keys: Str) -> Text { selection_after(keys, busy_queue) }

@@ -2,10 +2,10 @@
 import time
 import ../app { App }
 import ../chart/chart { Cell, Chart }
-import ../queues { queue_of }
+import ../queues { busy_queue, queue_of }
 import ../times { hour }
 import ./chart_view
-import ./driver { Driver, down, end }
+import ./driver { Driver, down, end, frame_after, screen_after }
 
 type DrawnChart { app: App, chart: Chart, lines: List<Text> }
 
@@ -188,4 +188,59 @@ test "a nightly shutdown takes every row once a column is shorter than it" {
   expect shown.chart.window.minutes_per_column == 12
   first = shown.chart.rows[0].find(:job(shown.app.selected)) else panic("it's seen")
   expect count(shown.column(first - 1), :down) == 5
+}
+
+fn chart_text_after(keys: Str) -> Text {
+  lines = frame_after(keys, columns: 51).text().lines().map(line => "{line.trim_end()}")
+  lines[..7].join("\n")
+}
+
+test "the chart shows a small job in its gap, and is redrawn after a move" {
+  expect chart_text_after("") == """
+    ─ Machines from Mon 11 Jan 08:00 ──────────────────
+     4 ▏qui…····▏wide         ·························
+       ▶first   ▏             ·························
+       ▶        ▏             ·························
+       ▶        ▏             ·························
+     0 ▶        ▏             ▏long                  ··
+            ▏09:00       ▏12:00        ▏15:00
+    """
+  expect chart_text_after(down + "t") == """
+    ─ Machines from Mon 11 Jan 08:00 ──────────────────
+     4 ▶wide         ▏first   ·························
+       ▶             ▏        ·························
+       ▶             ▏        ·························
+       ▶             ▏        ▏qui…····················
+     0 ▶             ▏long                  ···········
+            ▏09:00       ▏12:00        ▏15:00
+    """
+}
+
+test "the chart zooms in on the selected job, and back out" {
+  expect chart_text_after(down + down + "++").contains("Machines from Mon 11 Jan 12:12")
+  expect chart_text_after("-+-") == chart_text_after("")
+  expect chart_text_after("++++++++++----") == chart_text_after("")
+}
+
+test "the chart colors the jobs that pay as its legend colors later, and those that gain as sooner" {
+  runs = frame_after(down + "t").runs().flat_map(row => row)
+  (label, name) = each((" later ", "▏first"), (" sooner ", "▏long"))
+  key = runs.first_where(run => run.text == label) else panic("it's in the legend")
+  job = runs.first_where(run => run.text.starts_with(name)) else panic("it's on the chart")
+  expect job.style.background == key.style.background
+}
+
+test "the chart draws running jobs from now, in a look that the legend names at any width" {
+  frame = frame_after("", busy_queue, columns: each(80, 99, 100))
+  expect frame.text().lines()[0].contains("selected  » running  gap  later  sooner  ░ shutdown")
+  expect frame.text().lines()[0].contains("rom Mon 11 Jan 08:00")
+
+  // The scale of machines takes four columns.
+  for name in ["»ocean", "»geno"] {
+    expect frame.text().lines().any(line => line[4..].starts_with(name))
+  }
+}
+
+test "the legend has no running jobs unless the file does" {
+  expect not screen_after("").contains("running")
 }

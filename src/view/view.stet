@@ -7,17 +7,10 @@ import ../report { Change, Cost, are_true_changes, change_at, work_at_stake }
 import ../search { Search }
 import ../times
 import ./chart_view
-
-const muted = Style { dim: true }
-const bold = Style { bold: true }
-
-// A narrower screen leaves out the queue's last column.
-const wide_screen = 100
-
-// This goes before the rank of a job that has been stopped.
-const stopped_mark = "✗ "
-
-const scroll_bar_width = 2
+import ./look {
+  bold, delay_run, heading, machine_hours_text, muted, rank_text, scroll_bar_width, shortened,
+  stopped_mark, wide_screen,
+}
 
 // What a row of the queue takes for its start, its "Gap", its scroll bar and the spaces between.
 const fixed_width = 26 + scroll_bar_width
@@ -68,13 +61,6 @@ fn widths_for(app: App, columns: Size) -> Widths {
 // 14d.
 fn length_width(minutes: Int) -> Size { "{minutes / times.day}d23h59m".size }
 
-// The jobs of a batch often differ only in a number at the end, so a name is cut in its middle.
-fn shortened(name: Str, width: Int) -> Text {
-  tail = name.last_bytes(4)
-  if tui.display_width(name) <= width or width <= 2 * tail.size { return name }
-  tui.truncate(name, width - tui.display_width(tail)) + tail
-}
-
 fn queue_columns(widths: Widths, is_wide: Bool) -> List<ui.TableColumn> {
   var columns: List<ui.TableColumn> = [
     ui.TableColumn { title: "Rank", width: :fixed(widths.rank), align: :right },
@@ -106,7 +92,7 @@ pub fn show(edit app: App) {
   ui.with_size((columns, rows) => {
     before_keys = app.rehearsal.current
     widths = widths_for(app, columns)
-    chart(app, columns)
+    chart_view.show(app, columns)
     queue_table(edit app, widths, columns >= wide_screen)
     offer_rows = if rows < 30 { 2 } else { offer_keys.size }
     if app.selected_job().is_running() {
@@ -187,27 +173,6 @@ fn search_dialog(edit app: App) {
   app.search = if is_open { search } else { none }
 }
 
-// A title on a rule. It takes one row where a panel's border takes two, which 24 rows can't spare.
-fn heading(title: Str, has_focus: Bool = false, legend: [Run] = []) {
-  ui.canvas(height: :fixed(1), (edit frame) => {
-    frame.put(0, 0, "─".repeat(frame.columns), muted)
-    frame.put(1, 0, " {title} ", if has_focus { ui.theme().focus } else { bold })
-    legend_column = frame.columns - tui.row_width(legend) - 1
-    if legend_column > tui.display_width(title) + 3 { frame.put_row(legend_column, 0, legend) }
-  })
-}
-
-fn chart(app: App, columns: Size) {
-  window = chart_view.window_for(app, columns) else return
-  date = app.calendar.date_text(window.start)
-  has_running_jobs = app.rehearsal.loaded.has_running_jobs()
-
-  // At 80 columns, the legend only has room to name running jobs beside a shorter title.
-  title = if has_running_jobs and columns < wide_screen { "From" } else { "Machines from" }
-  heading("{title} {date}", legend: chart_view.legend(has_running_jobs))
-  ui.canvas(height: :weighted(3), (edit frame) => chart_view.draw(edit frame, app))
-}
-
 fn queue_table(edit app: App, widths: Widths, is_wide: Bool) {
   columns = queue_columns(widths, is_wide)
   count = app.rehearsal.current.jobs.size
@@ -250,27 +215,12 @@ fn queue_cell(app: App, position: Size, column: Size, widths: Widths) -> Run {
   }
 }
 
-fn rank_text(app: App, position: Size) -> Text {
-  rank = app.rehearsal.current.rank_of(position) else return "run"
-  "{if app.rehearsal.is_stopped(position) { stopped_mark } else { "" }}{rank}"
-}
-
 fn limit_run(limit: Int, loaded_limit: Int) -> Run {
   length = times.length_text(limit)
   if limit == loaded_limit { return Run { text: length } }
   Run {
     text: "{if limit > loaded_limit { "+" } else { "*" }}{length}",
     style: Style { color: :yellow },
-  }
-}
-
-fn delay_run(delay: Int) -> Run {
-  if delay == 0 { return Run { text: "" } }
-  length = times.length_text(delay.abs())
-  if delay > 0 {
-    Run { text: "+{length}", style: Style { color: :red } }
-  } else {
-    Run { text: "-{length}", style: Style { color: :green } }
   }
 }
 
@@ -284,10 +234,6 @@ fn running_job(app: App, columns: Size, rows: Size) {
       "Stopping it would lose {machine_hours_text(work_at_stake(app.rehearsal, app.selected))}."
     )
   })
-}
-
-fn machine_hours_text(count: i128) -> Text {
-  if count == 1 { "1 machine-hour" } else { "{count} machine-hours" }
 }
 
 const offer_keys: [Char; 3] = ['1', '2', '3']

@@ -1,8 +1,8 @@
 import extra/tui { Frame }
 import ../queues { busy_queue, monday_queue, probe_queue, queue_of, small_queue }
 import ./driver {
-  Driver, backspace, down, end, escape, frame_after, home, page_up, screen_after, selection_after,
-  squeezed, up,
+  Driver, backspace, busy_after, busy_selection, down, end, escape, frame_after, home, page_up,
+  screen_after, selection_after, squeezed, up,
 }
 
 test "the queue is listed in order of rank, with each start and whether it's in a gap" {
@@ -108,14 +108,6 @@ fn text_in(frame: Frame, color: tui.Color) -> List<Text> {
 test "a delay is red and a gain is green, in the queue and in the changes" {
   expect text_in(frame_after(down + "t"), :red) == ["+3h", "+5h", "+5h", "+3h"]
   expect text_in(frame_after(down + "t"), :green) == ["-2h", "-2h", "-2h", "-2h"]
-}
-
-test "the chart colors the jobs that pay as its legend colors later, and those that gain as sooner" {
-  runs = frame_after(down + "t").runs().flat_map(row => row)
-  (label, name) = each((" later ", "▏first"), (" sooner ", "▏long"))
-  key = runs.first_where(run => run.text == label) else panic("it's in the legend")
-  job = runs.first_where(run => run.text.starts_with(name)) else panic("it's on the chart")
-  expect job.style.background == key.style.background
 }
 
 test "the example goes as README.md tells it" {
@@ -350,38 +342,6 @@ test "what any edit shows doesn't depend on how the last one's changes were scro
     == screen_after(earlier + keys, monday_queue)
 }
 
-fn chart_text_after(keys: Str) -> Text {
-  lines = frame_after(keys, columns: 51).text().lines().map(line => "{line.trim_end()}")
-  lines[..7].join("\n")
-}
-
-test "the chart shows a small job in its gap, and is redrawn after a move" {
-  expect chart_text_after("") == """
-    ─ Machines from Mon 11 Jan 08:00 ──────────────────
-     4 ▏qui…····▏wide         ·························
-       ▶first   ▏             ·························
-       ▶        ▏             ·························
-       ▶        ▏             ·························
-     0 ▶        ▏             ▏long                  ··
-            ▏09:00       ▏12:00        ▏15:00
-    """
-  expect chart_text_after(down + "t") == """
-    ─ Machines from Mon 11 Jan 08:00 ──────────────────
-     4 ▶wide         ▏first   ·························
-       ▶             ▏        ·························
-       ▶             ▏        ·························
-       ▶             ▏        ▏qui…····················
-     0 ▶             ▏long                  ···········
-            ▏09:00       ▏12:00        ▏15:00
-    """
-}
-
-test "the chart zooms in on the selected job, and back out" {
-  expect chart_text_after(down + down + "++").contains("Machines from Mon 11 Jan 12:12")
-  expect chart_text_after("-+-") == chart_text_after("")
-  expect chart_text_after("++++++++++----") == chart_text_after("")
-}
-
 test "long names take the room that there is, and leave the other columns whole" {
   queue = small_queue + "\njob a-very-long-name-for-one-job chemistry-department 4 1h"
   expect screen_after(end + "t", queue)
@@ -520,9 +480,6 @@ test "after any keys, undoing everything gives the loaded queue" (choices: List<
   expect app.rehearsal.current.jobs == app.rehearsal.loaded.jobs and app.report.changes.is_empty()
 }
 
-// The screen is tall enough for all of the changed starts.
-fn busy_after(keys: Str) -> Text { screen_after(keys, busy_queue, rows: 40) }
-
 test "running jobs are listed above rank 1, which is selected, and the rest fit around them" {
   expect screen_after("", busy_queue).contains(squeezed("""
     run genome   tanaka    16  5h Mon 11 Jan 06:20
@@ -579,21 +536,6 @@ test "rank 1 stays in sight below more running jobs than the screen holds" {
   expect selection_after("", queue).starts_with("1 a ann")
   expect selection_after(down + " " + each(home, home + home, up + up, page_up), queue)
     .starts_with("1 ↕ b bob")
-}
-
-test "the chart draws running jobs from now, in a look that the legend names at any width" {
-  frame = frame_after("", busy_queue, columns: each(80, 99, 100))
-  expect frame.text().lines()[0].contains("selected  » running  gap  later  sooner  ░ shutdown")
-  expect frame.text().lines()[0].contains("rom Mon 11 Jan 08:00")
-
-  // The scale of machines takes four columns.
-  for name in ["»ocean", "»geno"] {
-    expect frame.text().lines().any(line => line[4..].starts_with(name))
-  }
-}
-
-test "the legend has no running jobs unless the file does" {
-  expect not screen_after("").contains("running")
 }
 
 const ocean_stopped = "/catalyst\rt/ocean\rx"
@@ -687,8 +629,6 @@ test "the most work that could be lost is given exactly" {
   expect screen_after(up, queue).contains("would lose {hours}.")
   expect screen_after(up + "x", queue).contains("Work lost: {hours}")
 }
-
-fn busy_selection(keys: Str) -> Text { selection_after(keys, busy_queue) }
 
 test "e puts a carried job down, and gives it an hour more at its rank" {
   expect busy_selection(" e") == "1 galaxy moreau 56 +11h Mon 11 Jan 13:00"
