@@ -63,7 +63,9 @@ pub fn Calendar.tick_text(self, minute: Int) -> Text {
   if clock is some(hours) and hours != "00:00" { hours } else { date }
 }
 
-// Every date takes 16 columns. One in another year gives the year in place of the weekday.
+pub const date_width = "Mon 11 Jan 08:00".size
+
+// Every date is `date_width` wide. One in another year gives the year in place of the weekday.
 pub fn Calendar.date_text(self, minute: Int) -> Text {
   require minute <= @last_minute()
 

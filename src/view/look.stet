@@ -15,6 +15,9 @@ pub const scroll_bar_width = 2
 // This goes before the rank of a job that has been stopped.
 pub const stopped_mark = "✗ "
 
+// This goes before the name of a job that's being carried.
+pub const carried_mark = "↕ "
+
 // A title on a rule. It takes one row where a panel's border takes two, which 24 rows can't spare.
 pub fn heading(title: Str, has_focus: Bool = false, legend: [Run] = []) {
   ui.canvas(height: :fixed(1), (edit frame) => {

@@ -11,78 +11,8 @@ import ./look {
   bold, delay_run, heading, machine_hours_text, muted, rank_text, scroll_bar_width, shortened,
   stopped_mark, wide_screen,
 }
-
-// What a row of the queue takes for its start, its "Gap", its scroll bar and the spaces between.
-const fixed_width = 26 + scroll_bar_width
-
-// On a screen that's too narrow even for this, the columns on the right are cut off.
-const least_room_for_names = 12
-
-// The columns whose widths depend on the queue.
-type Widths {
-  rank: Size,
-  name: Size,
-  owner: Size,
-  machines: Size,
-  limit: Size,
-  change: Size,
-  offer: Size,
-}
-
-// Each gets what its longest needs. If there isn't room for that, the names share what the numbers
-// leave, and the owner gets less than half.
-fn widths_for(app: App, columns: Size) -> Widths {
-  loaded = app.rehearsal.loaded
-  var name = "↕ Job".char_count(), owner = "Owner".size, longest_limit = 0
-  for job in loaded.jobs {
-    name = max(name, tui.display_width(job.name) + "↕ ".char_count())
-    owner = max(owner, tui.display_width(job.owner))
-    longest_limit = max(longest_limit, job.limit)
-  }
-
-  for job in app.rehearsal.current.jobs { longest_limit = max(longest_limit, job.limit) }
-
-  mark = if loaded.has_running_jobs() { stopped_mark.char_count() } else { 0 }
-  rank = max(mark + "{loaded.jobs.size}".size, " Rank".size)
-  machines = max("{loaded.cluster.machines}".size, "Machines".size)
-  limit = "*".size + length_width(longest_limit)
-  offer = max(length_width(longest_limit), "Sooner with".size)
-
-  // There's always room for 999 days, so that an edit seldom moves the columns.
-  change = "+".size + length_width(max(app.report.end, 999 * times.day))
-  last_column = if columns >= wide_screen { 1 + offer } else { 0 }
-  taken = fixed_width + rank + machines + limit + change + last_column
-  room = max(columns - taken, least_room_for_names)
-  owner = min(owner, max(room - name, room * 2 / 5))
-  Widths { rank, name: min(name, room - owner), owner, machines, limit, change, offer }
-}
-
-// Room for any length of time up to this one. A shorter one may take more, as 13d22h15m does than
-// 14d.
-fn length_width(minutes: Int) -> Size { "{minutes / times.day}d23h59m".size }
-
-fn queue_columns(widths: Widths, is_wide: Bool) -> List<ui.TableColumn> {
-  var columns: List<ui.TableColumn> = [
-    ui.TableColumn { title: "Rank", width: :fixed(widths.rank), align: :right },
-    ui.TableColumn { title: "Job", width: :fixed(widths.name) },
-    ui.TableColumn { title: "Owner", width: :fixed(widths.owner) },
-    ui.TableColumn { title: "Machines", width: :fixed(widths.machines), align: :right },
-    ui.TableColumn { title: "Limit", width: :fixed(widths.limit), align: :right },
-    ui.TableColumn { title: "Starts", width: :fixed(16) },
-    ui.TableColumn { title: "Gap", width: :fixed(3) },
-    ui.TableColumn { title: "Change", width: :fixed(widths.change), align: :right },
-  ]
-
-  if is_wide {
-    columns.push(ui.TableColumn {
-      title: "Sooner with",
-      width: :fixed(widths.offer),
-      align: :right,
-    })
-  }
-
-  columns
-}
+import ./queue_columns { Widths, widths_for }
+import ./queue_view
 
 // This runs several times for each key, so it changes the state only inside a handler.
 pub fn show(edit app: App) {
@@ -93,7 +23,7 @@ pub fn show(edit app: App) {
     before_keys = app.rehearsal.current
     widths = widths_for(app, columns)
     chart_view.show(app, columns)
-    queue_table(edit app, widths, columns >= wide_screen)
+    queue_view.show(edit app, widths)
     offer_rows = if rows < 30 { 2 } else { offer_keys.size }
     if app.selected_job().is_running() {
       running_job(app, columns, offer_rows)
@@ -171,57 +101,6 @@ fn search_dialog(edit app: App) {
   })
 
   app.search = if is_open { search } else { none }
-}
-
-fn queue_table(edit app: App, widths: Widths, is_wide: Bool) {
-  columns = queue_columns(widths, is_wide)
-  count = app.rehearsal.current.jobs.size
-  position = ui.table_list(
-    "queue",
-    columns,
-    count,
-    app.selected,
-    height: :weighted(3),
-    (row, column) => {
-      cell = queue_cell(app, row, column, widths)
-      ui.label(cell.text, style: cell.style, align: columns[column].align)
-    },
-  )
-
-  if position != app.selected { app.go_to(position) }
-}
-
-fn queue_cell(app: App, position: Size, column: Size, widths: Widths) -> Run {
-  job = app.rehearsal.current.jobs[position]
-  change = change_at(app.rehearsal, position)
-  is_carried = app.is_carrying() and position == app.selected
-  match column {
-    0 => Run { text: rank_text(app, position) }
-    1 if is_carried => Run { text: shortened("↕ {job.name}", widths.name), style: bold }
-    1 => Run { text: shortened(job.name, widths.name) }
-    2 => Run { text: job.owner }
-    3 => Run { text: "{job.machines}" }
-    4 => limit_run(
-      job.limit,
-      app.rehearsal.loaded.jobs[app.rehearsal.loaded_positions[position]].limit,
-    )
-    5 => Run { text: app.calendar.date_text(change.new_start) }
-    6 => Run { text: if app.report.gap_fillers[position] { "yes" } else { "" } }
-    7 => delay_run(change.delay())
-    else => {
-      offer = app.rehearsal.current.offers[position].last() else return Run { text: "" }
-      Run { text: times.length_text(offer.limit), style: muted }
-    }
-  }
-}
-
-fn limit_run(limit: Int, loaded_limit: Int) -> Run {
-  length = times.length_text(limit)
-  if limit == loaded_limit { return Run { text: length } }
-  Run {
-    text: "{if limit > loaded_limit { "+" } else { "*" }}{length}",
-    style: Style { color: :yellow },
-  }
 }
 
 fn running_job(app: App, columns: Size, rows: Size) {
@@ -352,11 +231,11 @@ fn change_row(app: App, change: Change, widths: Widths) {
   job = app.rehearsal.current.jobs[change.position]
   delay = delay_run(change.delay())
   ui.row(gap: 1, () => {
-    ui.label(rank_text(app, change.position), align: :right, width: :fixed(widths.rank))
-    ui.label(shortened(job.name, widths.name), width: :fixed(widths.name))
-    ui.label(job.owner, width: :fixed(widths.owner))
+    ui.label(rank_text(app, change.position), align: :right, width: :fixed(widths[:rank]))
+    ui.label(shortened(job.name, widths[:name]), width: :fixed(widths[:name]))
+    ui.label(job.owner, width: :fixed(widths[:owner]))
     ui.label(app.calendar.date_text(change.old_start), style: muted)
     ui.label("→ {app.calendar.date_text(change.new_start)}")
-    ui.label(delay.text, style: delay.style, align: :right, width: :fixed(widths.change))
+    ui.label(delay.text, style: delay.style, align: :right, width: :fixed(widths[:change]))
   })
 }

@@ -1,22 +1,8 @@
 import extra/tui { Frame }
 import ../queues { busy_queue, monday_queue, probe_queue, queue_of, small_queue }
 import ./driver {
-  Driver, backspace, busy_after, busy_selection, down, end, escape, frame_after, home, page_up,
-  screen_after, selection_after, squeezed, up,
-}
-
-test "the queue is listed in order of rank, with each start and whether it's in a gap" {
-  expect screen_after("").contains(squeezed("""
-    1 first ann 3 2h Mon 11 Jan 08:00
-    2 wide  bob 4 3h Mon 11 Jan 10:00
-    3 long  cat 1 5h Mon 11 Jan 13:00
-    4 quick ann 1 1h Mon 11 Jan 08:00 yes
-    """))
-}
-
-test "the columns have their titles" {
-  expect screen_after("", columns: 100)
-    .contains("Rank Job Owner Machines Limit Starts Gap Change Sooner with 1 first")
+  Driver, backspace, busy_after, busy_selection, down, end, escape, frame_after, home, screen_after,
+  selection_after, squeezed, up,
 }
 
 test "the screen says what each key would do now" {
@@ -257,11 +243,6 @@ test "the heading promises no more limits once they all fit" {
   expect screen_after("1", four_gaps, rows: 30).contains("Shorter limits for slow ─")
 }
 
-test "a wide screen gives each job's smallest cut in the queue" {
-  expect screen_after("", columns: 100).contains("long cat 1 5h Mon 11 Jan 13:00 2h")
-  expect not frame_after("", columns: 99).text().contains("Sooner with")
-}
-
 test "/ finds the next job by a part of its name or owner" {
   expect selection_after("/LON\r").starts_with("3 long")
   expect selection_after("/ann\r").starts_with("4 quick")
@@ -342,14 +323,6 @@ test "what any edit shows doesn't depend on how the last one's changes were scro
     == screen_after(earlier + keys, monday_queue)
 }
 
-test "long names take the room that there is, and leave the other columns whole" {
-  queue = small_queue + "\njob a-very-long-name-for-one-job chemistry-department 4 1h"
-  expect screen_after(end + "t", queue)
-    .contains("1 a-very-…-job chemis… 4 1h Mon 11 Jan 08:00 -10h")
-  expect screen_after(end + "t", queue, columns: 130)
-    .contains("1 a-very-long-name-for-one-job chemistry-department 4 1h Mon 11 Jan 08:00 -10h")
-}
-
 test "delayed jobs whose names differ only in the middle can be told apart" {
   queue = """
     machines 2
@@ -360,49 +333,6 @@ test "delayed jobs whose names differ only in the middle can be told apart" {
     """
   rows = frame_after(end + "t", queue).text().lines().filter(line => line.contains("→"))
   expect rows.size == 3 and rows[0] != rows[1]
-}
-
-test "a limit of many days is shown whole once it's cut" {
-  queue = """
-    machines 1
-    now 2027-01-11 08:00
-    shutdown 2027-01-25 06:15 1h
-    job climate ann 1 14d
-    """
-  expect screen_after("", queue).contains("Press 1: with a limit of 13d22h15m")
-  expect screen_after("1", queue).contains("1 climate ann 1 *13d22h15m Mon 11 Jan 08:00 -13d23h15m")
-  expect screen_after("1", queue).contains("→ Mon 11 Jan 08:00 -13d23h15m")
-}
-
-test "a change of a thousand days or more is shown whole" {
-  queue = "machines 1\nnow 2027-01-11 08:00\njob backlog ann 1 1000d23h59m\njob urgent bob 1 1h"
-  expect screen_after(end + "t", queue).contains("1 urgent bob 1 1h Mon 11 Jan 08:00 -1000d23h59m")
-  expect screen_after(end + "t", queue).contains("→ Mon 11 Jan 08:00 -1000d23h59m")
-}
-
-type MachineDigits = Int where 1 <= it <= 18
-type DayDigits = Int where 1 <= it <= 6
-
-test "no number is cut short while the screen has room for it" (
-  machine_digits: MachineDigits,
-  day_digits: DayDigits,
-) {
-  (machines, days) = ("9".repeat(machine_digits), "9".repeat(day_digits))
-  queue = """
-    machines {machines}
-    now 2027-01-11 08:00
-    job a ann 1 {days}d22h58m
-    job b bob {machines} 11m
-    job c cat 1 {days}d23h59m
-    """
-  columns = if machine_digits <= 8 and day_digits <= 4 { each(80, 100) } else { 130 }
-  screen = frame_after(each(end, end + "t", end + "1"), queue, columns).text()
-  (_, some(below_chart)) = screen.cut_text("Rank") else panic("the queue is drawn")
-
-  // All that may be cut is the word that ends a suggested limit.
-  for word in below_chart.words() {
-    if word.contains("…") { expect "sooner".starts_with(word.trim_suffix("…")) }
-  }
 }
 
 test "a screen of any size can be drawn" (columns: u8, rows: u8) {
@@ -480,22 +410,6 @@ test "after any keys, undoing everything gives the loaded queue" (choices: List<
   expect app.rehearsal.current.jobs == app.rehearsal.loaded.jobs and app.report.changes.is_empty()
 }
 
-test "running jobs are listed above rank 1, which is selected, and the rest fit around them" {
-  expect screen_after("", busy_queue).contains(squeezed("""
-    run genome   tanaka    16  5h Mon 11 Jan 06:20
-    run ocean    lindqvist 40  8h Mon 11 Jan 05:00
-      1 galaxy   moreau    56 10h Mon 11 Jan 13:00
-      2 protein  tanaka     8  4h Mon 11 Jan 08:00 yes
-      3 catalyst okafor    48 12h Tue 12 Jan 12:00
-      4 mesh     singh     16  3h Mon 11 Jan 23:00 yes
-    """))
-  expect selection_after("", busy_queue).starts_with("1 galaxy")
-  expect busy_after(end).contains("Press 1: with a limit of 1h40m it starts Mon 11 Jan 11:20")
-  expect busy_after(end).count("Press") == 1
-  expect selection_after(end + "1", busy_queue)
-    .starts_with("4 mesh singh 16 *1h40m Mon 11 Jan 11:20")
-}
-
 test "a job that's rushed or carried to the top stays below the running jobs, and waits for them" {
   keys = "/catalyst\r" + each("t", " {home} ", " {up.repeat(5)} ")
   expect busy_after(keys).contains("05:00 1 catalyst okafor 48 12h Mon 11 Jan 13:00 -23h")
@@ -522,20 +436,6 @@ test "a running job can't be picked up, rushed or cut, and trying leaves nothing
   expect busy_after(rushed + key) == busy_after(rushed)
   expect busy_after(rushed + key + down) == busy_after(rushed + down)
   expect busy_after(rushed + key + "u") == busy_after("/catalyst\r")
-}
-
-test "a job that started in an earlier year shows that year" {
-  queue = "machines 2\nnow 2027-01-01 00:30\nrunning a ann 1 2h 2026-12-31 23:30\njob b bob 1 1h"
-  expect screen_after("", queue).contains("run a ann 1 2h 2026-12-31 23:30")
-  expect screen_after(up, queue).contains("would lose 1 machine-hour.")
-}
-
-test "rank 1 stays in sight below more running jobs than the screen holds" {
-  var queue = "machines 40\nnow 2027-01-11 08:00\njob a ann 40 1h\njob b bob 40 1h\n"
-  for at in 0..40 { queue.add("running r{at} cat 1 2h 2027-01-11 07:00\n") }
-  expect selection_after("", queue).starts_with("1 a ann")
-  expect selection_after(down + " " + each(home, home + home, up + up, page_up), queue)
-    .starts_with("1 ↕ b bob")
 }
 
 const ocean_stopped = "/catalyst\rt/ocean\rx"
@@ -582,13 +482,6 @@ test "x is named only on a running job, and does nothing on another" {
   expect not busy_after(keys).contains("x stop")
   expect busy_after(keys + "x") == busy_after(keys)
   expect busy_after(keys + "xu") == busy_after(keys + "u")
-}
-
-test "a stopped job's change and its rank are shown whole, however large" {
-  var queue = "machines 1000\nnow 2027-01-11 08:00\nrunning old ann 1 9863d 2000-01-11 08:01\n"
-  for at in 0..999 { queue.add("job j{at} bob 1 1h\n") }
-  expect selection_after(up + "x", queue).starts_with("✗ 1000 old ann 1 9863d Mon 11 Jan 08:00")
-  expect selection_after(up + "x", queue).contains("+9861d23h59m")
 }
 
 test "the work lost is given while any job is stopped" {
@@ -669,11 +562,6 @@ test "a waiting job that no longer fits before a shutdown waits for it, and is o
   expect selection_after("e", queue) == "1 a ann 1 +3h Mon 11 Jan 11:00 +3h"
   expect screen_after("e", queue).contains("Who pays: ann +3h")
   expect screen_after("e1", queue) == screen_after("", queue)
-}
-
-test "a limit that outgrows its column is shown whole" {
-  queue = "machines 1\nnow 2027-01-11 08:00\njob a ann 1 9d23h59m"
-  expect selection_after("e".repeat(11), queue) == "1 a ann 1 +10d10h59m Mon 11 Jan 08:00"
 }
 
 test "an e that's typed into a search is only a letter" {
