@@ -6,6 +6,7 @@ import ../cluster { Job, Offer }
 import ../report { Change, Cost, are_true_changes, change_at, work_at_stake }
 import ../search { Search }
 import ../times
+import ./changes_view
 import ./chart_view
 import ./look {
   bold, delay_run, heading, machine_hours_text, muted, rank_text, scroll_bar_width, shortened,
@@ -13,6 +14,7 @@ import ./look {
 }
 import ./queue_columns { Widths, widths_for }
 import ./queue_view
+import ./search_view
 
 // This runs several times for each key, so it changes the state only inside a handler.
 pub fn show(edit app: App) {
@@ -31,11 +33,11 @@ pub fn show(edit app: App) {
       offer_list(edit app, columns, offer_rows)
     }
 
-    change_list(app, widths, columns)
+    changes_view.show(app, widths, columns)
     refusal(edit app)
     keys(edit app, columns)
     ui.key_help()
-    search_dialog(edit app)
+    search_view.show(edit app)
 
     // After an edit, the changes are read from the top, where the longest delays are.
     if app.rehearsal.current.jobs != before_keys.jobs { ui.scroll_to("changes", 0) }
@@ -82,25 +84,6 @@ fn refusal(edit app: App) {
     app.refusal = none
     false
   })
-}
-
-fn search_dialog(edit app: App) {
-  var search = app.search else return
-  var is_open = true
-  ui.dialog("search", "Find a job by its name or owner", () => {
-    is_entered = ui.text_input("text", edit search.text)
-    if ui.has_changed("text", search.text) { search.has_failed = false }
-    if is_entered {
-      search.has_failed = not app.find_next(search.text.trim())
-      is_open = search.has_failed
-    }
-
-    if search.has_failed { ui.label("No job matches.", style: ui.theme().error) }
-    if ui.is_pressed(:escape, help: "cancel") { is_open = false }
-    ui.key_help()
-  })
-
-  app.search = if is_open { search } else { none }
 }
 
 fn running_job(app: App, columns: Size, rows: Size) {
@@ -157,85 +140,4 @@ fn offer_row(app: App, key: Char, offer: Offer) {
     ],
     wraps: false,
   )
-}
-
-fn change_list(app: App, widths: Widths, columns: Size) {
-  changes = app.report.changes
-  if changes.is_empty() {
-    heading("Changed starts")
-    note = if app.rehearsal.is_edited() {
-      "None. Every job starts when it did before."
-    } else {
-      "None so far. Select a job and press t to rush it, or Space to pick it up."
-    }
-
-    return ui.column(height: :weighted(2), () => {
-      work_lost(app)
-      ui.column(padding: (1, 0), () => ui.label(note, style: muted))
-    })
-  }
-
-  later = changes.count(change => change.delay() > 0)
-  has_focus = ui.has_focus("changes")
-  hint = Run {
-    text: if has_focus { " tab for the queue " } else { " tab to scroll " },
-    style: muted,
-  }
-
-  heading("Changed starts: {later} later, {changes.size - later} sooner", has_focus, [hint])
-  costs = app.report.costs
-  on_line = costs_that_fit(costs, columns)
-  other_costs = costs[on_line..]
-  ui.column(height: :weighted(2), () => {
-    work_lost(app)
-    ui.label(who_pays(costs, on_line))
-    ui.scroll_list("changes", changes.size + other_costs.size, at => {
-      if at < changes.size {
-        change_row(app, changes[at], widths)
-      } else {
-        cost_row(other_costs[at - changes.size], columns)
-      }
-    })
-  })
-}
-
-fn work_lost(app: App) {
-  hours = app.report.work_lost else return
-  ui.label(" Work lost: {machine_hours_text(hours)} ({stopped_mark}marks a stopped job)")
-}
-
-// The line that gives the first `count` owners' totals.
-fn who_pays(costs: [Cost], count: Size) -> Text {
-  var parts = costs[..count].map(cost => "{cost.owner} +{times.length_text(cost.delay)}")
-  if count < costs.size { parts.push("{costs.size - count} more below") }
-  " Who pays: {if parts.is_empty() { "nobody" } else { parts.join(", ") }}"
-}
-
-// A total that's cut looks smaller than it is, so the line has only whole ones.
-fn costs_that_fit(costs: [Cost], columns: Size) -> Size {
-  var count = min(costs.size, columns / "a +1m, ".size)
-  while count > 0 and tui.display_width(who_pays(costs, count)) > columns { count -= 1 }
-  count
-}
-
-fn cost_row(cost: Cost, columns: Size) {
-  (title, total) = (" Also pays: ", " +{times.length_text(cost.delay)}")
-  room = columns - title.size - total.size - scroll_bar_width
-  ui.label("{title}{shortened(cost.owner, room)}{total}")
-}
-
-// The rank says which job it is, even if its name is cut to look like another's.
-fn change_row(app: App, change: Change, widths: Widths) {
-  proved require are_true_changes(app.rehearsal, [change])
-
-  job = app.rehearsal.current.jobs[change.position]
-  delay = delay_run(change.delay())
-  ui.row(gap: 1, () => {
-    ui.label(rank_text(app, change.position), align: :right, width: :fixed(widths[:rank]))
-    ui.label(shortened(job.name, widths[:name]), width: :fixed(widths[:name]))
-    ui.label(job.owner, width: :fixed(widths[:owner]))
-    ui.label(app.calendar.date_text(change.old_start), style: muted)
-    ui.label("→ {app.calendar.date_text(change.new_start)}")
-    ui.label(delay.text, style: delay.style, align: :right, width: :fixed(widths[:change]))
-  })
 }

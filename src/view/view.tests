@@ -1,7 +1,6 @@
-import extra/tui { Frame }
 import ../queues { busy_queue, monday_queue, probe_queue, queue_of, small_queue }
 import ./driver {
-  Driver, backspace, busy_after, busy_selection, down, end, escape, frame_after, home, screen_after,
+  Driver, busy_after, busy_selection, down, end, escape, frame_after, home, screen_after,
   selection_after, squeezed, up,
 }
 
@@ -21,79 +20,6 @@ test "the screen says what each key would do now" {
 
 test "the arrows select a job" {
   expect selection_after(down + down) == "3 long cat 1 5h Mon 11 Jan 13:00"
-}
-
-test "t rushes a job, and the screen says who pays" {
-  expect selection_after(down + "t") == "1 wide bob 4 3h Mon 11 Jan 08:00 -2h"
-  expect screen_after(down + "t").contains("Changed starts: 2 later, 2 sooner")
-  expect screen_after(down + "t").contains(squeezed("""
-    Who pays: ann +8h
-    4 quick ann Mon 11 Jan 08:00 → Mon 11 Jan 13:00 +5h
-    2 first ann Mon 11 Jan 08:00 → Mon 11 Jan 11:00 +3h
-    1 wide  bob Mon 11 Jan 10:00 → Mon 11 Jan 08:00 -2h
-    3 long  cat Mon 11 Jan 13:00 → Mon 11 Jan 11:00 -2h
-    """))
-}
-
-test "names that differ only in case are different jobs and different owners" {
-  queue = queue_of("job fold Okafor 32 2h; job Fold okafor 32 3h; job urgent cy 64 1h")
-  expect screen_after(end + "t", queue).contains(squeezed("""
-    Who pays: Okafor +1h, okafor +1h
-    2 fold   Okafor Mon 11 Jan 08:00 → Mon 11 Jan 09:00 +1h
-    3 Fold   okafor Mon 11 Jan 08:00 → Mon 11 Jan 09:00 +1h
-    1 urgent cy     Mon 11 Jan 11:00 → Mon 11 Jan 08:00 -3h
-    """))
-}
-
-test "a start may move into a leap day, or out of it" {
-  queue = queue_of("job a ann 64 1d; job b bob 64 1d; job c cy 64 1h", now: "2028-02-28 23:30")
-  expect screen_after(end + "t", queue).contains(squeezed("""
-    2 a ann Mon 28 Feb 23:30 → Tue 29 Feb 00:30 +1h
-    3 b bob Tue 29 Feb 23:30 → Wed 01 Mar 00:30 +1h
-    1 c cy  Wed 01 Mar 23:30 → Mon 28 Feb 23:30 -2d
-    """))
-}
-
-test "an owner whose total doesn't fit on the line of who pays is still given" {
-  queue = """
-    machines 4
-    now 2027-01-11 08:00
-    job a lindqvist 1 1h
-    job b alvarez 1 1h
-    job c tanaka 1 1h
-    job d moreau 1 1h
-    job urgent okafor 4 1d11h45m
-    """
-  expect screen_after(end + "t\t" + end, queue).contains("moreau +1d11h45m")
-}
-
-type NameLength = Int where 0 <= it <= 25
-type NameLengths = List<NameLength> where 1 <= it.size <= 12
-type Columns = Int where 80 <= it <= 130
-
-test "every owner who pays is given once, with their whole total" (
-  lengths: NameLengths,
-  columns: Columns,
-) {
-  owners = List.filled_by(lengths.size, at => "o{at}{"宽".repeat(lengths[at])}")
-  var queue = "machines 12\nnow 2027-01-11 08:00\n"
-  for at, owner in owners { queue.add("job j{at} {owner} 1 1h\n") }
-  queue.add("job urgent okafor 12 1d11h45m")
-
-  // The screen is tall enough that nothing has to be scrolled.
-  screen = frame_after(end + "t", queue, columns, rows: 120).text()
-  for owner in owners { expect screen.count("{owner} +1d11h45m") == 1 }
-}
-
-// The text on the screen that has this color, from the top down.
-fn text_in(frame: Frame, color: tui.Color) -> List<Text> {
-  frame.runs()
-    .flat_map(runs => runs.filter(run => run.style.color == color).map(run => "{run.text.trim()}"))
-}
-
-test "a delay is red and a gain is green, in the queue and in the changes" {
-  expect text_in(frame_after(down + "t"), :red) == ["+3h", "+5h", "+5h", "+3h"]
-  expect text_in(frame_after(down + "t"), :green) == ["-2h", "-2h", "-2h", "-2h"]
 }
 
 test "the example goes as README.md tells it" {
@@ -117,11 +43,6 @@ test "the charts in README.md are what the screen shows" {
   )
   lines = frame_after(keys, file).text().lines()
   expect readme.contains(lines[..7].map(line => "    {line.trim_end()}\n").join(""))
-}
-
-test "a move that changes no start says so" {
-  expect screen_after("").contains("None so far.")
-  expect screen_after(end + "t").contains("None. Every job starts when it did before.")
 }
 
 test "a job that's picked up moves with the arrows until it's put down" {
@@ -243,96 +164,8 @@ test "the heading promises no more limits once they all fit" {
   expect screen_after("1", four_gaps, rows: 30).contains("Shorter limits for slow ─")
 }
 
-test "/ finds the next job by a part of its name or owner" {
-  expect selection_after("/LON\r").starts_with("3 long")
-  expect selection_after("/ann\r").starts_with("4 quick")
-  expect selection_after("/ann\r/ann\r").starts_with("1 first")
-  expect selection_after("/quick\rt" + down).starts_with("2 first")
-}
-
-test "a search ignores case and spaces at its ends, and can come round to the selected job" {
-  queue = small_queue + "\njob Fold Émile 1 1h"
-  expect screen_after(each("/fold\r", "/émi\r", "/ fold \r"), queue).contains("limits for Fold")
-  expect screen_after("/first\r") == screen_after("")
-}
-
-test "a search finds a name however its accents are stored, and whatever its capitals are" {
-  (owner, typed) = each(
-    ("Jose\u{301}", "Jos\u{e9}"),
-    ("Jos\u{e9}", "Jose\u{301}"),
-    ("Κωστας", "ΚΩΣ"),
-    ("Weiß", "WEISS"),
-  )
-  expect screen_after("/{typed}\r", "{small_queue}\njob fold {owner} 1 1h")
-    .contains("limits for fold")
-}
-
-const turkish_queue = """
-  machines 64
-  now 2027-01-11 08:00
-  job first ann 1 1h
-  job fold Yılmaz 1 1h
-  job dock İpek 1 1h
-  job scan Işık 1 1h
-  """
-
-test "a search ignores case in Turkish names, but not their other accents" {
-  (typed, name) = each(
-    ("YILMAZ", "fold"),
-    ("yilmaz", "fold"),
-    ("ipek", "dock"),
-    ("IPEK", "dock"),
-    ("ışık", "scan"),
-    ("IŞIK", "scan"),
-  )
-  expect screen_after("/{typed}\r", turkish_queue).contains("limits for {name}")
-  expect screen_after("/isik\r", turkish_queue).contains("No job matches.")
-}
-
-test "there's no search while a job is carried" { expect screen_after(" /") == screen_after(" ") }
-
 test "picking a job up gives the arrows back to the queue" {
   expect selection_after(down + "t\t " + down).starts_with("2 ↕ wide")
-}
-
-test "a search that finds nothing says so, and can be corrected or canceled" {
-  expect screen_after("/longer\r").contains("No job matches.")
-  expect not screen_after("/longer\r{backspace}").contains("No job matches.")
-  expect selection_after("/longer\r{backspace}{backspace}\r").starts_with("3 long")
-  expect screen_after("/longer\r" + escape) == screen_after("")
-}
-
-test "Tab goes to the changes, and the arrows then scroll them" {
-  queue = small_queue + "\njob last dan 4 1h"
-  expect not screen_after(end + "t", queue).contains("last dan Mon 11 Jan 18:00 →")
-  expect screen_after(end + "t\t" + end, queue).contains("last dan Mon 11 Jan 18:00 →")
-  expect selection_after(end + "t\tu" + up).starts_with("3 long")
-}
-
-test "after another move, the changes are shown from the longest delay again" {
-  expect screen_after("/cata\rt\t" + end + "\t/galaxy\rt", monday_queue)
-    .contains("ocean lindqvist Mon 11 Jan 08:00 → Tue 12 Jan 12:00 +1d4h")
-}
-
-test "what any edit shows doesn't depend on how the last one's changes were scrolled" {
-  earlier = "/cata\rt/airfoil\rt/quake\r"
-  scroll = "\t" + each(down, end) + "\t"
-  keys = each("t", " " + up, " " + end, "1", "e", "u", "ru", " " + up + escape)
-  expect screen_after(earlier + scroll, monday_queue) != screen_after(earlier, monday_queue)
-  expect screen_after(earlier + scroll + keys, monday_queue)
-    == screen_after(earlier + keys, monday_queue)
-}
-
-test "delayed jobs whose names differ only in the middle can be told apart" {
-  queue = """
-    machines 2
-    now 2027-01-11 08:00
-    job md_run_001_equil chemistry-brown 1 1h
-    job md_run_002_equil chemistry-green 1 1h
-    job urgent okafor 2 1h
-    """
-  rows = frame_after(end + "t", queue).text().lines().filter(line => line.contains("→"))
-  expect rows.size == 3 and rows[0] != rows[1]
 }
 
 test "a screen of any size can be drawn" (columns: u8, rows: u8) {
@@ -562,10 +395,6 @@ test "a waiting job that no longer fits before a shutdown waits for it, and is o
   expect selection_after("e", queue) == "1 a ann 1 +3h Mon 11 Jan 11:00 +3h"
   expect screen_after("e", queue).contains("Who pays: ann +3h")
   expect screen_after("e1", queue) == screen_after("", queue)
-}
-
-test "an e that's typed into a search is only a letter" {
-  expect busy_after("/mesh\r") == busy_after(end)
 }
 
 // One after the other, these jobs end an hour before the last minute that can be written.
