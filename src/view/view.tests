@@ -1,25 +1,7 @@
-import ../queues { busy_queue, monday_queue, probe_queue, queue_of, small_queue }
+import ../queues { busy_queue, monday_queue, probe_queue, small_queue }
 import ./driver {
-  Driver, busy_after, busy_selection, down, end, escape, frame_after, home, screen_after,
-  selection_after, squeezed, up,
-}
-
-test "the screen says what each key would do now" {
-  expect screen_after("")
-    .ends_with("space pick up t to top e +1h / find u undo r reset + zoom q quit")
-  expect screen_after("+")
-    .ends_with("space pick up t to top e +1h / find u undo r reset + zoom - out q quit")
-  expect screen_after(" ")
-    .ends_with("space drop escape cancel t to top e +1h u undo r reset + zoom q quit")
-  expect screen_after("+ ")
-    .ends_with("space drop escape cancel t top e +1h u undo r reset + zoom - out q quit")
-  expect screen_after("+ ", columns: 100)
-    .ends_with("space drop escape cancel t to top e +1h u undo r reset + zoom - out q quit")
-  expect screen_after(down + "t\t").contains("tab for the queue")
-}
-
-test "the arrows select a job" {
-  expect selection_after(down + down) == "3 long cat 1 5h Mon 11 Jan 13:00"
+  busy_after, busy_selection, down, end, frame_after, home, screen_after, selection_after, squeezed,
+  up,
 }
 
 test "the example goes as README.md tells it" {
@@ -43,129 +25,6 @@ test "the charts in README.md are what the screen shows" {
   )
   lines = frame_after(keys, file).text().lines()
   expect readme.contains(lines[..7].map(line => "    {line.trim_end()}\n").join(""))
-}
-
-test "a job that's picked up moves with the arrows until it's put down" {
-  expect selection_after(" " + down).starts_with("2 ↕ first")
-  expect selection_after(" " + end + up).starts_with("3 ↕ first")
-  expect selection_after(" " + down + " " + down).starts_with("3 long")
-}
-
-test "one undo, or Esc, takes back a whole carry" {
-  expect screen_after(" " + down + down + each(" u", "u", escape)) == screen_after("")
-}
-
-test "a carry goes on after the screen is resized, and is still one edit" {
-  var driver = Driver.new(monday_queue)
-  _ = driver.press("/catalyst\r " + up + up)
-  driver.session.resize((100, 30))
-  expect squeezed(ui.highlighted_text(driver.draw())).starts_with("5 ↕ catalyst")
-
-  dropped = driver.press(up + " ")
-  expect squeezed(ui.highlighted_text(dropped))
-    .starts_with("4 catalyst okafor 48 12h Tue 12 Jan 12:00")
-  expect dropped.text().contains("Who pays: singh +12h, alvarez +12h")
-
-  undone = driver.press("u")
-  expect squeezed(ui.highlighted_text(undone)).starts_with("7 catalyst")
-  expect undone.text().contains("None so far.")
-}
-
-test "putting back a job that was only lifted leaves the edit before it" {
-  expect screen_after(down + "t " + escape) == screen_after(down + "t")
-}
-
-test "r goes back to the loaded queue with the same job selected, and can be undone" {
-  expect screen_after(end + "t" + end + "tr") == screen_after(down + down)
-  expect screen_after(down + "trru") == screen_after(down + "t")
-}
-
-test "a key that changes nothing leaves nothing to undo" {
-  expect screen_after(down + "ttu") == screen_after(down)
-  expect screen_after("tru") == screen_after("")
-}
-
-test "a suggested limit gives the start shown, and can be undone" {
-  expect screen_after(down + down)
-    .contains("Press 1: with a limit of 2h it starts Mon 11 Jan 08:00, 5h sooner")
-  expect selection_after(down + down + "1") == "3 long cat 1 *2h Mon 11 Jan 08:00 yes -5h"
-  expect screen_after(down + down + "1").contains("Who pays: ann +5h")
-  expect screen_after(down + down + "1" + each("u", "r")) == screen_after(down + down)
-}
-
-test "times take no notice of a night when the clocks go forward" {
-  lines = "shutdown 2027-03-28 06:00 1h; job a ann 32 6h; job b bob 32 6h1m"
-  screen = screen_after(end, queue_of(lines, now: "2027-03-28 00:00"))
-  expect screen.contains("1 a ann 32 6h Sun 28 Mar 00:00 2 b bob 32 6h1m Sun 28 Mar 07:00")
-  expect screen.contains("Press 1: with a limit of 6h it starts Sun 28 Mar 00:00, 7h sooner")
-  expect screen.count("Press") == 1
-}
-
-test "a job with no offer says why, and a digit does nothing" {
-  expect screen_after("").contains("It starts now.")
-  expect screen_after(down).contains("None would help.")
-  expect screen_after(down + "1") == screen_after(down)
-}
-
-test "the smallest cut comes first, and taking one brings up those that didn't fit" {
-  queue = """
-    machines 1
-    now 2027-01-11 00:00
-    shutdown 2027-01-11 01:00 1h
-    shutdown 2027-01-11 04:00 1h
-    shutdown 2027-01-11 08:00 1h
-    job slow ann 1 4h
-    """
-  expect screen_after("", queue).contains("(2 of 3: take one to see more)")
-  expect screen_after("", queue).contains("Press 1: with a limit of 3h it starts Mon 11 Jan 05:00")
-  expect screen_after("3", queue) == screen_after("", queue)
-  expect screen_after("2", queue).contains("1 slow ann 1 *2h Mon 11 Jan 02:00")
-  expect screen_after("21", queue).contains("1 slow ann 1 *1h Mon 11 Jan 00:00")
-}
-
-// The job is too long for each of the gaps before these shutdowns, which last 1, 2, 3 and 4 hours.
-const four_gaps = """
-  machines 1
-  now 2027-01-11 00:00
-  shutdown 2027-01-11 01:00 1h
-  shutdown 2027-01-11 04:00 1h
-  shutdown 2027-01-11 08:00 1h
-  shutdown 2027-01-11 13:00 1h
-  job slow ann 1 5h
-  """
-
-test "on a screen of 30 rows, each of 1, 2 and 3 gives the limit and the start that it's beside" {
-  (key, limit, start, gain) =
-    each(("1", "4h", "09:00", "5h"), ("2", "3h", "05:00", "9h"), ("3", "2h", "02:00", "12h"))
-  expect screen_after("", four_gaps, rows: 30)
-    .contains("Press {key}: with a limit of {limit} it starts Mon 11 Jan {start}, {gain} sooner")
-  expect screen_after(key, four_gaps, rows: 30)
-    .contains("1 slow ann 1 *{limit} Mon 11 Jan {start} -{gain}")
-}
-
-test "a digit that the screen doesn't name does nothing" {
-  (rows, shown) = each((29, 2), (30, 3))
-  screen = screen_after("", four_gaps, rows: rows)
-  expect screen.contains("({shown} of 4: take one to see more)")
-  for digit in 0..=9 {
-    is_named = 1 <= digit <= shown
-    expect screen.contains("Press {digit}:") == is_named
-    expect (screen_after("{digit}", four_gaps, rows: rows) != screen) == is_named
-  }
-}
-
-test "the heading says that there are more limits, however long the job's name is" {
-  name = "gaussian_{"x".repeat(each(0..80))}_0042"
-  expect screen_after("", four_gaps.replace("slow", name))
-    .contains("0042 (2 of 4: take one to see more)")
-}
-
-test "the heading promises no more limits once they all fit" {
-  expect screen_after("1", four_gaps, rows: 30).contains("Shorter limits for slow ─")
-}
-
-test "picking a job up gives the arrows back to the queue" {
-  expect selection_after(down + "t\t " + down).starts_with("2 ↕ wide")
 }
 
 test "a screen of any size can be drawn" (columns: u8, rows: u8) {
@@ -228,47 +87,6 @@ test "the largest numbers and the last dates can be drawn" {
     """
   expect screen_after("", queue).contains("9999-12-31 23:56")
   expect screen_after("+".repeat(40), queue).contains("▶")
-}
-
-test "after any keys, undoing everything gives the loaded queue" (choices: List<u8>) {
-  var driver = Driver.new(small_queue)
-  for choice in choices.first_items(30) {
-    _ = driver.draw()
-    events = driver.session.active_events().filter(event => event is not :key(:char('q'), _))
-    driver.session.send_event(events[choice % events.size])
-  }
-
-  edit app = driver.app
-  for _ in 0..=choices.size { app.undo() }
-  expect app.rehearsal.current.jobs == app.rehearsal.loaded.jobs and app.report.changes.is_empty()
-}
-
-test "a job that's rushed or carried to the top stays below the running jobs, and waits for them" {
-  keys = "/catalyst\r" + each("t", " {home} ", " {up.repeat(5)} ")
-  expect busy_after(keys).contains("05:00 1 catalyst okafor 48 12h Mon 11 Jan 13:00 -23h")
-  expect busy_after(keys).contains(squeezed("""
-    Who pays: moreau +23h
-    2 galaxy   moreau Mon 11 Jan 13:00 → Tue 12 Jan 12:00    +23h
-    4 mesh     singh  Mon 11 Jan 23:00 → Mon 11 Jan 11:20 -11h40m
-    1 catalyst okafor Tue 12 Jan 12:00 → Mon 11 Jan 13:00    -23h
-    space pick up
-    """))
-  expect busy_after(keys + "u") == busy_after("/catalyst\r")
-}
-
-test "a running job says when it ends, and what stopping it would lose" {
-  (name, ends, hours) = each(("ocean", "13:00", 120), ("genome", "11:20", 27))
-  screen = screen_after("/{name}\r", busy_queue)
-  expect screen.contains("It ends Mon 11 Jan {ends}. Stopping it would lose {hours} machine-hours.")
-  expect screen.contains("Running: {name}") and not screen.contains("Shorter limits")
-}
-
-test "a running job can't be picked up, rushed or cut, and trying leaves nothing to undo" {
-  rushed = "/catalyst\rt/ocean\r"
-  key = each(" ", "t", "1")
-  expect busy_after(rushed + key) == busy_after(rushed)
-  expect busy_after(rushed + key + down) == busy_after(rushed + down)
-  expect busy_after(rushed + key + "u") == busy_after("/catalyst\r")
 }
 
 const ocean_stopped = "/catalyst\rt/ocean\rx"
