@@ -70,8 +70,20 @@ fn DrawnChart.shows_every_job(self) -> Bool {
   @app.rehearsal.current.jobs.all(job => @chart.rows.flatten().has(@job(job.name)))
 }
 
+fn chart_text_after(keys: Str) -> Text {
+  lines = frame_after(keys, columns: 51).text().lines().map(line => "{line.trim_end()}")
+  lines[..7].join("\n")
+}
+
 const five_jobs = "job ocean ann 32 10h; job genome bob 20 3h; job mesh cy 12 4h; "
   + "job quake di 16 11h; job render ed 16 8h"
+
+fn nightly_shutdowns() -> Text {
+  first_night = time.parse("2027-01-12T03:00:00Z") else panic("that's a time")
+  shutdowns =
+    List.filled_by(90, night => "shutdown {time.date(first_night + 24h * night)} 03:00 15m")
+  (shutdowns + List.filled_by(80, at => "job j{at} ann 64 20h")).join(";")
+}
 
 test "five large jobs are all seen, whichever is selected" {
   shown = chart_after(down.repeat(each(0..5)), five_jobs, columns: each(80, 120))
@@ -170,13 +182,6 @@ test "a shutdown that's already over delays nothing, and isn't drawn" {
   expect not shown.chart.rows.flatten().has(:down)
 }
 
-fn nightly_shutdowns() -> Text {
-  first_night = time.parse("2027-01-12T03:00:00Z") else panic("that's a time")
-  shutdowns =
-    List.filled_by(90, night => "shutdown {time.date(first_night + 24h * night)} 03:00 15m")
-  (shutdowns + List.filled_by(80, at => "job j{at} ann 64 20h")).join(";")
-}
-
 test "nightly shutdowns take a cell of each column, and jobs fill most of the rest" {
   shown = chart_after("", nightly_shutdowns())
   for column in 0..76 { expect count(shown.column(column), :down) == 1 }
@@ -188,11 +193,6 @@ test "a nightly shutdown takes every row once a column is shorter than it" {
   expect shown.chart.window.minutes_per_column == 12
   first = shown.chart.rows[0].find(:job(shown.app.selected)) else panic("it's seen")
   expect count(shown.column(first - 1), :down) == 5
-}
-
-fn chart_text_after(keys: Str) -> Text {
-  lines = frame_after(keys, columns: 51).text().lines().map(line => "{line.trim_end()}")
-  lines[..7].join("\n")
 }
 
 test "the chart shows a small job in its gap, and is redrawn after a move" {
