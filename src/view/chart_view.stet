@@ -81,21 +81,21 @@ fn draw(edit frame: Frame, app: App) {
   window = window_for(app, frame.columns) else return
   if frame.rows < 2 { return }
 
-  height = frame.rows - 1
+  (left, height) = (margin(app), frame.rows - 1)
   schedule = app.rehearsal.current
   chart = Chart.new(schedule, app.report.chart_survey, app.selected, window, height)
   strips = strips_of(chart)
   names = widest_strips(strips)
   for at, strip in strips {
     run = strip_run(app, strip, names.has(at))
-    frame.put(margin(app) + strip.column, height - 1 - strip.row, run.text, run.style)
+    frame.put(left + strip.column, height - 1 - strip.row, run.text, run.style)
   }
 
-  frame.put(1, height - 1, "0".pad_start(margin(app) - 2), muted)
+  frame.put(1, height - 1, "0".pad_start(left - 2), muted)
   frame.put(1, 0, "{schedule.cluster.machines}", muted)
   for minute in ticks(app.calendar, window) {
     label = "▏{app.calendar.tick_text(minute)}"
-    column = margin(app) + window.edge(minute)
+    column = left + window.edge(minute)
     if column + label.char_count() <= frame.columns { frame.put(column, height, label, muted) }
   }
 }

@@ -42,18 +42,18 @@ pub fn widths_for(app: App, screen_columns: Size) -> Widths {
 }
 
 // The widths of the longest name and owner, and the longest limit in minutes.
-type Longest { name: Size = 0, owner: Size = 0, limit: Int = 0 }
+type Longest { name: Size, owner: Size, limit: Int }
 
 fn longest_in(rehearsal: Rehearsal) -> Longest {
-  var longest = Longest {}
+  var name = 0, owner = 0, limit = 0
   for job in rehearsal.loaded.jobs {
-    longest.name = max(longest.name, tui.display_width(job.name))
-    longest.owner = max(longest.owner, tui.display_width(job.owner))
-    longest.limit = max(longest.limit, job.limit)
+    name = max(name, tui.display_width(job.name))
+    owner = max(owner, tui.display_width(job.owner))
+    limit = max(limit, job.limit)
   }
 
-  for job in rehearsal.current.jobs { longest.limit = max(longest.limit, job.limit) }
-  longest
+  for job in rehearsal.current.jobs { limit = max(limit, job.limit) }
+  Longest { name, owner, limit }
 }
 
 // Room for the column's title, and for anything that its cells could hold.
