@@ -6,8 +6,7 @@ import ./rehearsal { Rehearsal }
 import ./schedule { Schedule }
 import ./times { hour }
 
-// A job that no longer starts when it did in the loaded queue.
-// `position` is where it is now.
+// A job that no longer starts when it did in the loaded queue. `position` is where it is now.
 pub data Change { position: Size, old_start: Int, new_start: Int }
 
 // This is negative for a job that starts sooner.
@@ -62,15 +61,15 @@ pub fn change_at(rehearsal: Rehearsal, position: Size) -> Change {
   }
 }
 
+spec fn has_new_start(rehearsal: Rehearsal, position: Int) -> Bool {
+  rehearsal.current.start_of(position) != loaded_start(rehearsal, position)
+}
+
 // Whether each job is listed once if its start has changed, and otherwise not at all.
 pub spec fn lists_each_change(rehearsal: Rehearsal, changes: [Change]) -> Bool {
   every position in 0..rehearsal.current.jobs.size {
     changes.count(change => change.position == position)
-      == if rehearsal.current.start_of(position) != loaded_start(rehearsal, position) {
-        1
-      } else {
-        0
-      }
+      == if has_new_start(rehearsal, position) { 1 } else { 0 }
   }
 }
 
@@ -100,12 +99,7 @@ fn changes_in(rehearsal: Rehearsal) -> List<Change> {
   for at in 0..rehearsal.current.jobs.size {
     invariant every position in 0..rehearsal.current.jobs.size {
       changes.count(change => change.position == position)
-        == if position < at
-            and rehearsal.current.start_of(position) != loaded_start(rehearsal, position) {
-              1
-            } else {
-              0
-            }
+        == if position < at and has_new_start(rehearsal, position) { 1 } else { 0 }
     }
 
     change = change_at(rehearsal, at)

@@ -3,8 +3,8 @@
 //
 // Running jobs are at the top, so the rest fit around them as around any job above.
 import ./cluster {
-  Booking, Cluster, Job, Offer, are_true_offers, can_all_run, fits, last_reopening, latest_end,
-  is_first_fit, is_shortest_first, machines_free, machines_in_use, machines_running, misses_no_gap,
+  Booking, Cluster, Job, Offer, are_true_offers, can_all_run, fits, latest_end, is_first_fit,
+  is_shortest_first, machines_in_use, machines_running, misses_no_gap,
 }
 import ./timeline { Timeline, forever }
 

@@ -35,7 +35,7 @@ fn Share.ceiling(self) -> Int { @floor + @fraction.sign() }
 
 fn Share.is_half_a_row_or_more(self) -> Bool { @floor > 0 or @rounds_up }
 
-// How many cells of a column a pass may fill with jobs. None of these counts a shutdown's cells.
+// How many cells of a column a pass may fill with jobs. Each leaves room for its shutdowns.
 type Bound =
   // The share of the jobs that are best drawn in the column, rounded down. With fewer cells, it
   // would look too idle.

@@ -9,8 +9,8 @@ import ./look { wide_screen }
 // These take the offers that are shown, from the top down.
 pub const offer_keys: [Char; 3] = ['1', '2', '3']
 
-// The screen's last row names these keys in this order. `offer_rows` is how many offers it has room
-// for.
+// `offer_rows` is how many offers the screen has room for. Its last row names the keys that have a
+// `help`, in the order that they have here.
 pub fn handle(edit app: App, columns: Size, offer_rows: Size) {
   offer_count = app.rehearsal.current.offers[app.selected].size
   for choice, key in offer_keys.first_items(min(offer_count, offer_rows)) {

@@ -9,7 +9,7 @@ import ./driver { Driver, down, end, frame_after, screen_after }
 
 type DrawnChart { app: App, chart: Chart, lines: List<Text> }
 
-// Every cluster here has 64 machines, so the scale of machines takes four columns.
+// `queue_of` gives a cluster 64 machines, so the scale of machines takes four columns.
 const margin = 4
 
 fn chart_after(keys: Str, lines_of_file: Str, columns: Size = 80, rows: Size = 24) -> DrawnChart {
