@@ -1,11 +1,15 @@
 # Batch Queue Rehearsal
 
-A full-screen terminal program for a cluster's support desk. It loads a queue of computing jobs and shows when each would start around those that are already running, which small ones slip into the gaps, who pays when one is moved ahead, stopped or given more time, and which shorter time limit would let a job start sooner. It only rehearses, and never changes the file.
+This is a full-screen terminal program for the support desk of a computing cluster. When someone asks for a job to be rushed, it shows what that would do to everyone else. You load a queue of jobs, and see when each would start and which small ones slip into the gaps. Then you move a job, stop it or change its time limit, and see who pays. The program only rehearses, and never changes the file.
+
+## Rushing a job
+
+Build the program and load an example, in a terminal of 80 by 24 or more:
 
     stet build
     tmp/main examples/monday.queue
 
-A chemist wants `catalyst` rushed. Type `/cata` and Enter to find it, and `t` to move it to the top: eight jobs start later. Press `u` to undo that, and `1` to try the suggested limit of five hours: it starts 21 hours sooner, and only two jobs pay.
+A chemist wants `catalyst` rushed. Type `/cata` and Enter to find it, and `t` to move it to the top. Eight jobs now start later. Press `u` to undo that, and `1` to try the suggested limit of five hours. It starts 21 hours sooner, and only two jobs pay:
 
     ─ Machines from Mon 11 Jan 08:00 ──── selected  gap  later  sooner  ░ shutdown──
      64 ▏genome ▏census         ··▏me…···░░░░░░░░░▏quake     ▏glac…·················
@@ -32,9 +36,58 @@ A chemist wants `catalyst` rushed. Type `/cata` and Enter to find it, and `t` to
 
     space pick up  t to top  e +1h  / find  u undo  r reset  + zoom  q quit
 
-The chart has time running across and the machines stacked up. In the queue, "Gap" marks a job that starts before one ranked above it, `*` a limit that's shorter than the loaded one, and `+` one that's longer. Each changed start begins with its job's rank. The screen is made for 80 by 24 or more.
+From the top down, the screen has four parts:
 
-## A busy cluster
+- **The chart** has time running across and the machines stacked up.
+- **The queue** ranks the waiting jobs from 1. "Gap" marks a job that starts before one ranked above it. A limit has `*` if it's shorter than the loaded one, and `+` if it's longer.
+- **The shorter limits** are those that would let the selected job start sooner.
+- **The changed starts** are measured from the queue as it was loaded, and each begins with its job's rank. "Who pays" adds up each owner's delays, and their gains don't cancel those.
+
+Press `q` to quit.
+
+## Keys
+
+| Key | What it does |
+|-|-|
+| ↑ ↓ PgUp PgDn Home End | Select a job |
+| `/` | Find the next job by a part of its name or owner |
+| `t` | Move a waiting job to rank 1 |
+| Space | Pick a waiting job up, so that the keys for selecting move it. Space drops it, and Esc puts it back |
+| `1` `2` `3` | Try a suggested time limit |
+| `e` | Add an hour to the limit of a running or a waiting job |
+| `x` | Stop a running job, and put it at the bottom of the queue with its whole limit |
+| `u` `r` | Undo, or reset to the loaded queue |
+| `+` `-` | Zoom the chart in on the selected job, or out |
+| Tab | Switch between the queue and the changed starts, to scroll them and any owners' totals that follow |
+| `q` | Quit |
+
+## The queue file
+
+    machines 64
+    now 2027-01-11 08:00
+    shutdown 2027-01-12 06:00 6h  # its start and its length
+
+    #   name      owner     machines  limit
+    job ocean     lindqvist 40        8h
+    job catalyst  okafor    48        1d2h30m
+
+    #       name    owner   machines  limit  started
+    running genome  tanaka  16        5h     2027-01-11 06:20
+
+The lines may come in any order, and a word that begins with `#` starts a comment.
+
+- `machines` is the size of the cluster, and `now` is when the rehearsal begins. Each is given once.
+- A `job` line is a job that's waiting. There has to be at least one, and the first ranks highest. Every job is taken to run for its whole limit.
+- A `running` line is a job that has started. There may be any number, but they have to be under way at `now`, fit on the machines together, and end by the next shutdown.
+- A `shutdown` takes every machine. There may be any number, and they may overlap or have begun before `now`.
+
+Three things are easy to miss:
+
+- **Write a queue in UTC if it spans a clock change.** All times are on one clock, with no daylight saving.
+- **A shutdown that's already over is ignored, without a warning.** So check its year.
+- **Names are compared exactly.** `Okafor` and `okafor` are two owners, each with a total of their own. A job's name and its owner are one word each, and no two jobs may have the same name.
+
+## When jobs are already running
 
     tmp/main examples/busy.queue
 
@@ -65,9 +118,67 @@ Here two jobs are already running, so rushing `catalyst` with `/cata`, Enter and
         3 protein    tanaka    Mon 11 Jan 08:00 → Mon 11 Jan 11:20      +3h20m
     space pick up  t to top  e +1h  / find  u undo  r reset  + zoom  q quit
 
-Running jobs are listed above rank 1, with `run` for a rank and their real start. They can't be moved or cut. `✗` marks one that has been stopped, which waits like any other job from then on.
+Running jobs are listed above rank 1, with `run` for a rank and their real start. They can't be picked up, rushed or cut. `✗` marks one that has been stopped, which waits like any other job from then on.
 
 If `ocean` is nearly out of time instead, press `r` to reset and `e` to give it an hour more. Its limit becomes `+9h`, and moreau and singh each pay an hour. A running job isn't given an hour that would take it into a shutdown, and no job is given one if the queue might then run past the year 9999. The screen says so when that happens.
+
+## What's proved
+
+The program makes three promises, and each is proved for every schedule that it works out:
+
+1. **Jobs never use more machines than exist, or run into a shutdown.** That covers running and waiting jobs together, from `now` on.
+2. **A job fills an earlier gap only if it delays nothing ranked above it.** The top of the queue gets the same starts whatever is below.
+3. **Any suggested time limit really produces the start that's suggested with it.**
+
+The proofs begin once the file's words have been read as numbers and dates, and stop before the answers are turned into text or cells. So they don't say that a value was read right, that it's printed right, or that the chart keeps to its rules. Those are [only tested](#whats-only-tested).
+
+The rest of this section is proved too.
+
+### The schedule
+
+- No job or shutdown in the file is left out, the waiting jobs are ranked in the file's order, and no two jobs share a name.
+- A running job holds its machines from `now` until its start plus its limit, is above every waiting job, and has no suggested limits.
+- Each waiting job starts at the first minute when it fits around the shutdowns, the running jobs and the jobs above it. So moving a job up never makes it start later.
+- The suggested limits overlook no earlier gap. Each is the longest that gets its start, and the smallest cut comes first.
+- The queue gets a schedule however it's rearranged. Unless memory runs out, the scheduler neither crashes nor runs forever.
+
+### The edits
+
+- Every loaded job is always there exactly once, running or waiting. Only a stop, an undo or a reset changes which jobs are running.
+- A running job has the start and the machines that it was loaded with. Its limit is never below the loaded one, and only an extra hour, an undo or a reset changes it.
+- Moving a job or cutting its limit alters nothing else about any job.
+- Stopping a job puts it at the bottom of the queue with its whole limit, and leaves the other jobs unaltered and in their order.
+- An extra hour adds exactly 60 minutes to one job's limit, alters nothing else about any job, and leaves the others in their order. A waiting job keeps its rank, and no job above it starts at another time.
+- An extra hour is refused exactly when it would take a running job into a shutdown, or the jobs would then pass the year 9999 if they ran one at a time after the last shutdown. A refusal changes nothing, except that a carried job is put down.
+- An undo brings back the queue as it was before the last edit, and a whole carry counts as one edit. But if a job has been picked up and not yet moved, an undo only puts it down.
+- A reset brings back the loaded jobs, with the same one selected.
+- Finding, zooming, and selecting while no job is carried change neither the queue nor what an undo brings back.
+
+### The figures that the screen is drawn from
+
+- The program opens on the schedule of the loaded queue. The figures are always those of the queue that's shown, measured from the loaded one.
+- A job is among the changed starts exactly when its start differs from the loaded queue's, with both starts right, and the longest delay comes first. A stopped job's old start is its real one.
+- "Who pays" has just the owners of delayed jobs, each once with the sum of their delays, the largest first.
+- A waiting job is counted as filling a gap exactly when it starts before a job above it.
+- There's a total of work lost exactly when a job is stopped. It's the exact sum of the stopped jobs' machines times the time that they had run, rounded up to machine-hours. What stopping one job would lose is right in the same way.
+- Apart from the selected job, the chart counts a job as "running" exactly when it's running, and as "later" or "sooner" exactly when its start has moved that way.
+
+## What's only tested
+
+These things are tested, and not proved:
+
+- Splitting the file into lines and words, reading the values in them, accepting a valid file, and the reasons for refusing one.
+- Turning minutes into dates, including when the year 9999 ends.
+- Which key does what, including that each digit takes the limit that it's shown beside, and which job a search finds.
+- The order in which running jobs are listed, at first and after an extra hour.
+- Everything that's drawn, including the ranks, the marks of a stopped job and a changed limit, and each job's place, size and color on the chart.
+- That nothing outside the scheduler crashes, such as making an edit, adding up the delays and the work lost, or drawing.
+
+Many of the tests compare the program with a slow scheduler that tries every minute. On small generated files, they compare the text below the chart after each generated key, and the chart's colors, minute by minute, after a move. The rules for what the chart may leave out are checked in each column of generated queues, with every job selected in turn. A script drives the built program on 20,000 jobs, with and without 4,096 more that are running.
+
+## What's checked as it runs
+
+The limits in package.stet let the program read the file that it's given, and write none. Indexes, sums and dates that aren't proved to be in range are checked where they're used. If such a check fails while a key is handled, that key is taken back and the last row says so.
 
 ## What the chart may leave out
 
@@ -103,83 +214,10 @@ At every zoom, and whichever job is selected:
 
 Running jobs are drawn lowest. A job is one block, unless it's left out for a while or the idle rows that it finds aren't together. Zoom in to see short jobs and gaps, and use a taller screen to see small ones.
 
-## Keys
-
-| Key | What it does |
-|-|-|
-| ↑ ↓ PgUp PgDn Home End | Select a job |
-| `/` | Find the next job by a part of its name or owner |
-| `t` | Move a waiting job to rank 1 |
-| Space | Pick a waiting job up, so that the keys for selecting move it. Space drops it, and Esc puts it back |
-| `1` `2` `3` | Try a suggested time limit |
-| `e` | Add an hour to the limit of a running or a waiting job |
-| `x` | Stop a running job, and put it at the bottom of the queue with its whole limit |
-| `u` `r` | Undo, or reset to the loaded queue |
-| `+` `-` | Zoom the chart in on the selected job, or out |
-| Tab | Switch between the queue and the changed starts, to scroll them and any owners' totals that follow |
-| `q` | Quit |
-
-## The queue file
-
-    machines 64
-    now 2027-01-11 08:00
-    shutdown 2027-01-12 06:00 6h  # its start and its length
-
-    #   name      owner     machines  limit
-    job ocean     lindqvist 40        8h
-    job catalyst  okafor    48        1d2h30m
-
-    #       name    owner   machines  limit  started
-    running genome  tanaka  16        5h     2027-01-11 06:20
-
-`machines` and `now` are given once, and there may be any number of shutdowns and running jobs, on any lines. There has to be a `job` line, and the first ranks highest. The running jobs have to be under way at `now`, fit on the machines together, and end by the next shutdown. A job's name and its owner are one word each. A word that begins with `#` starts a comment.
-
-## What's proved
-
-These hold for every schedule that the program works out:
-
-- Running and waiting jobs together never use more machines than exist, and none runs into a shutdown from `now` on.
-- A running job holds its machines from `now` until its start plus its limit, is above every waiting job, and has no suggested limits.
-- A job delays nothing ranked above it: the top of the queue gets the same starts whatever is below.
-- Each waiting job starts at the first minute when it fits around the shutdowns, the running jobs and the jobs above it. So moving a job up never makes it start later.
-- A suggested limit, once taken, gives exactly the suggested start. No earlier gap is overlooked, and no longer limit would get that start. The smallest cut comes first.
-- Moving a job or cutting its limit loses and repeats no job, and alters nothing else about any job.
-- Stopping a job puts it at the bottom of the queue with its whole limit, and leaves the other jobs unaltered and in their order.
-- An extra hour adds exactly 60 minutes to one job's limit, alters nothing else about any job, and leaves the others in their order. A waiting job keeps its rank, and no job above it starts at another time.
-
-These hold from the moment that a file is accepted, whatever keys are pressed:
-
-- No job or shutdown in the file is left out, the waiting jobs are ranked in the file's order, and no two jobs share a name.
-- Every loaded job is there exactly once, running or waiting. Only a stop, an undo or a reset changes which jobs are running.
-- A running job has the start and the machines that it was loaded with. Its limit is never below the loaded one, and only an extra hour, an undo or a reset changes it.
-- An extra hour is refused exactly when it would take a running job into a shutdown, or the jobs would then pass the year 9999 if they ran one at a time after the last shutdown. A refusal changes nothing, except that a carried job is put down.
-- The program opens on the schedule of the loaded queue, and changes are always measured from that.
-- The queue gets a schedule however it's rearranged: unless memory runs out, the scheduler neither crashes nor runs forever.
-- The figures that the screen is drawn from are always those of the queue that's shown:
-  - A job is among the changed starts exactly when its start differs from the loaded queue's, with both starts right, and the longest delay comes first. A stopped job's old start is its real one.
-  - "Who pays" has just the owners of delayed jobs, each once with the sum of their delays, the largest first.
-  - A waiting job is counted as filling a gap exactly when it starts before a job above it.
-  - There's a total of work lost exactly when a job is stopped. It's the exact sum of their machines times the time that they had run, rounded up to machine-hours. What stopping one job would lose is right in the same way.
-- Apart from the selected job, the chart counts a job as "running" exactly when it's running, and as "later" or "sooner" exactly when its start has moved that way.
-- An undo brings back the queue as it was before the last edit, and a whole carry counts as one edit. But if a job has been picked up and not yet moved, an undo only puts it down.
-- Selecting, finding and zooming change neither the queue nor what an undo brings back.
-- A reset brings back the loaded jobs, with the same one selected.
-
-The proofs begin once the file's words have been read as numbers and dates, and stop before the answers are turned into text or cells. So they don't say that a value was read right, or that the chart keeps to its rules.
-
-## What's only tested
-
-- Splitting the file into lines and words, reading the values in them, accepting a valid file, and the reasons for refusing one.
-- Turning minutes into dates, including when the year 9999 ends.
-- Which key does what, including that each digit takes the limit that it's shown beside, and finding a job.
-- The order in which running jobs are listed, at first and after an extra hour.
-- Everything that's drawn, including the ranks, the marks of a stopped job and a changed limit, and each job's place, size and color on the chart.
-- That nothing outside the scheduler crashes, such as making an edit, adding up the delays and the work lost, or drawing.
-
-A slow scheduler that tries every minute is the reference for these. On small generated files, the text below the chart is compared with it after each generated key, and so are the chart's colors, minute by minute, after a move. The rules for what the chart may leave out are checked in each column of generated queues, against the machines in use in each minute, with every job selected in turn. A script drives the built program on 20,000 jobs, with and without 4,096 more that are running.
-
-## What's checked as it runs
-
-The limits in package.stet let the program read the file that it's given, and write none. Indexes, sums and dates that aren't proved to be in range are checked where they're used. If such a check fails while a key is handled, that key is taken back and the last row says so.
+## Speed and memory
 
 A move takes about 0.01 s with 2,000 jobs, 0.1 s with 10,000 and 4 s with 50,000, and so does a stop, an extra hour or each step of a carry. With 50,000 more running, it takes 9 to 13 s. Each edit is kept for undo, which takes about 1 MB with 2,000 jobs and 12 MB with 20,000. It's far more if thousands of jobs each have thousands of suggested limits: 800 MB in a queue of 20,000 that was built for that.
+
+## Working on it
+
+`stet prove` proves the claims, and `stet test --scripts` runs the tests. [AGENTS.md](AGENTS.md) has a map of the code, and [NOTES.md](NOTES.md) has the rules that this page doesn't give.

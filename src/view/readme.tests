@@ -1,8 +1,14 @@
 // README.md's examples have to go as it tells them.
+import ../queue_file
 import ../queues { busy_queue, monday_queue, probe_queue }
 import ./driver { end, frame_after, screen_after, squeezed }
 
-const readme: [u8] = embed "../../README.md"
+const readme: Str = embed "../../README.md"
+
+// The lines as README.md would set them out.
+fn indented(lines: [Str]) -> Text {
+  lines.map(line => if line.is_blank() { "\n" } else { "    {line.trim_end()}\n" }).join("")
+}
 
 test "the example goes as README.md tells it" {
   expect screen_after("/cata\rt", monday_queue).contains("Changed starts: 8 later")
@@ -14,13 +20,17 @@ test "the example goes as README.md tells it" {
     """))
 }
 
-test "the charts in README.md are what the screen shows" {
-  (file, keys) = each(
-    (monday_queue, "/cata\rtu1"),
-    (busy_queue, "/cata\rt/ocean\rx"),
-    (probe_queue, ""),
-    (probe_queue, end),
-  )
-  lines = frame_after(keys, file).text().lines()
-  expect readme.contains(lines[..7].map(line => "    {line.trim_end()}\n").join(""))
+test "the whole screens in README.md are what the program shows" {
+  (file, keys) = each((monday_queue, "/cata\rtu1"), (busy_queue, "/cata\rt/ocean\rx"))
+  expect readme.contains(indented(frame_after(keys, file).text().lines()))
+}
+
+test "the charts in README.md are what the program shows" {
+  expect readme.contains(indented(frame_after(each("", end), probe_queue).text().lines()[..7]))
+}
+
+test "the queue file in README.md is accepted" {
+  (_, some(section)) = readme.cut_text("## The queue file") else panic("it has that heading")
+  (example, _) = section.cut_text("\nThe lines")
+  expect queue_file.parse(example).jobs.map(job => job.name) == ["genome", "ocean", "catalyst"]
 }
