@@ -207,6 +207,7 @@ fn work_lost_in(rehearsal: Rehearsal) -> i128? {
 
   var minutes: i128 = 0, is_any_stopped = false
   for position in 0..rehearsal.current.jobs.size {
+    // The total stays exact, and is only rounded at the end.
     invariant minutes == minutes_lost(rehearsal, position)
 
     if not rehearsal.is_stopped(position) { continue }
